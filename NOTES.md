@@ -1,0 +1,13 @@
+# Notes
+
+## Open questions
+- **When does a caller hear that a server in the middle of a chain has died?** Say that the menu calls the tuner, which calls the player, and the tuner dies. Here the menu gets its error at once, so a stuck player can't hold it up. The player's call then goes on as a chain of its own, and if it calls the menu, that's an ordinary call and not a callback. The other choice is to hold the error until the player replies.
+- **Should queues have a limit?** The spec bounds only the pool, so queued calls and their payloads are limited only by memory. A sender that outruns an object for long enough will use it up.
+
+## Rules that must always hold
+1. A callback into a process that's waiting in the same chain runs on the thread that's waiting, and never needs a spare one.
+2. One-way calls to an object run one at a time, in the order they were sent.
+3. A call gets one answer, and it goes to the thread that made it. If the server dies first, that answer is exactly one error.
+4. A pool never grows past its limit or while it has an idle thread, and no call is queued while a thread could take it.
+5. A payload arrives as it was sent, and is copied once.
+6. A process that watches an object gets exactly one notice when the object's process dies.
