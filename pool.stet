@@ -1,0 +1,42 @@
+// A process's bounded pool of server threads, and the work that's queued for them.
+import ./callchain { ThreadId }
+
+pub type Pool<Work: Owned> {
+  pub readonly limit: Size,
+  pub readonly threads: List<ThreadId> = [],
+  // The thread that finished last is used first, since its memory is the likeliest to be cached.
+  pub readonly idle: List<ThreadId> = [],
+  pub readonly backlog: Deque<Work> = Deque(),
+}
+  claim @threads.size <= @limit
+  // Work is never left in the queue while a thread could take it.
+  claim @backlog.size == 0 or (@idle.size == 0 and @threads.size == @limit)
+
+pub fn Pool.new(limit: Size) -> Pool<Work> { Pool { limit } }
+
+// Picks the thread for new work, or returns none if they're all busy and the pool is at its limit.
+// If the pool has to grow, the new thread is `unused`.
+pub fn Pool.reserve_thread(edit self, unused: ThreadId) -> ThreadId? {
+  spec grows = old @idle.size == 0 and old @threads.size < old @limit
+
+  claim (result is none) == (old @idle.size == 0 and old @threads.size == @limit)
+  claim @threads == if grows { old @threads + [unused] } else { old @threads }
+
+  if @idle.pop() is some(thread) { return thread }
+  if @threads.size == @limit { return none }
+  @threads.push(unused)
+  unused
+}
+
+pub fn Pool.enqueue(edit self, take work: Work) {
+  require @idle.is_empty() and @threads.size == @limit
+
+  @backlog.push_back(work)
+}
+
+// Returns the oldest queued work for a thread that has finished. If there's none, it becomes idle.
+pub fn Pool.next_work(edit self, thread: ThreadId) -> Work? {
+  work = @backlog.pop_front()
+  if work is none { @idle.push(thread) }
+  work
+}

@@ -1,0 +1,18 @@
+test "a pool grows only when no thread is idle, and only to its limit" {
+  var pool = Pool<Text>.new(2)
+  expect pool.reserve_thread(1) == 1
+  expect pool.next_work(1) is none
+  expect pool.reserve_thread(2) == 1
+  expect pool.reserve_thread(2) == 2
+  expect pool.reserve_thread(3) is none
+}
+
+test "queued work is taken oldest first" {
+  var pool = Pool<Text>.new(1)
+  expect pool.reserve_thread(1) == 1
+  pool.enqueue("first")
+  pool.enqueue("second")
+  expect pool.next_work(1) == "first"
+  expect pool.next_work(1) == "second"
+  expect pool.idle.is_empty()
+}
