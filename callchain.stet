@@ -1,5 +1,153 @@
 // A kernel for calls between objects in simulated processes.
+//
+// Nothing here blocks or runs anyone's code. The program that owns the Kernel plays each thread: it
+// takes the thread's next event, and then calls or replies on its behalf.
 
 pub module
 
+part calls
+
+import ./chain { Chain, OpenCall }
+import ./pool { Pool }
+
+// Ids are never reused, and only mean something to the kernel that gave them out. To send one in a
+// payload, convert it with `Int(id)`, and back with `ObjectId(number)`.
+pub type ProcessId = distinct Int
 pub type ThreadId = distinct Int
+pub type ObjectId = distinct Int
+pub type CallId = distinct Int
+
+// The code and the payload mean whatever the two processes agree on.
+pub data Request { id: CallId, sender: ProcessId, object: ObjectId, code: u32, payload: List<u8> }
+pub data Reply { call: CallId, code: u32, payload: List<u8> }
+
+pub type Event =
+  | call(Request)  // The thread has to `reply`, and may make calls of its own first.
+  | reply(Reply)   // This answers the thread's latest open call.
+
+// Why the kernel turned an operation down. A refused operation changes nothing.
+pub table Refusal  | message: Str {
+  unknown_id       | "this kernel didn't give out that id"
+  not_running      | "the thread is waiting or idle, or hasn't received its event yet"
+  no_pool          | "the object's process has no pool to run the call"
+  nothing_to_reply | "the thread isn't running a call that needs a reply"
+}
+
+Refusal is Shown {
+  fn text(self) -> Text { @message }
+}
+
+pub unique type Kernel {
+  processes: List<Process> = [],
+  threads: List<Thread> = [],
+  objects: List<Object> = [],
+  // An empty chain is kept for its memory, so that a call allocates only its payload.
+  chains: List<Chain> = [],
+  empty_chains: List<ChainId> = [],
+  // Every thread that has an event is in this queue, and so are some that have since received it.
+  wakeups: Deque<ThreadId> = Deque(),
+  next_call: CallId = 0,
+}
+
+type ChainId = index of Kernel.chains
+
+type Process { name: Text, main_thread: ThreadId, pool: Pool<Work> }
+type Object { name: Text, owner: ProcessId }
+
+type Thread {
+  process: ProcessId,
+  state: ThreadState,
+  chain: ChainId? = none,
+  is_in_wakeups: Bool = false,
+}
+
+// Only one thread of a chain can act at a time, so a thread never has more than one event.
+type ThreadState = running | waiting | idle | ready(Event)
+
+// A request on its way to a pool thread.
+type Work { caller: ThreadId, request: Request }
+
+pub fn Kernel.new() -> Kernel { Kernel {} }
+
+// Starts a process, with a main thread and an empty pool that may grow to `pool_limit` threads.
+pub fn Kernel.spawn(edit self, name: Str, pool_limit: Size) -> ProcessId {
+  process = ProcessId(@processes.size)
+  main_thread = ThreadId(@threads.size)
+  @threads.push(Thread { process, state: :running })
+  @processes.push(Process { name, main_thread, pool: Pool.new(pool_limit) })
+  process
+}
+
+pub fn Kernel.main_thread(self, process: ProcessId) -> ThreadId fails Refusal {
+  @check_process(process)
+  @process(process).main_thread
+}
+
+// Adds a thread that can make calls, as the main thread does. It isn't part of the pool.
+pub fn Kernel.add_thread(edit self, process: ProcessId) -> ThreadId fails Refusal {
+  @check_process(process)
+  @threads.push(Thread { process, state: :running })
+  ThreadId(@threads.size - 1)
+}
+
+// Makes an object that any process can call.
+pub fn Kernel.publish(edit self, owner: ProcessId, name: Str) -> ObjectId fails Refusal {
+  @check_process(owner)
+  @objects.push(Object { name, owner })
+  ObjectId(@objects.size - 1)
+}
+
+// Takes a thread's event, if it has one, and lets the thread run.
+pub fn Kernel.receive(edit self, thread: ThreadId) -> Event? fails Refusal {
+  @check_thread(thread)
+  @take_event(thread)
+}
+
+// Takes an event for whichever thread was woken first, or returns none if no thread has one. This
+// is also how a program meets the threads that a pool has added.
+pub fn Kernel.next_event(edit self) -> (ThreadId, Event)? {
+  while @wakeups.pop_front() is some(thread) {
+    @thread(thread).is_in_wakeups = false
+    if @take_event(thread) is some(event) { return (thread, event) }
+  }
+
+  none
+}
+
+fn Kernel.take_event(edit self, id: ThreadId) -> Event? {
+  edit thread = @thread(id)
+  if thread.state is not :ready(_) { return none }
+  :ready(event) = replace(edit thread.state, :running) else panic("the thread was just ready")
+  event
+}
+
+fn Kernel.deliver(edit self, thread: ThreadId, take event: Event) {
+  @thread(thread).state = :ready(event)
+  @wake(thread)
+}
+
+fn Kernel.wake(edit self, thread: ThreadId) {
+  if not replace(edit @thread(thread).is_in_wakeups, true) { @wakeups.push_back(thread) }
+}
+
+fn Kernel.check_process(self, id: ProcessId) {
+  if not 0 <= Int(id) < @processes.size { fail Refusal.unknown_id }
+}
+
+fn Kernel.check_thread(self, id: ThreadId) {
+  if not 0 <= Int(id) < @threads.size { fail Refusal.unknown_id }
+}
+
+fn Kernel.check_object(self, id: ObjectId) {
+  if not 0 <= Int(id) < @objects.size { fail Refusal.unknown_id }
+}
+
+fn Kernel.check_running(self, id: ThreadId) {
+  @check_thread(id)
+  if @thread(id).state is not :running { fail Refusal.not_running }
+}
+
+// These three take an id that has been checked, or that the kernel stored itself.
+fn Kernel.process(self, id: ProcessId) -> edit Process { @processes[Int(id)] }
+fn Kernel.thread(self, id: ThreadId) -> edit Thread { @threads[Int(id)] }
+fn Kernel.object(self, id: ObjectId) -> edit Object { @objects[Int(id)] }

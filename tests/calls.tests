@@ -1,0 +1,79 @@
+import callchain { Kernel, Reply, Request }
+import ./helpers { call_into, empty_reply, receiver_of, start }
+
+test "a call and its reply arrive as they were sent" (code: u32, asked: [u8], answered: [u8]) {
+  var kernel = Kernel.new()
+  menu = start(edit kernel, "menu", 0)
+  tuner = start(edit kernel, "tuner", 1)
+
+  id = kernel.call(menu.main, tuner.object, code, asked)
+  (server, event) = try kernel.next_event()
+  expect event
+    == :call(Request { id, sender: menu.process, object: tuner.object, code, payload: asked })
+  expect server != tuner.main and kernel.receive(menu.main) is none
+
+  kernel.reply(server, ~code, answered)
+  expect kernel.receive(menu.main) == :reply(Reply { call: id, code: ~code, payload: answered })
+  expect kernel.next_event() is none
+}
+
+test "calls beyond the pool's limit wait their turn" {
+  var kernel = Kernel.new()
+  menu = start(edit kernel, "menu", 0)
+  tuner = start(edit kernel, "tuner", 2)
+  first = call_into(edit kernel, menu.main, tuner)
+  second = call_into(edit kernel, kernel.add_thread(menu.process), tuner)
+  expect first.thread != second.thread
+
+  third = kernel.call(kernel.add_thread(menu.process), tuner.object, 0, "")
+  _ = kernel.call(kernel.add_thread(menu.process), tuner.object, 0, "")
+  expect kernel.next_event() is none
+
+  kernel.reply(first.thread, 0, "")
+  expect kernel.next_event() == (menu.main, empty_reply(first.call))
+  expect receiver_of(edit kernel, third) == first.thread
+  expect kernel.next_event() is none
+}
+
+test "an idle pool thread is used before a new one is made" {
+  var kernel = Kernel.new()
+  menu = start(edit kernel, "menu", 0)
+  tuner = start(edit kernel, "tuner", 8)
+  first = call_into(edit kernel, menu.main, tuner)
+  kernel.reply(first.thread, 0, "")
+  expect kernel.receive(menu.main) == empty_reply(first.call)
+  expect call_into(edit kernel, menu.main, tuner).thread == first.thread
+}
+
+test "only a running thread can call or reply" {
+  var kernel = Kernel.new()
+  menu = start(edit kernel, "menu", 0)
+  tuner = start(edit kernel, "tuner", 1)
+  expect kernel.reply(menu.main, 0, "") fails :nothing_to_reply
+
+  served = call_into(edit kernel, menu.main, tuner)
+  expect kernel.call(menu.main, tuner.object, 0, "") fails :not_running
+  expect kernel.reply(menu.main, 0, "") fails :not_running
+
+  // Now the menu has a reply that it hasn't received, and the pool thread is idle.
+  kernel.reply(served.thread, 0, "")
+  expect kernel.call(menu.main, tuner.object, 0, "") fails :not_running
+  expect kernel.reply(served.thread, 0, "") fails :not_running
+}
+
+test "a call that no thread could ever take is refused" {
+  var kernel = Kernel.new()
+  menu = start(edit kernel, "menu", 0)
+  tuner = start(edit kernel, "tuner", 1)
+  expect kernel.call(tuner.main, menu.object, 0, "") fails :no_pool
+}
+
+test "an id that the kernel didn't give out is refused" {
+  var kernel = Kernel.new()
+  menu = start(edit kernel, "menu", 1)
+  number = each(-1, 1, Int.max_value())
+  expect kernel.call(menu.main, callchain.ObjectId(number), 0, "") fails :unknown_id
+  expect kernel.call(callchain.ThreadId(number), menu.object, 0, "") fails :unknown_id
+  expect kernel.receive(callchain.ThreadId(number)) fails :unknown_id
+  expect kernel.publish(callchain.ProcessId(number), "") fails :unknown_id
+}
