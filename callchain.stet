@@ -7,7 +7,7 @@ pub module
 
 part calls
 
-import ./chain { Chain, OpenCall }
+import ./chain { Chain, Member, OpenCall }
 import ./pool { Pool }
 
 // Ids are never reused, and only mean something to the kernel that gave them out. To send one in a
@@ -70,6 +70,7 @@ type Work { caller: ThreadId, request: Request }
 pub fn Kernel.new() -> Kernel { Kernel {} }
 
 // Starts a process, with a main thread and an empty pool that may grow to `pool_limit` threads.
+// With a limit of 0, its objects can only be reached by callbacks.
 pub fn Kernel.spawn(edit self, name: Str, pool_limit: Size) -> ProcessId {
   process = ProcessId(@processes.size)
   main_thread = ThreadId(@threads.size)

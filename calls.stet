@@ -3,6 +3,9 @@
 part of callchain
 
 // Calls an object, and leaves the thread waiting for its answer.
+//
+// If a thread of the object's process is waiting in the same chain, it gets the call. That includes
+// the caller itself, if the object is in its own process. Otherwise the call goes to the pool.
 pub fn Kernel.call(
   edit self,
   thread: ThreadId,
@@ -13,14 +16,21 @@ pub fn Kernel.call(
   @check_running(thread)
   @check_object(object)
   owner = @object(object).owner
-  if @process(owner).pool.limit == 0 { fail Refusal.no_pool }
+  waiting = @waiting_member(thread, owner)
+  if waiting is none and @process(owner).pool.limit == 0 { fail Refusal.no_pool }
 
   request = @new_request(thread, object, code, payload)
   id = request.id
   chain = @thread(thread).chain else @start_chain(thread)
   @thread(thread).state = :waiting
-  @chains[chain].push(OpenCall { id, object, caller: thread, server: :queued })
-  @submit(owner, Work { caller: thread, request })
+  if waiting is some(member) {
+    @chains[chain].push(OpenCall { id, object, caller: thread, server: :called_back(member) })
+    @deliver(member.thread, :call(request))
+  } else {
+    @chains[chain].push(OpenCall { id, object, caller: thread, server: :queued })
+    @submit(owner, Work { caller: thread, request })
+  }
+
   id
 }
 
@@ -30,8 +40,19 @@ pub fn Kernel.reply(edit self, thread: ThreadId, code: u32, payload: [u8]) fails
   chain = @thread(thread).chain else fail Refusal.nothing_to_reply
 
   call = @chains[chain].pop()
+  @thread(thread).state = :waiting
   @answer(chain, call, :reply(Reply { call: call.id, code, payload }))
-  @return_to_pool(thread)
+  if call.server is :pooled(_) { @return_to_pool(thread) }
+}
+
+// Returns the thread of a process that will be waiting in the caller's chain once it has called.
+fn Kernel.waiting_member(self, caller: ThreadId, process: ProcessId) -> Member? {
+  if @thread(caller).chain is some(chain) { return @chains[chain].member_in(process) }
+  if @thread(caller).process == process { @as_member(caller) } else { none }
+}
+
+fn Kernel.as_member(self, thread: ThreadId) -> Member {
+  Member { process: @thread(thread).process, thread }
 }
 
 // This is a request's one copy of its payload. From here to the receiver, it's only moved.
@@ -53,6 +74,7 @@ fn Kernel.start_chain(edit self, thread: ThreadId) -> ChainId {
     ChainId.at(@chains, @chains.size - 1)
   }
 
+  @chains[chain].add_first_caller(@as_member(thread))
   @thread(thread).chain = chain
   chain
 }
@@ -81,7 +103,7 @@ fn Kernel.submit(edit self, process: ProcessId, take work: Work) {
 
 fn Kernel.start_work(edit self, thread: ThreadId, take work: Work) {
   chain = @thread(work.caller).chain else panic("a waiting caller is in a chain")
-  @chains[chain].assign(thread)
+  @chains[chain].assign(@as_member(thread))
   @thread(thread).chain = chain
   @deliver(thread, :call(work.request))
 }
