@@ -8,6 +8,7 @@ pub module
 part calls
 
 import ./chain { Chain, Member, OpenCall }
+import ./one_way { OneWayQueue }
 import ./pool { Pool }
 
 // Ids are never reused, and only mean something to the kernel that gave them out. To send one in a
@@ -22,15 +23,17 @@ pub data Request { id: CallId, sender: ProcessId, object: ObjectId, code: u32, p
 pub data Reply { call: CallId, code: u32, payload: List<u8> }
 
 pub type Event =
-  | call(Request)  // The thread has to `reply`, and may make calls of its own first.
-  | reply(Reply)   // This answers the thread's latest open call.
+  | call(Request)     // The thread has to `reply`, and may make calls of its own first.
+  | one_way(Request)  // The thread has to `finish`, and may make calls of its own first.
+  | reply(Reply)      // This answers the thread's latest open call.
 
 // Why the kernel turned an operation down. A refused operation changes nothing.
-pub table Refusal  | message: Str {
-  unknown_id       | "this kernel didn't give out that id"
-  not_running      | "the thread is waiting or idle, or hasn't received its event yet"
-  no_pool          | "the object's process has no pool to run the call"
-  nothing_to_reply | "the thread isn't running a call that needs a reply"
+pub table Refusal   | message: Str {
+  unknown_id        | "this kernel didn't give out that id"
+  not_running       | "the thread is waiting or idle, or hasn't received its event yet"
+  no_pool           | "the object's process has no pool to run the call"
+  nothing_to_reply  | "the thread isn't running a call that needs a reply"
+  nothing_to_finish | "the thread isn't running a one-way call"
 }
 
 Refusal is Shown {
@@ -52,7 +55,7 @@ pub unique type Kernel {
 type ChainId = index of Kernel.chains
 
 type Process { name: Text, main_thread: ThreadId, pool: Pool<Work> }
-type Object { name: Text, owner: ProcessId }
+type Object { name: Text, owner: ProcessId, one_way: OneWayQueue<Work> = OneWayQueue.new() }
 
 type Thread {
   process: ProcessId,
@@ -64,8 +67,8 @@ type Thread {
 // Only one thread of a chain can act at a time, so a thread never has more than one event.
 type ThreadState = running | waiting | idle | ready(Event)
 
-// A request on its way to a pool thread.
-type Work { caller: ThreadId, request: Request }
+// A request on its way to a pool thread. A one-way call has no caller, since nobody waits for it.
+type Work { caller: ThreadId?, request: Request }
 
 pub fn Kernel.new() -> Kernel { Kernel {} }
 

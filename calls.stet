@@ -21,7 +21,7 @@ pub fn Kernel.call(
 
   request = @new_request(thread, object, code, payload)
   id = request.id
-  chain = @thread(thread).chain else @start_chain(thread)
+  chain = @thread(thread).chain else @start_chain_from(thread)
   @thread(thread).state = :waiting
   if waiting is some(member) {
     @chains[chain].push(OpenCall { id, object, caller: thread, server: :called_back(member) })
@@ -34,15 +34,53 @@ pub fn Kernel.call(
   id
 }
 
+// Sends a one-way call, which has no answer, and lets the thread carry on. It runs on the pool,
+// once the one-way calls that were sent to the same object before it have finished.
+pub fn Kernel.send(
+  edit self,
+  thread: ThreadId,
+  object: ObjectId,
+  code: u32,
+  payload: [u8],
+) -> ignorable CallId fails Refusal {
+  @check_running(thread)
+  @check_object(object)
+  owner = @object(object).owner
+  if @process(owner).pool.limit == 0 { fail Refusal.no_pool }
+
+  request = @new_request(thread, object, code, payload)
+  id = request.id
+  if @object(object).one_way.admit(Work { caller: none, request }) is some(work) {
+    @submit(owner, work)
+  }
+
+  id
+}
+
 // Answers the call that the thread is running.
 pub fn Kernel.reply(edit self, thread: ThreadId, code: u32, payload: [u8]) fails Refusal {
   @check_running(thread)
   chain = @thread(thread).chain else fail Refusal.nothing_to_reply
+  caller = @chains[chain].top().caller else fail Refusal.nothing_to_reply
 
-  call = @chains[chain].pop()
+  call = @pop_call(chain)
   @thread(thread).state = :waiting
-  @answer(chain, call, :reply(Reply { call: call.id, code, payload }))
+  @deliver(caller, :reply(Reply { call: call.id, code, payload }))
   if call.server is :pooled(_) { @return_to_pool(thread) }
+}
+
+// Ends the one-way call that the thread is running, so that its object's next one can start.
+pub fn Kernel.finish(edit self, thread: ThreadId) fails Refusal {
+  @check_running(thread)
+  chain = @thread(thread).chain else fail Refusal.nothing_to_finish
+  if @chains[chain].top().caller is not none { fail Refusal.nothing_to_finish }
+
+  object = @pop_call(chain).object
+
+  // The thread goes back first, so that the next call can use it instead of growing the pool. That
+  // call queues behind any other work, so a flood for one object can't starve the rest.
+  @return_to_pool(thread)
+  if @object(object).one_way.pass_turn() is some(work) { @submit(@object(object).owner, work) }
 }
 
 // Returns the thread of a process that will be waiting in the caller's chain once it has called.
@@ -68,25 +106,28 @@ fn Kernel.new_request(
   Request { id, sender: @thread(thread).process, object, code, payload }
 }
 
-fn Kernel.start_chain(edit self, thread: ThreadId) -> ChainId {
-  chain = @empty_chains.pop() else {
-    @chains.push(Chain.new())
-    ChainId.at(@chains, @chains.size - 1)
-  }
+fn Kernel.new_chain(edit self) -> ChainId {
+  if @empty_chains.pop() is some(chain) { return chain }
+  @chains.push(Chain.new())
+  ChainId.at(@chains, @chains.size - 1)
+}
 
-  @chains[chain].add_first_caller(@as_member(thread))
-  @thread(thread).chain = chain
+fn Kernel.start_chain_from(edit self, caller: ThreadId) -> ChainId {
+  chain = @new_chain()
+  @chains[chain].add_first_caller(@as_member(caller))
+  @thread(caller).chain = chain
   chain
 }
 
-// Gives a caller the answer to a call that has just been popped from its chain.
-fn Kernel.answer(edit self, chain: ChainId, call: OpenCall, take event: Event) {
+// Removes a chain's top call, and ends the chain if that was its last.
+fn Kernel.pop_call(edit self, chain: ChainId) -> OpenCall {
+  call = @chains[chain].pop()
   if @chains[chain].calls.is_empty() {
     @empty_chains.push(chain)
-    @thread(call.caller).chain = none
+    if call.caller is some(caller) { @thread(caller).chain = none }
   }
 
-  @deliver(call.caller, event)
+  call
 }
 
 // Starts work on one of a process's pool threads, or queues it if none can be had.
@@ -102,10 +143,28 @@ fn Kernel.submit(edit self, process: ProcessId, take work: Work) {
 }
 
 fn Kernel.start_work(edit self, thread: ThreadId, take work: Work) {
-  chain = @thread(work.caller).chain else panic("a waiting caller is in a chain")
+  Work { caller, request } = take work
+  chain = match caller {
+    some(waiting) => @thread(waiting).chain else panic("a waiting caller is in a chain")
+    none => @start_one_way_chain(request)
+  }
+
   @chains[chain].assign(@as_member(thread))
   @thread(thread).chain = chain
-  @deliver(thread, :call(work.request))
+  @deliver(thread, if caller is none { :one_way(request) } else { :call(request) })
+}
+
+// A one-way call isn't part of its sender's chain, since the sender doesn't wait for it.
+fn Kernel.start_one_way_chain(edit self, request: Request) -> ChainId {
+  chain = @new_chain()
+  @chains[chain].push(OpenCall {
+    id: request.id,
+    object: request.object,
+    caller: none,
+    server: :queued,
+  })
+
+  chain
 }
 
 fn Kernel.return_to_pool(edit self, thread: ThreadId) {

@@ -2,7 +2,8 @@
 // spans processes, and only the thread at its top can act.
 import ./callchain { CallId, ObjectId, ProcessId, ThreadId }
 
-pub data OpenCall { id: CallId, object: ObjectId, caller: ThreadId, server: Server }
+// A one-way call has no caller, and can only be the first in its chain.
+pub data OpenCall { id: CallId, object: ObjectId, caller: ThreadId?, server: Server }
 
 // A thread that's in a chain.
 pub data Member { process: ProcessId, thread: ThreadId }
@@ -28,6 +29,8 @@ pub fn Chain.member_in(self, process: ProcessId) -> Member? {
 
   @members.last_where(member => member.process == process)
 }
+
+pub fn Chain.top(self) -> OpenCall { @calls.last() else panic("a chain in use has a call") }
 
 pub fn Chain.push(edit self, call: OpenCall) { @calls.push(call) }
 

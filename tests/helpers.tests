@@ -19,7 +19,11 @@ pub fn call_into(edit kernel: Kernel, caller: ThreadId, app: App) -> Served {
 // Takes the next event, which has to be this call.
 pub fn receiver_of(edit kernel: Kernel, call: CallId) -> ThreadId {
   (thread, event) = kernel.next_event() else panic("no thread has an event")
-  :call(request) = event else panic("expected a call, but got {event}")
+  request = match event {
+    :call(request) | :one_way(request) => request
+    else => panic("expected a call, but got {event}")
+  }
+
   if request.id != call { panic("expected call {call}, but got {request.id}") }
   thread
 }

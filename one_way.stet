@@ -1,0 +1,43 @@
+// The queue that lets an object's one-way calls through one at a time.
+
+// A call has the turn from when it's let through to the pool until it has finished.
+pub type OneWayQueue<Work: Owned> {
+  pub readonly is_turn_taken: Bool = false,
+  pub readonly held: Deque<Work> = Deque(),
+}
+  // A call is never held with nothing ahead of it to let it through.
+  claim @is_turn_taken or @held.size == 0
+
+pub fn OneWayQueue.new() -> OneWayQueue<Work> { OneWayQueue {} }
+
+// Returns the call if it can go now. Otherwise it's held behind those that were sent before it.
+pub fn OneWayQueue.admit(edit self, take work: Work) -> Work? {
+  claim @is_turn_taken
+  claim if old @is_turn_taken {
+    result is none and identical(in_order(@held), in_order(old @held) + [old work])
+  } else {
+    identical(result, some(old work)) and @held.size == 0
+  }
+
+  if not replace(edit @is_turn_taken, true) { return work }
+  @held.push_back(work)
+  none
+}
+
+// Ends the current turn, and returns the call that has the next one.
+pub fn OneWayQueue.pass_turn(edit self) -> Work? {
+  claim @is_turn_taken == (result is not none)
+  claim if result is some(next) {
+    identical([next] + in_order(@held), in_order(old @held))
+  } else {
+    old @held.size == 0
+  }
+
+  next = @held.pop_front()
+  @is_turn_taken = next is not none
+  next
+}
+
+spec fn in_order<Work: Owned>(queue: Deque<Work>) -> [Work] {
+  range_list(0, queue.size).map(at => queue[at])
+}
