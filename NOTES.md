@@ -1,7 +1,7 @@
 # Notes
 
 ## Open questions
-- **When does a caller hear that a server in the middle of a chain has died?** Say that the menu calls the tuner, which calls the player, and the tuner dies. Here the menu gets its error at once, so a stuck player can't hold it up. The player's call then goes on as a chain of its own, and if it calls the menu, that's an ordinary call and not a callback. The other choice is to hold the error until the player replies.
+- **When does a caller hear that a server in the middle of a chain has died?** Say that the menu calls the tuner, which calls the player, and the tuner dies. Here the menu gets its error at once, so a stuck player can't hold it up. The player's call then goes on as a chain of its own, and if it calls the menu, that's an ordinary call and not a callback. The error is only held while a thread that it would free is busy with a callback further up. The other choice is to hold the error until the player replies.
 - **Should queues have a limit?** The spec bounds only the pool, so queued calls and their payloads are limited only by memory. A sender that outruns an object for long enough will use it up.
 
 ## Rules that must always hold
@@ -11,3 +11,8 @@
 4. A pool never grows past its limit or while it has an idle thread, and no call is queued while a thread could take it.
 5. A payload arrives as it was sent, and is copied once.
 6. A process that watches an object gets exactly one notice when the object's process dies.
+
+## Other rules
+- A reply that was made before its server died is still delivered, and there's no error as well.
+- If a caller dies, a call of its that's still queued is withdrawn. One that has been given to a thread runs to its end, and its reply is dropped.
+- One-way calls still run if their sender dies. If the object's process dies they're dropped, and the sender gets no error.

@@ -5,7 +5,7 @@
 
 pub module
 
-part calls
+part calls, deaths
 
 import ./chain { Chain, Member, OpenCall }
 import ./one_way { OneWayQueue }
@@ -23,14 +23,16 @@ pub data Request { id: CallId, sender: ProcessId, object: ObjectId, code: u32, p
 pub data Reply { call: CallId, code: u32, payload: List<u8> }
 
 pub type Event =
-  | call(Request)     // The thread has to `reply`, and may make calls of its own first.
-  | one_way(Request)  // The thread has to `finish`, and may make calls of its own first.
-  | reply(Reply)      // This answers the thread's latest open call.
+  | call(Request)        // The thread has to `reply`, and may make calls of its own first.
+  | one_way(Request)     // The thread has to `finish`, and may make calls of its own first.
+  | reply(Reply)         // This answers the thread's latest open call.
+  | server_died(CallId)  // This comes in place of the reply.
 
 // Why the kernel turned an operation down. A refused operation changes nothing.
 pub table Refusal   | message: Str {
   unknown_id        | "this kernel didn't give out that id"
-  not_running       | "the thread is waiting or idle, or hasn't received its event yet"
+  not_running       | "the thread is waiting, idle or dead, or hasn't received its event yet"
+  dead_process      | "the process has died"
   no_pool           | "the object's process has no pool to run the call"
   nothing_to_reply  | "the thread isn't running a call that needs a reply"
   nothing_to_finish | "the thread isn't running a one-way call"
@@ -54,7 +56,16 @@ pub unique type Kernel {
 
 type ChainId = index of Kernel.chains
 
-type Process { name: Text, main_thread: ThreadId, pool: Pool<Work> }
+// A dead process keeps its record, as do its threads and objects, so that their ids stay refused.
+type Process {
+  name: Text,
+  main_thread: ThreadId,
+  added_threads: List<ThreadId> = [],
+  pool: Pool<Work>,
+  objects: List<ObjectId> = [],
+  is_alive: Bool = true,
+}
+
 type Object { name: Text, owner: ProcessId, one_way: OneWayQueue<Work> = OneWayQueue.new() }
 
 type Thread {
@@ -65,7 +76,7 @@ type Thread {
 }
 
 // Only one thread of a chain can act at a time, so a thread never has more than one event.
-type ThreadState = running | waiting | idle | ready(Event)
+type ThreadState = running | waiting | idle | ready(Event) | dead
 
 // A request on its way to a pool thread. A one-way call has no caller, since nobody waits for it.
 type Work { caller: ThreadId?, request: Request }
@@ -89,16 +100,20 @@ pub fn Kernel.main_thread(self, process: ProcessId) -> ThreadId fails Refusal {
 
 // Adds a thread that can make calls, as the main thread does. It isn't part of the pool.
 pub fn Kernel.add_thread(edit self, process: ProcessId) -> ThreadId fails Refusal {
-  @check_process(process)
+  @check_alive(process)
+  thread = ThreadId(@threads.size)
   @threads.push(Thread { process, state: :running })
-  ThreadId(@threads.size - 1)
+  @process(process).added_threads.push(thread)
+  thread
 }
 
 // Makes an object that any process can call.
 pub fn Kernel.publish(edit self, owner: ProcessId, name: Str) -> ObjectId fails Refusal {
-  @check_process(owner)
+  @check_alive(owner)
+  object = ObjectId(@objects.size)
   @objects.push(Object { name, owner })
-  ObjectId(@objects.size - 1)
+  @process(owner).objects.push(object)
+  object
 }
 
 // Takes a thread's event, if it has one, and lets the thread run.
@@ -144,6 +159,11 @@ fn Kernel.check_thread(self, id: ThreadId) {
 
 fn Kernel.check_object(self, id: ObjectId) {
   if not 0 <= Int(id) < @objects.size { fail Refusal.unknown_id }
+}
+
+fn Kernel.check_alive(self, id: ProcessId) {
+  @check_process(id)
+  if not @process(id).is_alive { fail Refusal.dead_process }
 }
 
 fn Kernel.check_running(self, id: ThreadId) {

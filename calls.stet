@@ -14,14 +14,13 @@ pub fn Kernel.call(
   payload: [u8],
 ) -> CallId fails Refusal {
   @check_running(thread)
-  @check_object(object)
-  owner = @object(object).owner
+  owner = @live_owner(object)
   waiting = @waiting_member(thread, owner)
   if waiting is none and @process(owner).pool.limit == 0 { fail Refusal.no_pool }
 
   request = @new_request(thread, object, code, payload)
   id = request.id
-  chain = @thread(thread).chain else @start_chain_from(thread)
+  chain = @thread(thread).chain else @start_chain_from(thread, id)
   @thread(thread).state = :waiting
   if waiting is some(member) {
     @chains[chain].push(OpenCall { id, object, caller: thread, server: :called_back(member) })
@@ -44,8 +43,7 @@ pub fn Kernel.send(
   payload: [u8],
 ) -> ignorable CallId fails Refusal {
   @check_running(thread)
-  @check_object(object)
-  owner = @object(object).owner
+  owner = @live_owner(object)
   if @process(owner).pool.limit == 0 { fail Refusal.no_pool }
 
   request = @new_request(thread, object, code, payload)
@@ -57,7 +55,7 @@ pub fn Kernel.send(
   id
 }
 
-// Answers the call that the thread is running.
+// Answers the call that the thread is running. If its caller has died, the reply is dropped.
 pub fn Kernel.reply(edit self, thread: ThreadId, code: u32, payload: [u8]) fails Refusal {
   @check_running(thread)
   chain = @thread(thread).chain else fail Refusal.nothing_to_reply
@@ -65,8 +63,15 @@ pub fn Kernel.reply(edit self, thread: ThreadId, code: u32, payload: [u8]) fails
 
   call = @pop_call(chain)
   @thread(thread).state = :waiting
-  @deliver(caller, :reply(Reply { call: call.id, code, payload }))
-  if call.server is :pooled(_) { @return_to_pool(thread) }
+  if not @is_dead(caller) {
+    @deliver(caller, :reply(Reply { call: call.id, code, payload }))
+  }
+
+  if call.server is :called_back(member) {
+    @unwind(chain, member.joined)  // This callback may have been holding an error back.
+  } else {
+    @return_to_pool(thread)
+  }
 }
 
 // Ends the one-way call that the thread is running, so that its object's next one can start.
@@ -83,14 +88,21 @@ pub fn Kernel.finish(edit self, thread: ThreadId) fails Refusal {
   if @object(object).one_way.pass_turn() is some(work) { @submit(@object(object).owner, work) }
 }
 
+fn Kernel.live_owner(self, object: ObjectId) -> ProcessId {
+  @check_object(object)
+  owner = @object(object).owner
+  @check_alive(owner)
+  owner
+}
+
 // Returns the thread of a process that will be waiting in the caller's chain once it has called.
 fn Kernel.waiting_member(self, caller: ThreadId, process: ProcessId) -> Member? {
   if @thread(caller).chain is some(chain) { return @chains[chain].member_in(process) }
-  if @thread(caller).process == process { @as_member(caller) } else { none }
+  if @thread(caller).process == process { @as_member(caller, @next_call) } else { none }
 }
 
-fn Kernel.as_member(self, thread: ThreadId) -> Member {
-  Member { process: @thread(thread).process, thread }
+fn Kernel.as_member(self, thread: ThreadId, joined: CallId) -> Member {
+  Member { process: @thread(thread).process, thread, joined }
 }
 
 // This is a request's one copy of its payload. From here to the receiver, it's only moved.
@@ -106,15 +118,19 @@ fn Kernel.new_request(
   Request { id, sender: @thread(thread).process, object, code, payload }
 }
 
+fn Kernel.chain_of(self, caller: ThreadId) -> ChainId {
+  @thread(caller).chain else panic("a waiting caller is in a chain")
+}
+
 fn Kernel.new_chain(edit self) -> ChainId {
   if @empty_chains.pop() is some(chain) { return chain }
   @chains.push(Chain.new())
   ChainId.at(@chains, @chains.size - 1)
 }
 
-fn Kernel.start_chain_from(edit self, caller: ThreadId) -> ChainId {
+fn Kernel.start_chain_from(edit self, caller: ThreadId, first_call: CallId) -> ChainId {
   chain = @new_chain()
-  @chains[chain].add_first_caller(@as_member(caller))
+  @chains[chain].add_first_caller(@as_member(caller, first_call))
   @thread(caller).chain = chain
   chain
 }
@@ -145,11 +161,11 @@ fn Kernel.submit(edit self, process: ProcessId, take work: Work) {
 fn Kernel.start_work(edit self, thread: ThreadId, take work: Work) {
   Work { caller, request } = take work
   chain = match caller {
-    some(waiting) => @thread(waiting).chain else panic("a waiting caller is in a chain")
+    some(waiting) => @chain_of(waiting)
     none => @start_one_way_chain(request)
   }
 
-  @chains[chain].assign(@as_member(thread))
+  @chains[chain].assign(@as_member(thread, request.id))
   @thread(thread).chain = chain
   @deliver(thread, if caller is none { :one_way(request) } else { :call(request) })
 }
@@ -171,5 +187,9 @@ fn Kernel.return_to_pool(edit self, thread: ThreadId) {
   @thread(thread).chain = none
   @thread(thread).state = :idle
   process = @thread(thread).process
-  if @process(process).pool.next_work(thread) is some(work) { @start_work(thread, work) }
+  while @process(process).pool.next_work(thread) is some(work) {
+    if @is_withdrawn(work) { continue }
+    @start_work(thread, work)
+    return
+  }
 }

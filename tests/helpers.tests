@@ -29,3 +29,10 @@ pub fn receiver_of(edit kernel: Kernel, call: CallId) -> ThreadId {
 }
 
 pub fn empty_reply(call: CallId) -> Event { :reply(Reply { call, code: 0, payload: [] }) }
+
+// Takes every event that's ready, in the order of the threads' ids.
+pub fn all_events(edit kernel: Kernel) -> List<(ThreadId, Event)> {
+  var events = List<(ThreadId, Event)>()
+  while kernel.next_event() is some(event) { events.push(event) }
+  events.sorted_by(((thread, _)) => thread)
+}
