@@ -23,10 +23,11 @@ pub data Request { id: CallId, sender: ProcessId, object: ObjectId, code: u32, p
 pub data Reply { call: CallId, code: u32, payload: List<u8> }
 
 pub type Event =
-  | call(Request)        // The thread has to `reply`, and may make calls of its own first.
-  | one_way(Request)     // The thread has to `finish`, and may make calls of its own first.
-  | reply(Reply)         // This answers the thread's latest open call.
-  | server_died(CallId)  // This comes in place of the reply.
+  | call(Request)           // The thread has to `reply`, and may make calls of its own first.
+  | one_way(Request)        // The thread has to `finish`, and may make calls of its own first.
+  | reply(Reply)            // This answers the thread's latest open call.
+  | server_died(CallId)     // This comes in place of the reply.
+  | death_notice(ObjectId)  // The process of an object that was being watched has died.
 
 // Why the kernel turned an operation down. A refused operation changes nothing.
 pub table Refusal   | message: Str {
@@ -63,10 +64,16 @@ type Process {
   added_threads: List<ThreadId> = [],
   pool: Pool<Work>,
   objects: List<ObjectId> = [],
+  death_notices: Deque<ObjectId> = Deque(),
   is_alive: Bool = true,
 }
 
-type Object { name: Text, owner: ProcessId, one_way: OneWayQueue<Work> = OneWayQueue.new() }
+type Object {
+  name: Text,
+  owner: ProcessId,
+  one_way: OneWayQueue<Work> = OneWayQueue.new(),
+  watchers: Set<ProcessId> = Set(),
+}
 
 type Thread {
   process: ProcessId,
@@ -75,7 +82,8 @@ type Thread {
   is_in_wakeups: Bool = false,
 }
 
-// Only one thread of a chain can act at a time, so a thread never has more than one event.
+// Only one thread of a chain can act at a time, so a thread never has more than one event of that
+// chain's. Death notices are kept apart, in the process.
 type ThreadState = running | waiting | idle | ready(Event) | dead
 
 // A request on its way to a pool thread. A one-way call has no caller, since nobody waits for it.
@@ -135,8 +143,14 @@ pub fn Kernel.next_event(edit self) -> (ThreadId, Event)? {
 
 fn Kernel.take_event(edit self, id: ThreadId) -> Event? {
   edit thread = @thread(id)
-  if thread.state is not :ready(_) { return none }
-  :ready(event) = replace(edit thread.state, :running) else panic("the thread was just ready")
+  event = if thread.state is :ready(_) {
+    :ready(event) = replace(edit thread.state, :running) else panic("the thread was just ready")
+    event
+  } else {
+    Event.death_notice(try @take_notice(id))
+  }
+
+  if @has_notice(id) { @wake(id) }
   event
 }
 

@@ -1,6 +1,22 @@
-// Killing a process, and unwinding the chains that it was in.
+// Killing a process, unwinding the chains that it was in, and telling those who watch it.
 
 part of callchain
+
+// Asks for one `:death_notice` when an object's process dies, or at once if it already has.
+// Watching a living object twice is the same as watching it once.
+//
+// The notice goes to the watcher's main thread when that's outside any call, so it needs no pool,
+// and the thread is free to make calls about it.
+pub fn Kernel.watch(edit self, watcher: ProcessId, object: ObjectId) fails Refusal {
+  @check_alive(watcher)
+  @check_object(object)
+
+  if @process(@object(object).owner).is_alive {
+    @object(object).watchers.add(watcher)
+  } else {
+    @notify(watcher, object)
+  }
+}
 
 // Ends a process at once, whatever its threads are doing. Each call that's waiting on it, whether
 // running or queued, ends in one `:server_died`.
@@ -9,13 +25,14 @@ pub fn Kernel.kill(edit self, process: ProcessId) fails Refusal {
 
   edit dying = @process(process)
   dying.is_alive = false
+  dying.death_notices = Deque()
   pool = replace(edit dying.pool, Pool.new(0))
   objects = dying.objects.take()
   threads = [dying.main_thread] + dying.added_threads.take() + pool.threads
 
   for thread in threads { @kill_thread(thread) }
   for work in pool.backlog { @fail_queued(work) }
-  for object in objects { @object(object).one_way = OneWayQueue.new() }
+  for object in objects { @kill_object(object) }
 }
 
 fn Kernel.kill_thread(edit self, thread: ThreadId) {
@@ -35,6 +52,33 @@ fn Kernel.fail_queued(edit self, work: Work) {
   chain = @chain_of(caller)
   @chains[chain].lose_queued_server()
   @unwind(chain)
+}
+
+fn Kernel.kill_object(edit self, object: ObjectId) {
+  @object(object).one_way = OneWayQueue.new()
+  for watcher in replace(edit @object(object).watchers, Set()) {
+    if @process(watcher).is_alive { @notify(watcher, object) }
+  }
+}
+
+fn Kernel.notify(edit self, watcher: ProcessId, object: ObjectId) {
+  @process(watcher).death_notices.push_back(object)
+  main_thread = @process(watcher).main_thread
+  if @has_notice(main_thread) { @wake(main_thread) }
+}
+
+// Whether a thread can take a death notice now.
+fn Kernel.has_notice(self, id: ThreadId) -> Bool {
+  thread = @thread(id)
+  if thread.chain is not none { return false }
+  process = @process(thread.process)
+  id == process.main_thread and not process.death_notices.is_empty()
+}
+
+fn Kernel.take_notice(edit self, thread: ThreadId) -> ObjectId? {
+  if not @has_notice(thread) { return none }
+  process = @thread(thread).process
+  @process(process).death_notices.pop_front()
 }
 
 // Gives every error that's due in a chain, for the calls from `since` on.
