@@ -5,7 +5,7 @@
 
 pub module
 
-part calls, deaths
+part calls, deaths, views
 
 import ./chain { Chain, Member, OpenCall }
 import ./one_way { OneWayQueue }

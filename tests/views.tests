@@ -1,0 +1,62 @@
+import callchain { CallView, Kernel, PoolView }
+import ./helpers { call_into, start }
+
+test "the view has every open call, until it's answered" {
+  var kernel = Kernel.new()
+  menu = start(edit kernel, "menu", 0)
+  tuner = start(edit kernel, "tuner", 1)
+  tune = call_into(edit kernel, menu.main, tuner)
+  show = call_into(edit kernel, tune.thread, menu)
+  calls = [
+    CallView {
+      id: tune.call,
+      object: tuner.object,
+      caller: menu.main,
+      server: :pool_thread(tune.thread),
+    },
+    CallView {
+      id: show.call,
+      object: menu.object,
+      caller: tune.thread,
+      server: :callback(menu.main),
+    },
+  ]
+
+  expect kernel.chain_views() == [copy calls[..]]
+  expect kernel.process_of(tune.thread) == tuner.process
+
+  kernel.reply(menu.main, 0, "")
+  expect kernel.chain_views() == [copy calls[..1]]
+  _ = kernel.receive(tune.thread)
+  kernel.reply(tune.thread, 0, "")
+  expect kernel.chain_views().is_empty()
+}
+
+test "the description shows callbacks, queues, one-way calls and deaths" {
+  var kernel = Kernel.new()
+  menu = start(edit kernel, "menu", 0)
+  tuner = start(edit kernel, "tuner", 1)
+  player = start(edit kernel, "player", 2)
+  clock = start(edit kernel, "clock", 0)
+  tune = call_into(edit kernel, menu.main, tuner)
+  play = call_into(edit kernel, tune.thread, player)
+  _ = call_into(edit kernel, play.thread, menu)
+  for _ in 0..3 { kernel.send(clock.main, player.object, 0, "") }
+  _ = kernel.call(tuner.main, player.object, 0, "")
+  _ = kernel.call(clock.main, player.object, 0, "")
+  kernel.kill(tuner.process)
+
+  expect kernel.pool_view(player.process)
+    == PoolView { limit: 2, threads: 2, idle: 0, queued: 1, held: 2 }
+  expect kernel.describe_chains() == """
+    menu/0
+      -> #0 tuner.control, server died
+      -> #1 player.control, on player/5
+      -> #2 menu.control, back on menu/0
+    one-way
+      -> #3 player.control, on player/6
+    clock/3
+      -> #7 player.control, queued
+
+    """
+}

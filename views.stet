@@ -1,0 +1,93 @@
+// Looking at the chains and pools, without changing them.
+
+part of callchain
+
+pub data CallView {
+  id: CallId,
+  object: ObjectId,
+  caller: ThreadId?,  // This is none for a one-way call.
+  server: ServerView,
+}
+
+pub type ServerView =
+  | queued  // The pool is at its limit, and all its threads are busy.
+  | pool_thread(ThreadId)
+  | callback(ThreadId)
+  | dead  // The error is held until a callback further up the chain returns.
+
+// `queued` counts the calls that wait for a thread, and `held` the one-way calls that wait for an
+// earlier one to the same object.
+pub data PoolView { limit: Size, threads: Size, idle: Size, queued: Size, held: Size }
+
+// Returns every chain, oldest first, with its calls from the outermost to the innermost. A one-way
+// call has no chain until it's given to a thread.
+pub fn Kernel.chain_views(self) -> List<List<CallView>> {
+  var views = List<List<CallView>>()
+  for chain in @chains {
+    if not chain.calls.is_empty() { views.push(chain.calls.map(call_view)) }
+  }
+
+  views.sort_by_int(calls => Int(calls[0].id))
+  views
+}
+
+pub fn Kernel.pool_view(self, process: ProcessId) -> PoolView fails Refusal {
+  @check_alive(process)
+  pool = @process(process).pool
+  PoolView {
+    limit: pool.limit,
+    threads: pool.threads.size,
+    idle: pool.idle.size,
+    queued: pool.backlog.count(work => not @is_withdrawn(work)),
+    held: @process(process).objects.sum(object => @object(object).one_way.held.size),
+  }
+}
+
+pub fn Kernel.process_of(self, thread: ThreadId) -> ProcessId fails Refusal {
+  @check_thread(thread)
+  @thread(thread).process
+}
+
+// Describes every chain for a person, with a line for its first caller and one for each call.
+pub fn Kernel.describe_chains(self) -> Text {
+  var text = ""
+  for calls in @chain_views() {
+    first_caller = calls[0].caller.map(caller => @thread_label(caller)) else "one-way"
+    text.add("{first_caller}\n")
+    for call in calls {
+      text.add("  -> #{call.id} {@object_label(call.object)}, {@server_label(call.server)}\n")
+    }
+  }
+
+  text
+}
+
+fn call_view(call: OpenCall) -> CallView {
+  server: ServerView = match call.server {
+    :queued => :queued
+    :pooled(member) => :pool_thread(member.thread)
+    :called_back(member) => :callback(member.thread)
+    :dead => :dead
+  }
+
+  CallView { id: call.id, object: call.object, caller: call.caller, server }
+}
+
+fn Kernel.thread_label(self, thread: ThreadId) -> Text {
+  label = "{@process(@thread(thread).process).name}/{thread}"
+  if @is_dead(thread) { "{label} (dead)" } else { label }
+}
+
+fn Kernel.object_label(self, id: ObjectId) -> Text {
+  object = @object(id)
+  "{@process(object.owner).name}.{object.name}"
+}
+
+fn Kernel.server_label(self, server: ServerView) -> Text {
+  match server {
+    :queued => "queued"
+    :pool_thread(thread) => "on {@thread_label(thread)}"
+    :callback(thread) => "back on {@thread_label(thread)}"
+    :dead => "server died"
+  }
+}
