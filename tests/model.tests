@@ -1,0 +1,267 @@
+// A slow, plain kernel to compare the real one with. It keeps one list of open calls, each with a
+// link to its parent, and works everything else out from that. It shares only the package's types.
+import callchain {
+  CallId, CallView, Event, ObjectId, PoolView, ProcessId, Refusal, Reply, Request, ServerView,
+  ThreadId,
+}
+
+pub data ModelProcess {
+  limit: Size,
+  main: ThreadId,
+  is_alive: Bool = true,
+  notices: List<ObjectId> = [],
+}
+
+pub data ModelThread { process: ProcessId, is_pooled: Bool, events: List<Event> = [] }
+pub data ModelCall { request: Request, caller: ThreadId?, parent: CallId?, server: ServerView }
+
+pub data Model {
+  processes: List<ModelProcess> = [],
+  threads: List<ModelThread> = [],
+  owners: List<ProcessId> = [],
+  calls: List<ModelCall> = [],  // These are in the order they were made or let through.
+  held: List<Request> = [],
+  idle: List<ThreadId> = [],
+  watches: Set<(ProcessId, ObjectId)> = Set(),
+  next_call: CallId = 0,
+}
+
+pub fn Model.spawn(edit self, limit: Size) -> ProcessId {
+  process = ProcessId(@processes.size)
+  @processes.push(ModelProcess { limit, main: @add_thread(process, false) })
+  process
+}
+
+pub fn Model.add_thread(edit self, process: ProcessId, is_pooled: Bool) -> ThreadId {
+  @threads.push(ModelThread { process, is_pooled })
+  ThreadId(@threads.size - 1)
+}
+
+pub fn Model.call(
+  edit self,
+  thread: ThreadId,
+  object: ObjectId,
+  code: u32,
+  payload: [u8],
+) -> CallId {
+  @check_can_reach(thread, object)
+  parent = @innermost(thread)?.request.id
+  waiting = @threads_through(parent) + [thread]
+  callback = waiting.first_where(other => @process_of(other) == @owner(object))
+  if callback is none and @process(@owner(object)).limit == 0 { fail Refusal.no_pool }
+
+  request = @new_request(thread, object, code, payload)
+  server = if callback is some(other) { ServerView.callback(other) } else { :queued }
+  @calls.push(ModelCall { request, caller: thread, parent, server })
+  if callback is some(other) { @tell(other, :call(request)) }
+  @settle()
+  request.id
+}
+
+pub fn Model.send(
+  edit self,
+  thread: ThreadId,
+  object: ObjectId,
+  code: u32,
+  payload: [u8],
+) -> CallId {
+  @check_can_reach(thread, object)
+  if @process(@owner(object)).limit == 0 { fail Refusal.no_pool }
+  request = @new_request(thread, object, code, payload)
+  @held.push(request)
+  @settle()
+  request.id
+}
+
+pub fn Model.reply(edit self, thread: ThreadId, code: u32, payload: [u8]) {
+  if not @is_running(thread) { fail Refusal.not_running }
+  call = copy @innermost(thread) else fail Refusal.nothing_to_reply
+  caller = call.caller else fail Refusal.nothing_to_reply
+  @tell(caller, :reply(Reply { call: call.request.id, code, payload }))
+  @close(call)
+  @settle()
+}
+
+pub fn Model.finish(edit self, thread: ThreadId) {
+  if not @is_running(thread) { fail Refusal.not_running }
+  call = copy @innermost(thread) else fail Refusal.nothing_to_finish
+  if call.caller is not none { fail Refusal.nothing_to_finish }
+  @close(call)
+  @settle()
+}
+
+pub fn Model.watch(edit self, watcher: ProcessId, object: ObjectId) {
+  @watches.add((watcher, object))
+  @settle()
+}
+
+pub fn Model.kill(edit self, process: ProcessId) {
+  @process(process).is_alive = false
+  for at in 0..@calls.size {
+    if @owner(@calls[at].request.object) == process { @calls[at].server = :dead }
+  }
+
+  @held = @held.filter(request => @owner(request.object) != process)
+  @calls = @calls.filter(
+    call => call.server is not :queued or call.caller is none or @is_alive(call.caller)
+  )
+  @settle()
+}
+
+pub fn Model.has_event(self, thread: ThreadId) -> Bool {
+  process = @process(@process_of(thread))
+  has_notice = thread == process.main and @innermost(thread) is none and process.notices.size > 0
+  @is_alive(thread) and (has_notice or @threads[Int(thread)].events.size > 0)
+}
+
+pub fn Model.receive(edit self, thread: ThreadId) -> Event? {
+  if not @has_event(thread) { return none }
+  if @threads[Int(thread)].events.size > 0 { return @threads[Int(thread)].events.remove(0) }
+  process = @process_of(thread)
+  :death_notice(@process(process).notices.remove(0))
+}
+
+pub fn Model.is_running(self, thread: ThreadId) -> Bool {
+  if not @is_alive(thread) or @threads[Int(thread)].events.size > 0 { return false }
+  call = @innermost(thread) else return not @threads[Int(thread)].is_pooled
+  serving_thread(call) == thread
+}
+
+pub fn Model.chain_views(self) -> List<List<CallView>> {
+  var views = List<List<CallView>>()
+  for call in @calls {
+    is_top = @calls.all(other => other.parent != call.request.id)
+    if is_top and (call.caller is not none or call.server is not :queued) {
+      views.push(@calls_through(call.request.id).map(view))
+    }
+  }
+
+  views.sorted_by(calls => calls[0].id)
+}
+
+pub fn Model.pool_view(self, process: ProcessId) -> PoolView {
+  PoolView {
+    limit: @process(process).limit,
+    threads: @threads.count(thread => thread.process == process and thread.is_pooled),
+    idle: @idle.count(thread => @process_of(thread) == process),
+    queued: @calls.count(call => call.server is :queued and @owner(call.request.object) == process),
+    held: @held.count(request => @owner(request.object) == process),
+  }
+}
+
+// Does everything that has become possible.
+fn Model.settle(edit self) {
+  while @calls.first_where(call => @can_fail(call)) is some(found) {
+    call = copy found
+    if call.caller is some(caller) { @tell(caller, :server_died(call.request.id)) }
+    @close(call)
+  }
+
+  for request in @held.take() {
+    if @calls.any(call => call.caller is none and call.request.object == request.object) {
+      @held.push(request)
+    } else {
+      @calls.push(ModelCall { request, caller: none, parent: none, server: :queued })
+    }
+  }
+
+  for at in 0..@calls.size {
+    call = copy @calls[at]
+    if call.server is not :queued { continue }
+    thread = @spare_thread(@owner(call.request.object)) else continue
+    @calls[at].server = :pool_thread(thread)
+    @tell(thread, if call.caller is none { :one_way(call.request) } else { :call(call.request) })
+  }
+
+  for (watcher, object) in @watches.keys().sorted() {
+    if @process(@owner(object)).is_alive { continue }
+    @process(watcher).notices.push(object)
+    _ = @watches.swap_remove((watcher, object))
+  }
+}
+
+// A dead server's call fails once no thread that waits behind it is running a call that it led to.
+fn Model.can_fail(self, call: ModelCall) -> Bool {
+  if call.server is not :dead { return false }
+  behind = @threads_through(call.request.id)
+  not @calls.any(other => {
+    follows = @calls_through(other.parent).any(earlier => earlier.request.id == call.request.id)
+    follows and serving_thread(other) is some(thread) and behind.has(thread)
+  })
+}
+
+fn Model.close(edit self, call: ModelCall) {
+  @calls.retain(other => other.request.id != call.request.id)
+  for edit other in @calls {
+    if other.parent == call.request.id { other.parent = none }
+  }
+
+  if call.server is :pool_thread(thread) { @idle.push(thread) }
+}
+
+fn Model.spare_thread(edit self, process: ProcessId) -> ThreadId? {
+  if @idle.find_last_where(thread => @process_of(thread) == process) is some(at) {
+    return @idle.remove(at)
+  }
+
+  pool = @pool_view(process)
+  if pool.threads < pool.limit { @add_thread(process, true) } else { none }
+}
+
+// Returns a call and those that led to it, outermost first.
+fn Model.calls_through(self, id: CallId?) -> List<ModelCall> {
+  call = @calls.first_where(call => call.request.id == id) else return []
+  @calls_through(call.parent) + [call]
+}
+
+fn Model.threads_through(self, id: CallId?) -> List<ThreadId> {
+  @calls_through(id).filter_map(call => call.caller).filter(thread => @is_alive(thread))
+}
+
+fn Model.innermost(self, thread: ThreadId) -> read ModelCall? {
+  @calls.last_where(call => call.caller == thread or serving_thread(call) == thread)
+}
+
+fn Model.check_can_reach(self, thread: ThreadId, object: ObjectId) {
+  if not @is_running(thread) { fail Refusal.not_running }
+  if not @process(@owner(object)).is_alive { fail Refusal.dead_process }
+}
+
+fn Model.new_request(
+  edit self,
+  thread: ThreadId,
+  object: ObjectId,
+  code: u32,
+  payload: [u8],
+) -> Request {
+  @next_call += 1
+  Request { id: @next_call - 1, sender: @process_of(thread), object, code, payload }
+}
+
+fn Model.tell(edit self, thread: ThreadId, take event: Event) {
+  @threads[Int(thread)].events.push(event)
+}
+
+fn Model.process(self, id: ProcessId) -> edit ModelProcess { @processes[Int(id)] }
+fn Model.process_of(self, thread: ThreadId) -> ProcessId { @threads[Int(thread)].process }
+fn Model.owner(self, object: ObjectId) -> ProcessId { @owners[Int(object)] }
+
+fn Model.is_alive(self, thread: ThreadId?) -> Bool {
+  thread is some(id) and @process(@process_of(id)).is_alive
+}
+
+fn serving_thread(call: ModelCall) -> ThreadId? {
+  match call.server {
+    :pool_thread(thread) | :callback(thread) => thread
+    :queued | :dead => none
+  }
+}
+
+fn view(call: ModelCall) -> CallView {
+  CallView {
+    id: call.request.id,
+    object: call.request.object,
+    caller: call.caller,
+    server: call.server,
+  }
+}
