@@ -1,0 +1,135 @@
+// Times the kernel on large loads, and panics if one of them ends with the wrong events.
+import callchain { Kernel, ObjectId, ProcessId, ThreadId }
+
+const small = [u8(7); 32]
+
+type App { process: ProcessId, main: ThreadId, object: ObjectId }
+
+fn main() {
+  timed("call and reply, 32 bytes each way", 5_000_000, count => round_trips(count, small))
+  large = List.filled(1 << 20, u8(7))
+  timed("call and reply, 1 MiB each way", 2000, count => round_trips(count, large))
+  timed("two copies of 1 MiB, with no kernel", 2000, count => plain_copies(count, large))
+  timed("one-way calls, all queued first", 1_000_000, one_way_flood)
+  timed("nested callbacks, in one chain", 1_000_000, nested_callbacks)
+  timed("errors from one death, in one chain", 500_000, deep_death)
+  timed("errors from one death, a chain each", 500_000, wide_death)
+  timed("calls in one chain, a process each", 10_000, long_chain)
+}
+
+fn timed(name: Str, count: Size, load: fn(Size) fails callchain.Refusal) {
+  started = Clock.monotonic()
+  load(count)
+  nanoseconds = (Clock.monotonic() - started).micros() * 1000 / count
+  Console.print(
+    "{name.pad_end(36)}{count.with_commas().pad_start(10)} at {nanoseconds.with_commas()} ns each"
+  )
+}
+
+fn round_trips(count: Size, payload: [u8]) {
+  var kernel = Kernel.new()
+  (client, server) = (start(edit kernel, 0), start(edit kernel, 4))
+  for _ in 0..count {
+    _ = kernel.call(client.main, server.object, 0, payload)
+    some((thread, :call(request))) = kernel.next_event() else panic("no call")
+    kernel.reply(thread, 0, request.payload)
+    some((_, :reply(reply))) = kernel.next_event() else panic("no reply")
+    if reply.payload.size != payload.size { panic("the payload changed") }
+  }
+}
+
+// If a payload is copied once, a large round trip takes no longer than this.
+fn plain_copies(count: Size, payload: [u8]) {
+  var kept = List<List<u8>>()
+  for _ in 0..count {
+    kept.push(copy payload)
+    kept.push(copy kept[0])
+    if kept[1].last() != payload.last() { panic("the payload changed") }
+    kept.clear()
+  }
+}
+
+fn one_way_flood(count: Size) {
+  var kernel = Kernel.new()
+  (client, server) = (start(edit kernel, 0), start(edit kernel, 4))
+  for number in 0..count { kernel.send(client.main, server.object, u32(number), small) }
+  for number in 0..count {
+    some((thread, :one_way(request))) = kernel.next_event() else panic("no one-way call")
+    if request.code != number { panic("a one-way call is out of order") }
+    kernel.finish(thread)
+  }
+}
+
+fn nested_callbacks(depth: Size) {
+  var kernel = Kernel.new()
+  apps = [start(edit kernel, 0), start(edit kernel, 1)]
+  reply_down(edit kernel, call_around(edit kernel, apps, depth), depth)
+}
+
+// Every other call in the chain is to the server that dies.
+fn deep_death(count: Size) {
+  var kernel = Kernel.new()
+  (client, server) = (start(edit kernel, 0), start(edit kernel, 1))
+  _ = call_around(edit kernel, [client, server], 2 * count)
+  kernel.kill(server.process)
+  for _ in 0..count {
+    kernel.reply(client.main, 0, small)
+    some((_, :server_died(_))) = kernel.next_event() else panic("no error")
+  }
+
+  expect_quiet(edit kernel)
+}
+
+fn wide_death(count: Size) {
+  var kernel = Kernel.new()
+  (client, server) = (start(edit kernel, 0), start(edit kernel, count / 2))
+  for _ in 0..count {
+    _ = kernel.call(kernel.add_thread(client.process), server.object, 0, small)
+  }
+
+  kernel.kill(server.process)
+  for _ in 0..count {
+    some((_, :server_died(_))) = kernel.next_event() else panic("no error")
+  }
+
+  expect_quiet(edit kernel)
+}
+
+fn long_chain(count: Size) {
+  var kernel = Kernel.new()
+  apps = List.filled_by(count + 1, _ => start(edit kernel, 1))
+  reply_down(edit kernel, call_around(edit kernel, apps, count), count)
+}
+
+fn start(edit kernel: Kernel, pool_limit: Size) -> App {
+  process = kernel.spawn("app", pool_limit)
+  App { process, main: kernel.main_thread(process), object: kernel.publish(process, "object") }
+}
+
+// Has each app call the next, round and round, and returns the thread at the top of the chain.
+fn call_around(edit kernel: Kernel, apps: [App], depth: Size) -> ThreadId {
+  var top = apps[0].main
+  for level in 1..=depth {
+    _ = kernel.call(top, apps[level % apps.size].object, 0, small)
+    some((thread, :call(_))) = kernel.next_event() else panic("no call")
+    top = thread
+  }
+
+  top
+}
+
+fn reply_down(edit kernel: Kernel, first: ThreadId, depth: Size) {
+  var top = first
+  for _ in 0..depth {
+    kernel.reply(top, 0, small)
+    some((thread, :reply(_))) = kernel.next_event() else panic("no reply")
+    top = thread
+  }
+
+  expect_quiet(edit kernel)
+}
+
+fn expect_quiet(edit kernel: Kernel) {
+  if kernel.next_event() is not none { panic("there's an event too many") }
+  if not kernel.chain_views().is_empty() { panic("a chain is still open") }
+}
