@@ -108,6 +108,8 @@ pub fn Kernel.main_thread(self, process: ProcessId) -> ThreadId fails Refusal {
 
 // Adds a thread that can make calls, as the main thread does. It isn't part of the pool.
 pub fn Kernel.add_thread(edit self, process: ProcessId) -> ThreadId fails Refusal {
+  claim if fails { identical(self, old self) }
+
   @check_alive(process)
   thread = ThreadId(@threads.size)
   @threads.push(Thread { process, state: :running })
@@ -117,6 +119,8 @@ pub fn Kernel.add_thread(edit self, process: ProcessId) -> ThreadId fails Refusa
 
 // Makes an object that any process can call.
 pub fn Kernel.publish(edit self, owner: ProcessId, name: Str) -> ObjectId fails Refusal {
+  claim if fails { identical(self, old self) }
+
   @check_alive(owner)
   object = ObjectId(@objects.size)
   @objects.push(Object { name, owner })
@@ -126,6 +130,8 @@ pub fn Kernel.publish(edit self, owner: ProcessId, name: Str) -> ObjectId fails 
 
 // Takes a thread's event, if it has one, and lets the thread run.
 pub fn Kernel.receive(edit self, thread: ThreadId) -> Event? fails Refusal {
+  claim if fails { identical(self, old self) }
+
   @check_thread(thread)
   @take_event(thread)
 }

@@ -13,6 +13,16 @@ pub fn Kernel.call(
   code: u32,
   payload: [u8],
 ) -> CallId fails Refusal {
+  claim if fails { identical(self, old self) }
+
+  // A callback is accepted whatever state the pool is in, and goes straight to the waiting thread.
+  claim if (old self).member_for(thread, object) is some(waiting) {
+    succeeds == (old self).is_running_and_alive(thread, object)
+      and identical(@processes, old @processes)
+      and @threads.size == old @threads.size
+      and if succeeds { @has_call_ready(waiting, result, payload) }
+  }
+
   @check_running(thread)
   owner = @live_owner(object)
   waiting = @waiting_member(thread, owner)
@@ -42,6 +52,8 @@ pub fn Kernel.send(
   code: u32,
   payload: [u8],
 ) -> ignorable CallId fails Refusal {
+  claim if fails { identical(self, old self) }
+
   @check_running(thread)
   owner = @live_owner(object)
   if @process(owner).pool.limit == 0 { fail Refusal.no_pool }
@@ -57,6 +69,8 @@ pub fn Kernel.send(
 
 // Answers the call that the thread is running. If its caller has died, the reply is dropped.
 pub fn Kernel.reply(edit self, thread: ThreadId, code: u32, payload: [u8]) fails Refusal {
+  claim if fails { identical(self, old self) }
+
   @check_running(thread)
   chain = @thread(thread).chain else fail Refusal.nothing_to_reply
   caller = @chains[chain].top().caller else fail Refusal.nothing_to_reply
@@ -76,6 +90,8 @@ pub fn Kernel.reply(edit self, thread: ThreadId, code: u32, payload: [u8]) fails
 
 // Ends the one-way call that the thread is running, so that its object's next one can start.
 pub fn Kernel.finish(edit self, thread: ThreadId) fails Refusal {
+  claim if fails { identical(self, old self) }
+
   @check_running(thread)
   chain = @thread(thread).chain else fail Refusal.nothing_to_finish
   if @chains[chain].top().caller is not none { fail Refusal.nothing_to_finish }
@@ -192,4 +208,25 @@ fn Kernel.return_to_pool(edit self, thread: ThreadId) {
     @start_work(thread, work)
     return
   }
+}
+
+// The claims on `call` are written in terms of these definitions, which are never compiled.
+
+// The thread of an object's process that's recorded as being in a caller's chain.
+spec fn Kernel.member_for(self, caller: ThreadId, object: ObjectId) -> ThreadId? {
+  chain = try (try @threads.get(Int(caller))).chain
+  owner = (try @objects.get(Int(object))).owner
+  (try @chains.get(Int(chain))).members.last_where(member => member.process == owner)?.thread
+}
+
+spec fn Kernel.is_running_and_alive(self, caller: ThreadId, object: ObjectId) -> Bool {
+  owner = @objects.get(Int(object))?.owner else return false
+  @threads.get(Int(caller))?.state is some(:running)
+    and @processes.get(Int(owner))?.is_alive == true
+}
+
+spec fn Kernel.has_call_ready(self, thread: ThreadId, id: CallId, payload: [u8]) -> Bool {
+  @threads.get(Int(thread))?.state is some(:ready(:call(request)))
+    and request.id == id
+    and request.payload == payload
 }

@@ -8,6 +8,8 @@ part of callchain
 // The notice goes to the watcher's main thread when that's outside any call, so it needs no pool,
 // and the thread is free to make calls about it.
 pub fn Kernel.watch(edit self, watcher: ProcessId, object: ObjectId) fails Refusal {
+  claim if fails { identical(self, old self) }
+
   @check_alive(watcher)
   @check_object(object)
 
@@ -21,6 +23,8 @@ pub fn Kernel.watch(edit self, watcher: ProcessId, object: ObjectId) fails Refus
 // Ends a process at once, whatever its threads are doing. Each call that's waiting on it, whether
 // running or queued, ends in one `:server_died`.
 pub fn Kernel.kill(edit self, process: ProcessId) fails Refusal {
+  claim if fails { identical(self, old self) }
+
   @check_alive(process)
 
   edit dying = @process(process)
