@@ -60,3 +60,12 @@ test "the description shows callbacks, queues, one-way calls and deaths" {
 
     """
 }
+
+test "the description marks a caller that has died" {
+  var kernel = Kernel.new()
+  menu = start(edit kernel, "menu", 0)
+  tuner = start(edit kernel, "tuner", 1)
+  _ = call_into(edit kernel, menu.main, tuner)
+  kernel.kill(menu.process)
+  expect kernel.describe_chains() == "menu/0 (dead)\n  -> #0 tuner.control, on tuner/2\n"
+}
