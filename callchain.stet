@@ -136,8 +136,8 @@ pub fn Kernel.receive(edit self, thread: ThreadId) -> Event? fails Refusal {
   @take_event(thread)
 }
 
-// Takes an event for whichever thread was woken first, or returns none if no thread has one. This
-// is also how a program meets the threads that a pool has added.
+// Takes an event for one of the threads that have one, which take turns, or returns none if there
+// are no events. This is also how a program meets the threads that a pool has added.
 pub fn Kernel.next_event(edit self) -> (ThreadId, Event)? {
   while @wakeups.pop_front() is some(thread) {
     @thread(thread).is_in_wakeups = false
