@@ -1,7 +1,7 @@
 # Notes
 
 ## Open questions
-- **When does a caller hear that a server in the middle of a chain has died?** Say that the menu calls the tuner, which calls the player, and the tuner dies. Here the menu gets its error at once, so a stuck player can't hold it up. The player's call then goes on as a chain of its own, and if it calls the menu, that's an ordinary call and not a callback. The error is only held while a thread that it would free is busy with a callback further up. The other choice is to hold the error until the player replies.
+- **When does a caller hear that a server in the middle of a chain has died?** Say that the menu calls the tuner, which calls the player, and the tuner dies. Here the menu gets its error at once, so a stuck player can't hold it up. The player's call then goes on as a chain of its own, and if it calls the menu, that's an ordinary call and not a callback. The error is only held while the caller, or a thread that waits behind it in the chain, is running a callback further up. The other choice is to hold the error until the player replies.
 - **Should queues have a limit?** The spec bounds only the pool, so queued calls and their payloads are limited only by memory. A sender that outruns an object for long enough will use it up.
 
 ## Rules that must always hold
