@@ -1,4 +1,4 @@
-import callchain { Kernel, Reply, Request }
+import callchain { Kernel, ObjectId, ProcessId, Reply, Request, ThreadId }
 import ./helpers { call_into, empty_reply, receiver_of, start }
 
 test "a call and its reply arrive as they were sent" (code: u32, asked: [u8], answered: [u8]) {
@@ -72,8 +72,25 @@ test "an id that the kernel didn't give out is refused" {
   var kernel = Kernel.new()
   menu = start(edit kernel, "menu", 1)
   number = each(-1, 1, Int.max_value())
-  expect kernel.call(menu.main, callchain.ObjectId(number), 0, "") fails :unknown_id
-  expect kernel.call(callchain.ThreadId(number), menu.object, 0, "") fails :unknown_id
-  expect kernel.receive(callchain.ThreadId(number)) fails :unknown_id
-  expect kernel.publish(callchain.ProcessId(number), "") fails :unknown_id
+
+  object = ObjectId(number)
+  expect kernel.call(menu.main, object, 0, "") fails :unknown_id
+  expect kernel.send(menu.main, object, 0, "") fails :unknown_id
+  expect kernel.watch(menu.process, object) fails :unknown_id
+
+  thread = ThreadId(number)
+  expect kernel.call(thread, menu.object, 0, "") fails :unknown_id
+  expect kernel.send(thread, menu.object, 0, "") fails :unknown_id
+  expect kernel.reply(thread, 0, "") fails :unknown_id
+  expect kernel.finish(thread) fails :unknown_id
+  expect kernel.receive(thread) fails :unknown_id
+  expect kernel.process_of(thread) fails :unknown_id
+
+  process = ProcessId(number)
+  expect kernel.main_thread(process) fails :unknown_id
+  expect kernel.add_thread(process) fails :unknown_id
+  expect kernel.publish(process, "") fails :unknown_id
+  expect kernel.watch(process, menu.object) fails :unknown_id
+  expect kernel.kill(process) fails :unknown_id
+  expect kernel.pool_view(process) fails :unknown_id
 }
