@@ -43,7 +43,11 @@ Refusal is Shown {
   fn text(self) -> Text { @message }
 }
 
-pub unique type Kernel {
+pub unique type Kernel { core: Core = Core {} }
+
+// A type's claims have to hold whenever it's passed to a function, so the helpers that each do part
+// of an operation are methods of this record instead.
+type Core {
   processes: List<Process> = [],
   threads: List<Thread> = [],
   objects: List<Object> = [],
@@ -55,7 +59,7 @@ pub unique type Kernel {
   next_call: CallId = 0,
 }
 
-type ChainId = index of Kernel.chains
+type ChainId = index of Core.chains
 
 // A dead process keeps its record, as do its threads and objects, so that their ids stay refused.
 type Process {
@@ -94,26 +98,26 @@ pub fn Kernel.new() -> Kernel { Kernel {} }
 // Starts a process, with a main thread and an empty pool that may grow to `pool_limit` threads.
 // With a limit of 0, its objects can only be reached by callbacks.
 pub fn Kernel.spawn(edit self, name: Str, pool_limit: Size) -> ProcessId {
-  process = ProcessId(@processes.size)
-  main_thread = ThreadId(@threads.size)
-  @threads.push(Thread { process, state: :running })
-  @processes.push(Process { name, main_thread, pool: Pool.new(pool_limit) })
+  process = ProcessId(@core.processes.size)
+  main_thread = ThreadId(@core.threads.size)
+  @core.threads.push(Thread { process, state: :running })
+  @core.processes.push(Process { name, main_thread, pool: Pool.new(pool_limit) })
   process
 }
 
 pub fn Kernel.main_thread(self, process: ProcessId) -> ThreadId fails Refusal {
-  @check_process(process)
-  @process(process).main_thread
+  @core.check_process(process)
+  @core.process(process).main_thread
 }
 
 // Adds a thread that can make calls, as the main thread does. It isn't part of the pool.
 pub fn Kernel.add_thread(edit self, process: ProcessId) -> ThreadId fails Refusal {
   claim if fails { identical(self, old self) }
 
-  @check_alive(process)
-  thread = ThreadId(@threads.size)
-  @threads.push(Thread { process, state: :running })
-  @process(process).added_threads.push(thread)
+  @core.check_alive(process)
+  thread = ThreadId(@core.threads.size)
+  @core.threads.push(Thread { process, state: :running })
+  @core.process(process).added_threads.push(thread)
   thread
 }
 
@@ -121,10 +125,10 @@ pub fn Kernel.add_thread(edit self, process: ProcessId) -> ThreadId fails Refusa
 pub fn Kernel.publish(edit self, owner: ProcessId, name: Str) -> ObjectId fails Refusal {
   claim if fails { identical(self, old self) }
 
-  @check_alive(owner)
-  object = ObjectId(@objects.size)
-  @objects.push(Object { name, owner })
-  @process(owner).objects.push(object)
+  @core.check_alive(owner)
+  object = ObjectId(@core.objects.size)
+  @core.objects.push(Object { name, owner })
+  @core.process(owner).objects.push(object)
   object
 }
 
@@ -132,22 +136,22 @@ pub fn Kernel.publish(edit self, owner: ProcessId, name: Str) -> ObjectId fails 
 pub fn Kernel.receive(edit self, thread: ThreadId) -> Event? fails Refusal {
   claim if fails { identical(self, old self) }
 
-  @check_thread(thread)
-  @take_event(thread)
+  @core.check_thread(thread)
+  @core.take_event(thread)
 }
 
 // Takes an event for one of the threads that have one, which take turns, or returns none if there
 // are no events. This is also how a program meets the threads that a pool has added.
 pub fn Kernel.next_event(edit self) -> (ThreadId, Event)? {
-  while @wakeups.pop_front() is some(thread) {
-    @thread(thread).is_in_wakeups = false
-    if @take_event(thread) is some(event) { return (thread, event) }
+  while @core.wakeups.pop_front() is some(thread) {
+    @core.thread(thread).is_in_wakeups = false
+    if @core.take_event(thread) is some(event) { return (thread, event) }
   }
 
   none
 }
 
-fn Kernel.take_event(edit self, id: ThreadId) -> Event? {
+fn Core.take_event(edit self, id: ThreadId) -> Event? {
   edit thread = @thread(id)
   event = if thread.state is :ready(_) {
     :ready(event) = replace(edit thread.state, :running) else panic("the thread was just ready")
@@ -160,38 +164,38 @@ fn Kernel.take_event(edit self, id: ThreadId) -> Event? {
   event
 }
 
-fn Kernel.deliver(edit self, thread: ThreadId, take event: Event) {
+fn Core.deliver(edit self, thread: ThreadId, take event: Event) {
   @thread(thread).state = :ready(event)
   @wake(thread)
 }
 
-fn Kernel.wake(edit self, thread: ThreadId) {
+fn Core.wake(edit self, thread: ThreadId) {
   if not replace(edit @thread(thread).is_in_wakeups, true) { @wakeups.push_back(thread) }
 }
 
-fn Kernel.check_process(self, id: ProcessId) {
+fn Core.check_process(self, id: ProcessId) {
   if not 0 <= Int(id) < @processes.size { fail Refusal.unknown_id }
 }
 
-fn Kernel.check_thread(self, id: ThreadId) {
+fn Core.check_thread(self, id: ThreadId) {
   if not 0 <= Int(id) < @threads.size { fail Refusal.unknown_id }
 }
 
-fn Kernel.check_object(self, id: ObjectId) {
+fn Core.check_object(self, id: ObjectId) {
   if not 0 <= Int(id) < @objects.size { fail Refusal.unknown_id }
 }
 
-fn Kernel.check_alive(self, id: ProcessId) {
+fn Core.check_alive(self, id: ProcessId) {
   @check_process(id)
   if not @process(id).is_alive { fail Refusal.dead_process }
 }
 
-fn Kernel.check_running(self, id: ThreadId) {
+fn Core.check_running(self, id: ThreadId) {
   @check_thread(id)
   if @thread(id).state is not :running { fail Refusal.not_running }
 }
 
 // These three take an id that has been checked, or that the kernel stored itself.
-fn Kernel.process(self, id: ProcessId) -> edit Process { @processes[Int(id)] }
-fn Kernel.thread(self, id: ThreadId) -> edit Thread { @threads[Int(id)] }
-fn Kernel.object(self, id: ObjectId) -> edit Object { @objects[Int(id)] }
+fn Core.process(self, id: ProcessId) -> edit Process { @processes[Int(id)] }
+fn Core.thread(self, id: ThreadId) -> edit Thread { @threads[Int(id)] }
+fn Core.object(self, id: ObjectId) -> edit Object { @objects[Int(id)] }

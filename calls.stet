@@ -16,28 +16,28 @@ pub fn Kernel.call(
   claim if fails { identical(self, old self) }
 
   // A callback is accepted whatever state the pool is in, and goes straight to the waiting thread.
-  claim if (old self).member_for(thread, object) is some(waiting) {
-    succeeds == (old self).is_running_and_alive(thread, object)
-      and identical(@processes, old @processes)
-      and @threads.size == old @threads.size
-      and if succeeds { @has_call_ready(waiting, result, payload) }
+  claim if (old @core).member_for(thread, object) is some(waiting) {
+    succeeds == (old @core).is_running_and_alive(thread, object)
+      and identical(@core.processes, old @core.processes)
+      and @core.threads.size == old @core.threads.size
+      and if succeeds { @core.has_call_ready(waiting, result, payload) }
   }
 
-  @check_running(thread)
-  owner = @live_owner(object)
-  waiting = @waiting_member(thread, owner)
-  if waiting is none and @process(owner).pool.limit == 0 { fail Refusal.no_pool }
+  @core.check_running(thread)
+  owner = @core.live_owner(object)
+  waiting = @core.waiting_member(thread, owner)
+  if waiting is none and @core.process(owner).pool.limit == 0 { fail Refusal.no_pool }
 
-  request = @new_request(thread, object, code, payload)
+  request = @core.new_request(thread, object, code, payload)
   id = request.id
-  chain = @thread(thread).chain else @start_chain_from(thread, id)
-  @thread(thread).state = :waiting
+  chain = @core.thread(thread).chain else @core.start_chain_from(thread, id)
+  @core.thread(thread).state = :waiting
   if waiting is some(member) {
-    @chains[chain].push(OpenCall { id, object, caller: thread, server: :called_back(member) })
-    @deliver(member.thread, :call(request))
+    @core.chains[chain].push(OpenCall { id, object, caller: thread, server: :called_back(member) })
+    @core.deliver(member.thread, :call(request))
   } else {
-    @chains[chain].push(OpenCall { id, object, caller: thread, server: :queued })
-    @submit(owner, Work { caller: thread, request })
+    @core.chains[chain].push(OpenCall { id, object, caller: thread, server: :queued })
+    @core.submit(owner, Work { caller: thread, request })
   }
 
   id
@@ -54,14 +54,14 @@ pub fn Kernel.send(
 ) -> ignorable CallId fails Refusal {
   claim if fails { identical(self, old self) }
 
-  @check_running(thread)
-  owner = @live_owner(object)
-  if @process(owner).pool.limit == 0 { fail Refusal.no_pool }
+  @core.check_running(thread)
+  owner = @core.live_owner(object)
+  if @core.process(owner).pool.limit == 0 { fail Refusal.no_pool }
 
-  request = @new_request(thread, object, code, payload)
+  request = @core.new_request(thread, object, code, payload)
   id = request.id
-  if @object(object).one_way.admit(Work { caller: none, request }) is some(work) {
-    @submit(owner, work)
+  if @core.object(object).one_way.admit(Work { caller: none, request }) is some(work) {
+    @core.submit(owner, work)
   }
 
   id
@@ -71,20 +71,20 @@ pub fn Kernel.send(
 pub fn Kernel.reply(edit self, thread: ThreadId, code: u32, payload: [u8]) fails Refusal {
   claim if fails { identical(self, old self) }
 
-  @check_running(thread)
-  chain = @thread(thread).chain else fail Refusal.nothing_to_reply
-  caller = @chains[chain].top().caller else fail Refusal.nothing_to_reply
+  @core.check_running(thread)
+  chain = @core.thread(thread).chain else fail Refusal.nothing_to_reply
+  caller = @core.chains[chain].top().caller else fail Refusal.nothing_to_reply
 
-  call = @pop_call(chain)
-  @thread(thread).state = :waiting
-  if not @is_dead(caller) {
-    @deliver(caller, :reply(Reply { call: call.id, code, payload }))
+  call = @core.pop_call(chain)
+  @core.thread(thread).state = :waiting
+  if not @core.is_dead(caller) {
+    @core.deliver(caller, :reply(Reply { call: call.id, code, payload }))
   }
 
   if call.server is :called_back(member) {
-    @unwind(chain, member.joined)  // This callback may have been holding an error back.
+    @core.unwind(chain, member.joined)  // This callback may have been holding an error back.
   } else {
-    @return_to_pool(thread)
+    @core.return_to_pool(thread)
   }
 }
 
@@ -92,19 +92,21 @@ pub fn Kernel.reply(edit self, thread: ThreadId, code: u32, payload: [u8]) fails
 pub fn Kernel.finish(edit self, thread: ThreadId) fails Refusal {
   claim if fails { identical(self, old self) }
 
-  @check_running(thread)
-  chain = @thread(thread).chain else fail Refusal.nothing_to_finish
-  if @chains[chain].top().caller is not none { fail Refusal.nothing_to_finish }
+  @core.check_running(thread)
+  chain = @core.thread(thread).chain else fail Refusal.nothing_to_finish
+  if @core.chains[chain].top().caller is not none { fail Refusal.nothing_to_finish }
 
-  object = @pop_call(chain).object
+  object = @core.pop_call(chain).object
 
   // The thread goes back first, so that the next call can use it instead of growing the pool. That
   // call queues behind any other work, so a flood for one object can't starve the rest.
-  @return_to_pool(thread)
-  if @object(object).one_way.pass_turn() is some(work) { @submit(@object(object).owner, work) }
+  @core.return_to_pool(thread)
+  if @core.object(object).one_way.pass_turn() is some(work) {
+    @core.submit(@core.object(object).owner, work)
+  }
 }
 
-fn Kernel.live_owner(self, object: ObjectId) -> ProcessId {
+fn Core.live_owner(self, object: ObjectId) -> ProcessId {
   @check_object(object)
   owner = @object(object).owner
   @check_alive(owner)
@@ -112,17 +114,17 @@ fn Kernel.live_owner(self, object: ObjectId) -> ProcessId {
 }
 
 // Returns the thread of a process that will be waiting in the caller's chain once it has called.
-fn Kernel.waiting_member(self, caller: ThreadId, process: ProcessId) -> Member? {
+fn Core.waiting_member(self, caller: ThreadId, process: ProcessId) -> Member? {
   if @thread(caller).chain is some(chain) { return @chains[chain].member_in(process) }
   if @thread(caller).process == process { @as_member(caller, @next_call) } else { none }
 }
 
-fn Kernel.as_member(self, thread: ThreadId, joined: CallId) -> Member {
+fn Core.as_member(self, thread: ThreadId, joined: CallId) -> Member {
   Member { process: @thread(thread).process, thread, joined }
 }
 
 // This is a request's one copy of its payload. From here to the receiver, it's only moved.
-fn Kernel.new_request(
+fn Core.new_request(
   edit self,
   thread: ThreadId,
   object: ObjectId,
@@ -134,17 +136,17 @@ fn Kernel.new_request(
   Request { id, sender: @thread(thread).process, object, code, payload }
 }
 
-fn Kernel.chain_of(self, caller: ThreadId) -> ChainId {
+fn Core.chain_of(self, caller: ThreadId) -> ChainId {
   @thread(caller).chain else panic("a waiting caller is in a chain")
 }
 
-fn Kernel.new_chain(edit self) -> ChainId {
+fn Core.new_chain(edit self) -> ChainId {
   if @empty_chains.pop() is some(chain) { return chain }
   @chains.push(Chain.new())
   ChainId.at(@chains, @chains.size - 1)
 }
 
-fn Kernel.start_chain_from(edit self, caller: ThreadId, first_call: CallId) -> ChainId {
+fn Core.start_chain_from(edit self, caller: ThreadId, first_call: CallId) -> ChainId {
   chain = @new_chain()
   @chains[chain].add_first_caller(@as_member(caller, first_call))
   @thread(caller).chain = chain
@@ -152,7 +154,7 @@ fn Kernel.start_chain_from(edit self, caller: ThreadId, first_call: CallId) -> C
 }
 
 // Removes a chain's top call, and ends the chain if that was its last.
-fn Kernel.pop_call(edit self, chain: ChainId) -> OpenCall {
+fn Core.pop_call(edit self, chain: ChainId) -> OpenCall {
   call = @chains[chain].pop()
   if @chains[chain].calls.is_empty() {
     @empty_chains.push(chain)
@@ -163,7 +165,7 @@ fn Kernel.pop_call(edit self, chain: ChainId) -> OpenCall {
 }
 
 // Starts work on one of a process's pool threads, or queues it if none can be had.
-fn Kernel.submit(edit self, process: ProcessId, take work: Work) {
+fn Core.submit(edit self, process: ProcessId, take work: Work) {
   unused = ThreadId(@threads.size)
   thread = @process(process).pool.reserve_thread(unused) else {
     @process(process).pool.enqueue(work)
@@ -174,7 +176,7 @@ fn Kernel.submit(edit self, process: ProcessId, take work: Work) {
   @start_work(thread, work)
 }
 
-fn Kernel.start_work(edit self, thread: ThreadId, take work: Work) {
+fn Core.start_work(edit self, thread: ThreadId, take work: Work) {
   Work { caller, request } = take work
   chain = match caller {
     some(waiting) => @chain_of(waiting)
@@ -187,7 +189,7 @@ fn Kernel.start_work(edit self, thread: ThreadId, take work: Work) {
 }
 
 // A one-way call isn't part of its sender's chain, since the sender doesn't wait for it.
-fn Kernel.start_one_way_chain(edit self, request: Request) -> ChainId {
+fn Core.start_one_way_chain(edit self, request: Request) -> ChainId {
   chain = @new_chain()
   @chains[chain].push(OpenCall {
     id: request.id,
@@ -199,7 +201,7 @@ fn Kernel.start_one_way_chain(edit self, request: Request) -> ChainId {
   chain
 }
 
-fn Kernel.return_to_pool(edit self, thread: ThreadId) {
+fn Core.return_to_pool(edit self, thread: ThreadId) {
   @thread(thread).chain = none
   @thread(thread).state = :idle
   process = @thread(thread).process
@@ -213,19 +215,19 @@ fn Kernel.return_to_pool(edit self, thread: ThreadId) {
 // The claims on `call` are written in terms of these definitions, which are never compiled.
 
 // The thread of an object's process that's recorded as being in a caller's chain.
-spec fn Kernel.member_for(self, caller: ThreadId, object: ObjectId) -> ThreadId? {
+spec fn Core.member_for(self, caller: ThreadId, object: ObjectId) -> ThreadId? {
   chain = try (try @threads.get(Int(caller))).chain
   owner = (try @objects.get(Int(object))).owner
   (try @chains.get(Int(chain))).members.last_where(member => member.process == owner)?.thread
 }
 
-spec fn Kernel.is_running_and_alive(self, caller: ThreadId, object: ObjectId) -> Bool {
+spec fn Core.is_running_and_alive(self, caller: ThreadId, object: ObjectId) -> Bool {
   owner = @objects.get(Int(object))?.owner else return false
   @threads.get(Int(caller))?.state is some(:running)
     and @processes.get(Int(owner))?.is_alive == true
 }
 
-spec fn Kernel.has_call_ready(self, thread: ThreadId, id: CallId, payload: [u8]) -> Bool {
+spec fn Core.has_call_ready(self, thread: ThreadId, id: CallId, payload: [u8]) -> Bool {
   @threads.get(Int(thread))?.state is some(:ready(:call(request)))
     and request.id == id
     and request.payload == payload

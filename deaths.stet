@@ -10,13 +10,13 @@ part of callchain
 pub fn Kernel.watch(edit self, watcher: ProcessId, object: ObjectId) fails Refusal {
   claim if fails { identical(self, old self) }
 
-  @check_alive(watcher)
-  @check_object(object)
+  @core.check_alive(watcher)
+  @core.check_object(object)
 
-  if @process(@object(object).owner).is_alive {
-    @object(object).watchers.add(watcher)
+  if @core.process(@core.object(object).owner).is_alive {
+    @core.object(object).watchers.add(watcher)
   } else {
-    @notify(watcher, object)
+    @core.notify(watcher, object)
   }
 }
 
@@ -25,21 +25,21 @@ pub fn Kernel.watch(edit self, watcher: ProcessId, object: ObjectId) fails Refus
 pub fn Kernel.kill(edit self, process: ProcessId) fails Refusal {
   claim if fails { identical(self, old self) }
 
-  @check_alive(process)
+  @core.check_alive(process)
 
-  edit dying = @process(process)
+  edit dying = @core.process(process)
   dying.is_alive = false
   dying.death_notices = Deque()
   pool = replace(edit dying.pool, Pool.new(0))
   objects = dying.objects.take()
   threads = [dying.main_thread] + dying.added_threads.take() + pool.threads
 
-  for thread in threads { @kill_thread(thread) }
-  for work in pool.backlog { @fail_queued(work) }
-  for object in objects { @kill_object(object) }
+  for thread in threads { @core.kill_thread(thread) }
+  for work in pool.backlog { @core.fail_queued(work) }
+  for object in objects { @core.kill_object(object) }
 }
 
-fn Kernel.kill_thread(edit self, thread: ThreadId) {
+fn Core.kill_thread(edit self, thread: ThreadId) {
   @thread(thread).state = :dead
   chain = @thread(thread).chain.take() else return
   @chains[chain].lose_member(thread)
@@ -50,7 +50,7 @@ fn Kernel.kill_thread(edit self, thread: ThreadId) {
   @unwind(chain)
 }
 
-fn Kernel.fail_queued(edit self, work: Work) {
+fn Core.fail_queued(edit self, work: Work) {
   caller = work.caller else return
   if @is_dead(caller) { return }
   chain = @chain_of(caller)
@@ -58,35 +58,35 @@ fn Kernel.fail_queued(edit self, work: Work) {
   @unwind(chain)
 }
 
-fn Kernel.kill_object(edit self, object: ObjectId) {
+fn Core.kill_object(edit self, object: ObjectId) {
   @object(object).one_way = OneWayQueue.new()
   for watcher in replace(edit @object(object).watchers, Set()) {
     if @process(watcher).is_alive { @notify(watcher, object) }
   }
 }
 
-fn Kernel.notify(edit self, watcher: ProcessId, object: ObjectId) {
+fn Core.notify(edit self, watcher: ProcessId, object: ObjectId) {
   @process(watcher).death_notices.push_back(object)
   main_thread = @process(watcher).main_thread
   if @has_notice(main_thread) { @wake(main_thread) }
 }
 
 // Whether a thread can take a death notice now.
-fn Kernel.has_notice(self, id: ThreadId) -> Bool {
+fn Core.has_notice(self, id: ThreadId) -> Bool {
   thread = @thread(id)
   if thread.chain is not none { return false }
   process = @process(thread.process)
   id == process.main_thread and not process.death_notices.is_empty()
 }
 
-fn Kernel.take_notice(edit self, thread: ThreadId) -> ObjectId? {
+fn Core.take_notice(edit self, thread: ThreadId) -> ObjectId? {
   if not @has_notice(thread) { return none }
   process = @thread(thread).process
   @process(process).death_notices.pop_front()
 }
 
 // Gives every error that's due in a chain, for the calls from `since` on.
-fn Kernel.unwind(edit self, chain: ChainId, since: CallId = 0) {
+fn Core.unwind(edit self, chain: ChainId, since: CallId = 0) {
   while @chains[chain].next_to_fail(since) is some(at) {
     if at < @chains[chain].calls.size - 1 { @cut_chain(chain, at) }
     call = @pop_call(chain)
@@ -97,15 +97,13 @@ fn Kernel.unwind(edit self, chain: ChainId, since: CallId = 0) {
 }
 
 // Lets the calls that a dead server started carry on as a chain of their own.
-fn Kernel.cut_chain(edit self, chain: ChainId, at: Size) {
+fn Core.cut_chain(edit self, chain: ChainId, at: Size) {
   orphans = @chains[chain].cut_above(at)
   new_chain = @new_chain()
   for member in orphans.members { @thread(member.thread).chain = new_chain }
   @chains[new_chain] = orphans
 }
 
-fn Kernel.is_dead(self, thread: ThreadId) -> Bool { @thread(thread).state is :dead }
+fn Core.is_dead(self, thread: ThreadId) -> Bool { @thread(thread).state is :dead }
 
-fn Kernel.is_withdrawn(self, work: Work) -> Bool {
-  work.caller is some(caller) and @is_dead(caller)
-}
+fn Core.is_withdrawn(self, work: Work) -> Bool { work.caller is some(caller) and @is_dead(caller) }

@@ -23,7 +23,7 @@ pub data PoolView { limit: Size, threads: Size, idle: Size, queued: Size, held: 
 // call has no chain until it's given to a thread.
 pub fn Kernel.chain_views(self) -> List<List<CallView>> {
   var views = List<List<CallView>>()
-  for chain in @chains {
+  for chain in @core.chains {
     if not chain.calls.is_empty() { views.push(chain.calls.map(call_view)) }
   }
 
@@ -32,30 +32,32 @@ pub fn Kernel.chain_views(self) -> List<List<CallView>> {
 }
 
 pub fn Kernel.pool_view(self, process: ProcessId) -> PoolView fails Refusal {
-  @check_alive(process)
-  pool = @process(process).pool
+  @core.check_alive(process)
+  pool = @core.process(process).pool
   PoolView {
     limit: pool.limit,
     threads: pool.threads.size,
     idle: pool.idle.size,
-    queued: pool.backlog.count(work => not @is_withdrawn(work)),
-    held: @process(process).objects.sum(object => @object(object).one_way.held.size),
+    queued: pool.backlog.count(work => not @core.is_withdrawn(work)),
+    held: @core.process(process).objects.sum(object => @core.object(object).one_way.held.size),
   }
 }
 
 pub fn Kernel.process_of(self, thread: ThreadId) -> ProcessId fails Refusal {
-  @check_thread(thread)
-  @thread(thread).process
+  @core.check_thread(thread)
+  @core.thread(thread).process
 }
 
 // Describes every chain for a person, with a line for its first caller and one for each call.
 pub fn Kernel.describe_chains(self) -> Text {
   var text = ""
   for calls in @chain_views() {
-    first_caller = calls[0].caller.map(caller => @thread_label(caller)) else "one-way"
+    first_caller = calls[0].caller.map(caller => @core.thread_label(caller)) else "one-way"
     text.add("{first_caller}\n")
     for call in calls {
-      text.add("  -> #{call.id} {@object_label(call.object)}, {@server_label(call.server)}\n")
+      text.add(
+        "  -> #{call.id} {@core.object_label(call.object)}, {@core.server_label(call.server)}\n"
+      )
     }
   }
 
@@ -73,17 +75,17 @@ fn call_view(call: OpenCall) -> CallView {
   CallView { id: call.id, object: call.object, caller: call.caller, server }
 }
 
-fn Kernel.thread_label(self, thread: ThreadId) -> Text {
+fn Core.thread_label(self, thread: ThreadId) -> Text {
   label = "{@process(@thread(thread).process).name}/{thread}"
   if @is_dead(thread) { "{label} (dead)" } else { label }
 }
 
-fn Kernel.object_label(self, id: ObjectId) -> Text {
+fn Core.object_label(self, id: ObjectId) -> Text {
   object = @object(id)
   "{@process(object.owner).name}.{object.name}"
 }
 
-fn Kernel.server_label(self, server: ServerView) -> Text {
+fn Core.server_label(self, server: ServerView) -> Text {
   match server {
     :queued => "queued"
     :pool_thread(thread) => "on {@thread_label(thread)}"
