@@ -6,6 +6,7 @@
 pub module
 
 part calls, deaths, views
+part rules/consistency, rules/helpers
 
 import ./chain { Chain, Member, OpenCall }
 import ./one_way { OneWayQueue }
@@ -44,6 +45,7 @@ Refusal is Shown {
 }
 
 pub unique type Kernel { core: Core = Core {} }
+  claim @core.is_consistent()
 
 // A type's claims have to hold whenever it's passed to a function, so the helpers that each do part
 // of an operation are methods of this record instead.
@@ -144,6 +146,8 @@ pub fn Kernel.receive(edit self, thread: ThreadId) -> Event? fails Refusal {
 // are no events. This is also how a program meets the threads that a pool has added.
 pub fn Kernel.next_event(edit self) -> (ThreadId, Event)? {
   while @core.wakeups.pop_front() is some(thread) {
+    invariant @core.is_consistent()
+
     @core.thread(thread).is_in_wakeups = false
     if @core.take_event(thread) is some(event) { return (thread, event) }
   }
@@ -152,6 +156,9 @@ pub fn Kernel.next_event(edit self) -> (ThreadId, Event)? {
 }
 
 fn Core.take_event(edit self, id: ThreadId) -> Event? {
+  proved require @is_consistent()
+  claim @is_consistent()
+
   edit thread = @thread(id)
   event = if thread.state is :ready(_) {
     :ready(event) = replace(edit thread.state, :running) else panic("the thread was just ready")

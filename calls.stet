@@ -23,6 +23,17 @@ pub fn Kernel.call(
       and if succeeds { @core.has_call_ready(waiting, result, payload) }
   }
 
+  // That goes for the caller and for each thread that's waiting for it, whatever the chain records.
+  claim every target: ThreadId {
+    if (old @core).can_call_back(thread, object, target) {
+      succeeds
+        and @core.has_call_ready(target, result, payload)
+        and (target == thread or (old @core).threads[Int(target)].state is :waiting)
+        and identical(@core.processes, old @core.processes)
+        and @core.threads.size == old @core.threads.size
+    }
+  }
+
   @core.check_running(thread)
   owner = @core.live_owner(object)
   waiting = @core.waiting_member(thread, owner)
@@ -30,13 +41,10 @@ pub fn Kernel.call(
 
   request = @core.new_request(thread, object, code, payload)
   id = request.id
-  chain = @core.thread(thread).chain else @core.start_chain_from(thread, id)
-  @core.thread(thread).state = :waiting
   if waiting is some(member) {
-    @core.chains[chain].push(OpenCall { id, object, caller: thread, server: :called_back(member) })
-    @core.deliver(member.thread, :call(request))
+    @core.call_back(thread, member, request)
   } else {
-    @core.chains[chain].push(OpenCall { id, object, caller: thread, server: :queued })
+    @core.queue_call(thread, id, object)
     @core.submit(owner, Work { caller: thread, request })
   }
 
@@ -73,14 +81,13 @@ pub fn Kernel.reply(edit self, thread: ThreadId, code: u32, payload: [u8]) fails
 
   @core.check_running(thread)
   chain = @core.thread(thread).chain else fail Refusal.nothing_to_reply
-  caller = @core.chains[chain].top().caller else fail Refusal.nothing_to_reply
+  call = @core.chains[chain].top()
+  caller = call.caller else fail Refusal.nothing_to_reply
 
-  call = @core.pop_call(chain)
-  @core.thread(thread).state = :waiting
-  if not @core.is_dead(caller) {
-    @core.deliver(caller, :reply(Reply { call: call.id, code, payload }))
-  }
-
+  @core.end_call(
+    chain,
+    if @core.is_dead(caller) { none } else { Event.reply(Reply { call: call.id, code, payload }) },
+  )
   if call.server is :called_back(member) {
     @core.unwind(chain, member.joined)  // This callback may have been holding an error back.
   } else {
@@ -94,9 +101,10 @@ pub fn Kernel.finish(edit self, thread: ThreadId) fails Refusal {
 
   @core.check_running(thread)
   chain = @core.thread(thread).chain else fail Refusal.nothing_to_finish
-  if @core.chains[chain].top().caller is not none { fail Refusal.nothing_to_finish }
+  OpenCall { caller, object, .. } = @core.chains[chain].top()
+  if caller is not none { fail Refusal.nothing_to_finish }
 
-  object = @core.pop_call(chain).object
+  @core.end_call(chain, none)
 
   // The thread goes back first, so that the next call can use it instead of growing the pool. That
   // call queues behind any other work, so a flood for one object can't starve the rest.
@@ -146,26 +154,73 @@ fn Core.new_chain(edit self) -> ChainId {
   ChainId.at(@chains, @chains.size - 1)
 }
 
-fn Core.start_chain_from(edit self, caller: ThreadId, first_call: CallId) -> ChainId {
-  chain = @new_chain()
-  @chains[chain].add_first_caller(@as_member(caller, first_call))
-  @thread(caller).chain = chain
-  chain
+fn Core.call_back(edit self, caller: ThreadId, member: Member, take request: Request) {
+  proved require @is_consistent() and @can_open(caller, request.id)
+  proved require @is_member_for(member, caller, request)
+  claim @is_consistent()
+
+  @open_call(caller, OpenCall {
+    id: request.id,
+    object: request.object,
+    caller,
+    server: :called_back(member),
+  })
+
+  @deliver(member.thread, :call(request))
 }
 
-// Removes a chain's top call, and ends the chain if that was its last.
-fn Core.pop_call(edit self, chain: ChainId) -> OpenCall {
+fn Core.queue_call(edit self, caller: ThreadId, id: CallId, object: ObjectId) {
+  proved require @is_consistent() and @can_open(caller, id) and @has_no_member_for(caller, object)
+  claim @is_consistent()
+  claim queued_call(caller, @threads, @chains) == OpenCall { id, object, caller, server: :queued }
+
+  @open_call(caller, OpenCall { id, object, caller, server: :queued })
+}
+
+// Adds a call to its caller's chain, or starts one, and has the caller wait.
+inline fn Core.open_call(edit self, caller: ThreadId, call: OpenCall) {
+  if @thread(caller).chain is some(chain) {
+    @chains[chain].push(call)
+  } else {
+    chain = @new_chain()
+    @chains[chain].start(@as_member(caller, call.id), call)
+    @thread(caller).chain = chain
+  }
+
+  @thread(caller).state = :waiting
+}
+
+// Takes a chain's top call from its thread, and ends the chain if that was its last. There's an
+// answer unless nobody is waiting for one.
+fn Core.end_call(edit self, chain: ChainId, take answer: Event?) {
+  proved require @is_consistent() and @can_end_call(chain, answer)
+  claim @is_consistent()
+  claim keeps_threads(old self, self) and keeps_queued_calls(old self, self, none)
+  claim if (old self).top_call(chain)?.server is some(:pooled(member)) { @is_spare(member.thread) }
+
   call = @chains[chain].pop()
+  match call.server {
+    :pooled(member) => {
+      @thread(member.thread).chain = none
+      @thread(member.thread).state = :idle
+    }
+    :called_back(member) => @thread(member.thread).state = :waiting
+    :queued | :dead => {}
+  }
+
   if @chains[chain].calls.is_empty() {
     @empty_chains.push(chain)
     if call.caller is some(caller) { @thread(caller).chain = none }
   }
 
-  call
+  if take answer is some(event) and call.caller is some(caller) { @deliver(caller, event) }
 }
 
 // Starts work on one of a process's pool threads, or queues it if none can be had.
 fn Core.submit(edit self, process: ProcessId, take work: Work) {
+  proved require @is_consistent() and @can_start(work, process)
+  claim @is_consistent()
+
   unused = ThreadId(@threads.size)
   thread = @process(process).pool.reserve_thread(unused) else {
     @process(process).pool.enqueue(work)
@@ -177,6 +232,10 @@ fn Core.submit(edit self, process: ProcessId, take work: Work) {
 }
 
 fn Core.start_work(edit self, thread: ThreadId, take work: Work) {
+  proved require @is_consistent() and @is_spare(thread)
+  proved require @can_start(work, @threads[Int(thread)].process)
+  claim @is_consistent()
+
   Work { caller, request } = take work
   chain = match caller {
     some(waiting) => @chain_of(waiting)
@@ -189,7 +248,7 @@ fn Core.start_work(edit self, thread: ThreadId, take work: Work) {
 }
 
 // A one-way call isn't part of its sender's chain, since the sender doesn't wait for it.
-fn Core.start_one_way_chain(edit self, request: Request) -> ChainId {
+inline fn Core.start_one_way_chain(edit self, request: Request) -> ChainId {
   chain = @new_chain()
   @chains[chain].push(OpenCall {
     id: request.id,
@@ -202,10 +261,13 @@ fn Core.start_one_way_chain(edit self, request: Request) -> ChainId {
 }
 
 fn Core.return_to_pool(edit self, thread: ThreadId) {
-  @thread(thread).chain = none
-  @thread(thread).state = :idle
+  proved require @is_consistent() and @is_spare(thread)
+  claim @is_consistent()
+
   process = @thread(thread).process
   while @process(process).pool.next_work(thread) is some(work) {
+    invariant @is_consistent() and @is_spare(thread)
+
     if @is_withdrawn(work) { continue }
     @start_work(thread, work)
     return
@@ -219,6 +281,16 @@ spec fn Core.member_for(self, caller: ThreadId, object: ObjectId) -> ThreadId? {
   chain = try (try @threads.get(Int(caller))).chain
   owner = (try @objects.get(Int(object))).owner
   (try @chains.get(Int(chain))).members.last_where(member => member.process == owner)?.thread
+}
+
+// Whether a running thread's call to a living object is a callback for `target`. That's a thread of
+// the object's process, and is the caller or has an open call that led to the caller's work.
+spec fn Core.can_call_back(self, caller: ThreadId, object: ObjectId, target: ThreadId) -> Bool {
+  @is_running_and_alive(caller, object)
+    and @is_living(target)
+    and @threads[Int(target)].process == @objects[Int(object)].owner
+    and (target == caller
+      or any chain in @chains { chain.top_thread() == caller and chain.has_caller(target) })
 }
 
 spec fn Core.is_running_and_alive(self, caller: ThreadId, object: ObjectId) -> Bool {

@@ -23,6 +23,39 @@ pub type Chain {
   // This spares most chains the search in `next_to_fail`.
   has_seen_death: Bool = false,
 }
+  claim every j in 0..@calls.size {
+    every i in 0..j { @calls[i].id < @calls[j].id }
+  }
+  claim every at, call in @calls { call.server is not :queued or at == @calls.size - 1 }
+  // Each call after the first was made by the thread that was given the one before it.
+  claim every j in 0..@calls.size {
+    every i in 0..j {
+      if j == i + 1 { leads_to(@calls[i], @calls[j], @members) }
+    }
+  }
+  // Each thread that's running a call is a member.
+  claim every call in @calls {
+    match call.server {
+      :queued => true
+      :pooled(member) =>
+        @members.has(member) and member.joined == call.id and call.caller != member.thread
+      :called_back(member) =>
+        @members.has(member) and member.joined <= call.id and call.caller is not none
+      :dead => @has_seen_death
+    }
+  }
+  claim every j in 0..@members.size {
+    every i in 0..j {
+      @members[i].joined <= @members[j].joined
+        and @members[i].process != @members[j].process
+        and @members[i].thread != @members[j].thread
+    }
+  }
+  // A member is only recorded while the call that brought it in is open.
+  claim every member in @members { has_joined(member, @calls) }
+  claim every member in @members {
+    @calls.size > 0 and if @calls[0].caller == member.thread { @calls[0].id == member.joined }
+  }
 
 pub fn Chain.new() -> Chain { Chain {} }
 
@@ -36,19 +69,58 @@ pub fn Chain.member_in(self, process: ProcessId) -> Member? {
 
 pub fn Chain.top(self) -> OpenCall { @calls.last() else panic("a chain in use has a call") }
 
-pub fn Chain.push(edit self, call: OpenCall) { @calls.push(call) }
+pub fn Chain.push(edit self, call: OpenCall) {
+  proved require if @calls.last() is some(top) {
+    top.id < call.id and call.caller is not none and call.caller == @top_thread()
+  }
 
-// Adds the thread that's about to make the chain's first call.
-pub fn Chain.add_first_caller(edit self, member: Member) { @members.push(member) }
+  proved require call.server is :queued
+    or (call.server is :called_back(member) and @members.has(member))
+
+  @calls.push(call)
+}
+
+// Starts a chain with a call from a thread that wasn't in one.
+pub fn Chain.start(edit self, caller: Member, call: OpenCall) {
+  proved require @calls.size == 0 and call.caller == caller.thread and call.id == caller.joined
+  proved require call.server is :queued or call.server == :called_back(caller)
+
+  @members.push(caller)
+  @calls.push(call)
+}
 
 // Gives the top call, which was queued, to a pool thread.
 pub fn Chain.assign(edit self, member: Member) {
+  proved require @calls.last() is some(top) and top.server is :queued and top.id == member.joined
+  proved require not @has_thread(member.thread) and not @has_process(member.process)
+  proved require not @has_caller(member.thread)
+  claim @members == old @members + [member] and @calls.size == old @calls.size
+  claim every at, call in old @calls {
+    @calls[at]
+      == if at == @calls.size - 1 { OpenCall { ..call, server: :pooled(member) } } else { call }
+  }
+
   @calls[@calls.size - 1].server = :pooled(member)
   @members.push(member)
 }
 
 // Removes the top call, and the members that were only in the chain for it.
 pub fn Chain.pop(edit self) -> OpenCall {
+  claim @calls + [result] == old @calls
+  claim if @calls.size > 0 {
+    if result.server is :pooled(member) {
+      @members + [member] == old @members and not @has_caller(member.thread)
+    } else {
+      @members == old @members
+    }
+  }
+
+  // The call's caller is back on top, unless it has died.
+  claim if @calls.size > 0 {
+    result.caller is some(caller)
+      and @top_thread() == if @has_thread(caller) { some(caller) } else { none }
+  }
+
   call = @calls.pop() else panic("a chain in use has a call")
   if call.server is :pooled(_) { @members.pop() }
   if @calls.is_empty() {
@@ -61,6 +133,16 @@ pub fn Chain.pop(edit self) -> OpenCall {
 
 // Removes a thread that has died, and marks every call that it was running.
 pub fn Chain.lose_member(edit self, thread: ThreadId) {
+  claim every member: Member {
+    @members.has(member) == ((old @members).has(member) and member.thread != thread)
+  }
+
+  claim @calls.size == old @calls.size
+  claim every at, call in old @calls {
+    @calls[at]
+      == if call.server.thread() == thread { OpenCall { ..call, server: :dead } } else { call }
+  }
+
   @members.retain(member => member.thread != thread)
   for edit call in @calls {
     if call.server.thread() == thread { call.server = :dead }
@@ -71,6 +153,8 @@ pub fn Chain.lose_member(edit self, thread: ThreadId) {
 
 // Marks the top call, which was queued for a process that has died.
 pub fn Chain.lose_queued_server(edit self) {
+  proved require @calls.last()?.server is some(:queued)
+
   @calls[@calls.size - 1].server = :dead
   @has_seen_death = true
 }
@@ -84,11 +168,19 @@ pub fn Chain.lose_queued_server(edit self) {
 // The caller knows that no call before `since` can fail yet, so the search stops there. Otherwise
 // each reply in a deep chain would search all of it.
 pub fn Chain.next_to_fail(self, since: CallId) -> Size? {
+  claim if result is some(at) {
+    at < @calls.size and @calls[at].server is :dead and not @is_held(at)
+  }
+
   if not @has_seen_death { return none }
 
   // A call from this one on is held back by a callback that has been passed.
   var held_from = CallId(Int.max_value())
   for at, call in reverse @calls {
+    invariant every above in at..@calls.size {
+      if @calls[above].server is :called_back(member) { held_from <= member.joined }
+    }
+
     if call.id < since or held_from <= since { break }
     match call.server {
       :dead => if call.id < held_from { return at }
@@ -102,6 +194,14 @@ pub fn Chain.next_to_fail(self, since: CallId) -> Size? {
 
 // Removes the calls above a position that `next_to_fail` gave, along with their threads.
 pub fn Chain.cut_above(edit self, at: Size) -> Chain {
+  proved require at + 1 < @calls.size and @calls[at].server is :dead and not @is_held(at)
+  claim @calls == (old @calls)[..=at] and result.calls == (old @calls)[at + 1..]
+  claim @members + result.members == old @members
+  claim every member in @members { member.joined <= @calls[at].id }
+  claim every member in result.members { member.joined > @calls[at].id }
+  claim every member in @members { not result.has_caller(member.thread) }
+  claim every member in result.members { not @has_caller(member.thread) }
+
   last_kept = @calls[at].id
   kept_members = @members.partition_point(member => member.joined <= last_kept)
   Chain {
@@ -115,5 +215,47 @@ pub fn Server.thread(self) -> ThreadId? {
   match self {
     :pooled(member) | :called_back(member) => member.thread
     :queued | :dead => none
+  }
+}
+
+// The rest is only for claims.
+
+spec fn leads_to(call: OpenCall, next: OpenCall, members: [Member]) -> Bool {
+  match call.server {
+    :queued => false
+    :pooled(member) | :called_back(member) => next.caller == member.thread
+    :dead => next.caller is not none and every member in members { next.caller != member.thread }
+  }
+}
+
+spec fn has_joined(member: Member, calls: [OpenCall]) -> Bool {
+  (calls.size > 0 and calls[0].caller == member.thread)
+    or any call in calls { call.server == :pooled(member) }
+}
+
+pub spec fn Chain.has_thread(self, thread: ThreadId) -> Bool {
+  any member in @members { member.thread == thread }
+}
+
+pub spec fn Chain.has_process(self, process: ProcessId) -> Bool {
+  any member in @members { member.process == process }
+}
+
+pub spec fn Chain.has_caller(self, thread: ThreadId) -> Bool {
+  any call in @calls { call.caller == thread }
+}
+
+// The one thread of the chain that can act.
+pub spec fn Chain.top_thread(self) -> ThreadId? {
+  match (try @calls.last()).server {
+    :pooled(member) | :called_back(member) => member.thread
+    :queued | :dead => none
+  }
+}
+
+// Whether a thread that was in the chain by this call is running a callback above it.
+pub spec fn Chain.is_held(self, at: Int) -> Bool {
+  0 <= at < @calls.size and any above in at + 1..@calls.size {
+    @calls[above].server is :called_back(member) and member.joined <= @calls[at].id
   }
 }

@@ -34,23 +34,75 @@ pub fn Kernel.kill(edit self, process: ProcessId) fails Refusal {
   objects = dying.objects.take()
   threads = [dying.main_thread] + dying.added_threads.take() + pool.threads
 
-  for thread in threads { @core.kill_thread(thread) }
-  for work in pool.backlog { @core.fail_queued(work) }
-  for object in objects { @core.kill_object(object) }
+  @core.kill_threads(threads, proof_only(process))
+  @core.fail_backlog(pool.backlog, proof_only(process))
+  for object in objects {
+    invariant @core.is_consistent()
+
+    @core.kill_object(object)
+  }
+}
+
+fn Core.kill_threads(edit self, threads: [ThreadId], process: ProofOnly<ProcessId>) {
+  proved require @is_consistent() and @is_dying(process)
+  proved require every thread in threads { belongs_to(thread, Int(process), @threads) }
+  claim @is_consistent() and keeps_queued_calls(old self, self, none)
+  claim kills_all(old self, self, threads)
+
+  for at, thread in threads {
+    invariant @is_consistent() and keeps_queued_calls(old self, self, none)
+    invariant kills_all(old self, self, threads[..at])
+
+    @kill_thread(thread)
+  }
+}
+
+fn Core.fail_backlog(edit self, backlog: Deque<Work>, process: ProofOnly<ProcessId>) {
+  proved require @is_consistent() and @is_dying(process)
+  proved require @is_backlog(backlog.items(), Int(process))
+  claim @is_consistent()
+
+  for at, work in backlog {
+    invariant @is_consistent()
+    invariant every later in at..backlog.size {
+      is_awaited(backlog.items()[later], @threads, @chains)
+    }
+
+    @fail_queued(work)
+  }
 }
 
 fn Core.kill_thread(edit self, thread: ThreadId) {
-  @thread(thread).state = :dead
-  chain = @thread(thread).chain.take() else return
-  @chains[chain].lose_member(thread)
+  proved require @is_consistent() and not @is_listed_idle(thread)
+  claim @is_consistent()
+  claim keeps_queued_calls(old self, self, none) and kills_all(old self, self, [thread])
+
+  chain = @mark_dead(thread) else return
 
   // A queued call is withdrawn. Its work stays in the pool's backlog, and is skipped in its turn.
   top = @chains[chain].top()
-  if top.caller == thread and top.server is :queued { _ = @pop_call(chain) }
+  if top.caller == thread and top.server is :queued { @end_call(chain, none) }
   @unwind(chain)
 }
 
+// Marks a thread and the calls that it was running as dead, and returns the chain that it was in.
+fn Core.mark_dead(edit self, thread: ThreadId) -> ChainId? {
+  proved require @is_consistent() and not @is_listed_idle(thread)
+  claim @is_consistent()
+  claim keeps_queued_calls(old self, self, none) and kills_all(old self, self, [thread])
+
+  @thread(thread).state = :dead
+  chain = try @thread(thread).chain.take()
+  @chains[chain].lose_member(thread)
+  chain
+}
+
 fn Core.fail_queued(edit self, work: Work) {
+  proved require @is_consistent() and is_awaited(work, @threads, @chains)
+  proved require @objects.get(Int(work.request.object)) is some(object) and @is_dying(object.owner)
+  claim @is_consistent()
+  claim keeps_threads(old self, self) and keeps_queued_calls(old self, self, work.caller)
+
   caller = work.caller else return
   if @is_dead(caller) { return }
   chain = @chain_of(caller)
@@ -59,6 +111,9 @@ fn Core.fail_queued(edit self, work: Work) {
 }
 
 fn Core.kill_object(edit self, object: ObjectId) {
+  proved require @is_consistent()
+  claim @is_consistent()
+
   @object(object).one_way = OneWayQueue.new()
   for watcher in replace(edit @object(object).watchers, Set()) {
     if @process(watcher).is_alive { @notify(watcher, object) }
@@ -87,21 +142,42 @@ fn Core.take_notice(edit self, thread: ThreadId) -> ObjectId? {
 
 // Gives every error that's due in a chain, for the calls from `since` on.
 fn Core.unwind(edit self, chain: ChainId, since: CallId = 0) {
+  proved require @is_consistent()
+  claim @is_consistent()
+  claim keeps_threads(old self, self) and keeps_queued_calls(old self, self, none)
+
   while @chains[chain].next_to_fail(since) is some(at) {
+    invariant @is_consistent()
+    invariant keeps_threads(old self, self) and keeps_queued_calls(old self, self, none)
+
     if at < @chains[chain].calls.size - 1 { @cut_chain(chain, at) }
-    call = @pop_call(chain)
-    if call.caller is some(caller) and not @is_dead(caller) {
-      @deliver(caller, :server_died(call.id))
-    }
+    call = @chains[chain].top()
+    has_caller = call.caller is some(caller) and not @is_dead(caller)
+    @end_call(chain, if has_caller { Event.server_died(call.id) } else { none })
   }
 }
 
 // Lets the calls that a dead server started carry on as a chain of their own.
 fn Core.cut_chain(edit self, chain: ChainId, at: Size) {
+  proved require @is_consistent() and @can_cut(chain, at)
+  claim @is_consistent()
+  claim keeps_threads(old self, self) and keeps_queued_calls(old self, self, none)
+  claim @top_call(chain)?.server is some(:dead)
+
   orphans = @chains[chain].cut_above(at)
   new_chain = @new_chain()
-  for member in orphans.members { @thread(member.thread).chain = new_chain }
+  @move_members(orphans.members, new_chain)
   @chains[new_chain] = orphans
+}
+
+fn Core.move_members(edit self, members: [Member], chain: ChainId) {
+  claim @threads.size == old @threads.size
+  claim every number, thread in old @threads {
+    is_moved = any member in members { Int(member.thread) == number }
+    identical(@threads[number], if is_moved { Thread { ..thread, chain } } else { thread })
+  }
+
+  for member in members { @thread(member.thread).chain = chain }
 }
 
 fn Core.is_dead(self, thread: ThreadId) -> Bool { @thread(thread).state is :dead }

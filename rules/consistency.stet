@@ -1,0 +1,150 @@
+// How a Kernel's records agree with each other. Nothing in this folder is compiled.
+
+part of callchain
+
+// The threads, the chains and the pools agree with each other. Unlike the other rules, this also
+// holds between the helpers that make up an operation.
+spec fn Core.is_consistent(self) -> Bool {
+  threads_are_recorded(@threads, @chains)
+    and members_are_waiting(@threads, @chains)
+    and callers_are_in_their_chains(@threads, @chains)
+    and calls_are_with_their_owners(@chains, @objects)
+    and ids_were_given_out(@chains, @next_call)
+    and spare_chains_are_empty(@chains, @empty_chains)
+    and idle_threads_are_idle(@processes, @threads)
+    and listed_threads_belong(@processes, @threads)
+    and held_calls_are_one_way(@objects, @next_call)
+    and every number, process in @processes { @is_backlog(process.pool.backlog.items(), number) }
+}
+
+// A thread that waits is in a chain, and a thread's chain has it as a member.
+spec fn threads_are_recorded(threads: [Thread], chains: [Chain]) -> Bool {
+  every number, thread in threads {
+    match thread.chain {
+      some(chain) =>
+        0 <= Int(chain) < chains.size and chains[Int(chain)].has_thread(ThreadId(number))
+      none => thread.state is not :waiting
+    }
+  }
+}
+
+// Only the thread that has a chain's top call can run or have an event. Its other members wait.
+spec fn members_are_waiting(threads: [Thread], chains: [Chain]) -> Bool {
+  every number, chain in chains {
+    every member in chain.members {
+      threads.get(Int(member.thread)) is some(thread)
+        and thread.process == member.process
+        and thread.chain is some(id)
+        and Int(id) == number
+        and if chain.top_thread() == member.thread {
+          thread.state is :running | :ready(_)
+        } else {
+          thread.state is :waiting
+        }
+    }
+  }
+}
+
+spec fn callers_are_in_their_chains(threads: [Thread], chains: [Chain]) -> Bool {
+  every number, chain in chains {
+    every call in chain.calls {
+      if call.caller is some(caller) {
+        threads.get(Int(caller)) is some(thread)
+          and (thread.state is :dead or (thread.chain is some(id) and Int(id) == number))
+      }
+    }
+  }
+}
+
+// A call runs in its object's process, and is only queued if the chain has no thread there.
+spec fn calls_are_with_their_owners(chains: [Chain], objects: [Object]) -> Bool {
+  every chain in chains {
+    every call in chain.calls {
+      objects.get(Int(call.object)) is some(object) and match call.server {
+        :pooled(member) | :called_back(member) => member.process == object.owner
+        :queued => not chain.has_process(object.owner)
+        :dead => true
+      }
+    }
+  }
+}
+
+spec fn ids_were_given_out(chains: [Chain], next_call: CallId) -> Bool {
+  every chain in chains {
+    every call in chain.calls { call.id < next_call }
+  }
+}
+
+spec fn spare_chains_are_empty(chains: [Chain], spares: [ChainId]) -> Bool {
+  (every spare in spares { chains.get(Int(spare))?.calls.size == 0 })
+    and every j in 0..spares.size {
+      every i in 0..j { spares[i] != spares[j] }
+    }
+}
+
+spec fn idle_threads_are_idle(processes: [Process], threads: [Thread]) -> Bool {
+  every number, process in processes {
+    (every id in process.pool.idle { is_idle(threads, id, number) })
+      and every j in 0..process.pool.idle.size {
+        every i in 0..j { process.pool.idle[i] != process.pool.idle[j] }
+      }
+  }
+}
+
+spec fn is_idle(threads: [Thread], id: ThreadId, process: Int) -> Bool {
+  threads.get(Int(id)) is some(thread) and thread.state is :idle and Int(thread.process) == process
+}
+
+spec fn listed_threads_belong(processes: [Process], threads: [Thread]) -> Bool {
+  every number, process in processes {
+    belongs_to(process.main_thread, number, threads)
+      and (every id in process.added_threads { belongs_to(id, number, threads) })
+      and every id in process.pool.threads { belongs_to(id, number, threads) }
+  }
+}
+
+spec fn belongs_to(id: ThreadId, process: Int, threads: [Thread]) -> Bool {
+  threads.get(Int(id)) is some(thread) and Int(thread.process) == process
+}
+
+spec fn held_calls_are_one_way(objects: [Object], next_call: CallId) -> Bool {
+  every number, object in objects {
+    every work in object.one_way.held.items() {
+      work.caller is none and Int(work.request.object) == number and work.request.id < next_call
+    }
+  }
+}
+
+// Each call in a backlog is there once, and is still queued in its chain unless its caller died.
+spec fn Core.is_backlog(self, backlog: [Work], process: Int) -> Bool {
+  (every work in backlog {
+    is_for(work, process, @objects)
+      and is_awaited(work, @threads, @chains)
+      and work.request.id < @next_call
+  })
+    and every j in 0..backlog.size {
+      every i in 0..j {
+        backlog[i].caller is none or backlog[i].caller != backlog[j].caller
+      }
+    }
+}
+
+spec fn is_for(work: Work, process: Int, objects: [Object]) -> Bool {
+  objects.get(Int(work.request.object)) is some(object) and Int(object.owner) == process
+}
+
+spec fn is_awaited(work: Work, threads: [Thread], chains: [Chain]) -> Bool {
+  caller = work.caller else return true
+  thread = threads.get(Int(caller)) else return false
+  thread.state is :dead
+    or (queued_call(caller, threads, chains) is some(call)
+      and call.id == work.request.id
+      and call.object == work.request.object)
+}
+
+// The call that a thread has made, and that's waiting for a pool thread.
+spec fn queued_call(caller: ThreadId, threads: [Thread], chains: [Chain]) -> OpenCall? {
+  chain = try (try threads.get(Int(caller))).chain
+  top = try (try chains.get(Int(chain))).calls.last()
+  if top.server is :queued and top.caller == caller { top } else { none }
+}

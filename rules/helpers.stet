@@ -1,0 +1,106 @@
+// What the kernel's helpers need of their callers, and what they leave alone.
+
+part of callchain
+
+// Whether a thread is running, and the id is the newest.
+spec fn Core.can_open(self, caller: ThreadId, id: CallId) -> Bool {
+  @threads.get(Int(caller))?.state is some(:running)
+    and id < @next_call
+    and ids_were_given_out(@chains, id)
+}
+
+spec fn Core.is_member_for(self, member: Member, caller: ThreadId, request: Request) -> Bool {
+  thread = @threads.get(Int(caller)) else return false
+  @objects.get(Int(request.object))?.owner == member.process and match thread.chain {
+    some(chain) => @chains.get(Int(chain)) is some(found) and found.members.has(member)
+    none =>
+      member.thread == caller and member.joined == request.id and member.process == thread.process
+  }
+}
+
+spec fn Core.has_no_member_for(self, caller: ThreadId, object: ObjectId) -> Bool {
+  thread = @threads.get(Int(caller)) else return false
+  owner = @objects.get(Int(object))?.owner else return false
+  match thread.chain {
+    some(chain) => @chains.get(Int(chain)) is some(found) and not found.has_process(owner)
+    none => thread.process != owner
+  }
+}
+
+// A living caller has to be given an answer, and a call that's still queued can't have one.
+spec fn Core.can_end_call(self, chain: ChainId, answer: Event?) -> Bool {
+  call = @top_call(chain) else return false
+  has_caller = call.caller is some(caller) and @is_living(caller)
+  if answer is none { not has_caller } else { has_caller and call.server is not :queued }
+}
+
+spec fn Core.can_cut(self, id: ChainId, at: Int) -> Bool {
+  @chains.get(Int(id)) is some(chain)
+    and 0 <= at < chain.calls.size - 1
+    and chain.calls[at].server is :dead
+    and not chain.is_held(at)
+}
+
+// Whether some work is for a process, has no dead caller, and isn't in a backlog.
+spec fn Core.can_start(self, work: Work, process: ProcessId) -> Bool {
+  is_for(work, Int(process), @objects)
+    and work.request.id < @next_call
+    and if work.caller is some(caller) {
+      is_awaited(work, @threads, @chains)
+        and @threads.get(Int(caller))?.state is not some(:dead)
+        and every each in @processes {
+          every other in each.pool.backlog.items() { other.caller != caller }
+        }
+    }
+}
+
+// Whether a thread is idle, and yet to be handed back to its pool.
+spec fn Core.is_spare(self, id: ThreadId) -> Bool {
+  @threads.get(Int(id)) is some(thread) and thread.state is :idle and not @is_listed_idle(id)
+}
+
+spec fn Core.is_listed_idle(self, id: ThreadId) -> Bool {
+  any process in @processes { process.pool.idle.has(id) }
+}
+
+// Whether `kill` has taken a process's pool away.
+spec fn Core.is_dying(self, id: ProcessId) -> Bool {
+  @processes.get(Int(id)) is some(process)
+    and not process.is_alive
+    and process.pool.idle.size == 0
+    and process.pool.backlog.size == 0
+}
+
+spec fn Core.top_call(self, chain: ChainId) -> OpenCall? {
+  (try @chains.get(Int(chain))).calls.last()
+}
+
+spec fn Core.is_living(self, id: ThreadId) -> Bool {
+  @threads.get(Int(id)) is some(thread) and thread.state is not :dead
+}
+
+// No thread has died or come back to life.
+spec fn keeps_threads(before: Core, after: Core) -> Bool {
+  before.threads.size <= after.threads.size and every number, thread in before.threads {
+    after.threads[number].process == thread.process
+      and (after.threads[number].state is :dead) == (thread.state is :dead)
+  }
+}
+
+spec fn keeps_queued_calls(before: Core, after: Core, except: ThreadId?) -> Bool {
+  every id: ThreadId {
+    id == except
+      or not after.is_living(id)
+      or queued_call(id, after.threads, after.chains)
+        == queued_call(id, before.threads, before.chains)
+  }
+}
+
+// These threads have died, and no others.
+spec fn kills_all(before: Core, after: Core, killed: [ThreadId]) -> Bool {
+  before.threads.size == after.threads.size and every number, thread in before.threads {
+    after.threads[number].process == thread.process
+      and (after.threads[number].state is :dead)
+        == (thread.state is :dead or killed.has(ThreadId(number)))
+  }
+}
