@@ -6,7 +6,7 @@
 pub module
 
 part calls, deaths, views
-part rules/consistency, rules/helpers
+part rules/consistency, rules/events, rules/helpers
 
 import ./chain { Chain, Member, OpenCall }
 import ./one_way { OneWayQueue }
@@ -46,6 +46,8 @@ Refusal is Shown {
 
 pub unique type Kernel { core: Core = Core {} }
   claim @core.is_consistent()
+  // No event is overwritten or dropped while its thread lives.
+  claim every pub method except [receive, next_event] { keeps_events(old @core, @core, none) }
 
 // A type's claims have to hold whenever it's passed to a function, so the helpers that each do part
 // of an operation are methods of this record instead.
@@ -137,6 +139,7 @@ pub fn Kernel.publish(edit self, owner: ProcessId, name: Str) -> ObjectId fails 
 // Takes a thread's event, if it has one, and lets the thread run.
 pub fn Kernel.receive(edit self, thread: ThreadId) -> Event? fails Refusal {
   claim if fails { identical(self, old self) }
+  claim if succeeds { is_taken(old @core, @core, thread, result) }
 
   @core.check_thread(thread)
   @core.take_event(thread)
@@ -145,8 +148,13 @@ pub fn Kernel.receive(edit self, thread: ThreadId) -> Event? fails Refusal {
 // Takes an event for one of the threads that have one, which take turns, or returns none if there
 // are no events. This is also how a program meets the threads that a pool has added.
 pub fn Kernel.next_event(edit self) -> (ThreadId, Event)? {
+  claim if result is some((thread, event)) { is_taken(old @core, @core, thread, event) }
+  claim if result is none {
+    every thread: ThreadId { (old @core).event_of(thread) is none }
+  }
+
   while @core.wakeups.pop_front() is some(thread) {
-    invariant @core.is_consistent()
+    invariant @core.is_consistent() and keeps_states(old @core, @core)
 
     @core.thread(thread).is_in_wakeups = false
     if @core.take_event(thread) is some(event) { return (thread, event) }
@@ -156,8 +164,9 @@ pub fn Kernel.next_event(edit self) -> (ThreadId, Event)? {
 }
 
 fn Core.take_event(edit self, id: ThreadId) -> Event? {
-  proved require @is_consistent()
-  claim @is_consistent()
+  proved require @records_agree() and ready_threads_are_marked(@threads, id)
+  claim @is_consistent() and is_taken(old self, self, id, result)
+  claim if result is none { keeps_states(old self, self) }
 
   edit thread = @thread(id)
   event = if thread.state is :ready(_) {

@@ -37,7 +37,7 @@ pub fn Kernel.kill(edit self, process: ProcessId) fails Refusal {
   @core.kill_threads(threads, proof_only(process))
   @core.fail_backlog(pool.backlog, proof_only(process))
   for object in objects {
-    invariant @core.is_consistent()
+    invariant @core.is_consistent() and keeps_events(old @core, @core, none)
 
     @core.kill_object(object)
   }
@@ -60,10 +60,10 @@ fn Core.kill_threads(edit self, threads: [ThreadId], process: ProofOnly<ProcessI
 fn Core.fail_backlog(edit self, backlog: Deque<Work>, process: ProofOnly<ProcessId>) {
   proved require @is_consistent() and @is_dying(process)
   proved require @is_backlog(backlog.items(), Int(process))
-  claim @is_consistent()
+  claim @is_consistent() and keeps_threads(old self, self)
 
   for at, work in backlog {
-    invariant @is_consistent()
+    invariant @is_consistent() and keeps_threads(old self, self)
     invariant every later in at..backlog.size {
       is_awaited(backlog.items()[later], @threads, @chains)
     }
@@ -112,10 +112,12 @@ fn Core.fail_queued(edit self, work: Work) {
 
 fn Core.kill_object(edit self, object: ObjectId) {
   proved require @is_consistent()
-  claim @is_consistent()
+  claim @is_consistent() and keeps_states(old self, self)
 
   @object(object).one_way = OneWayQueue.new()
   for watcher in replace(edit @object(object).watchers, Set()) {
+    invariant @is_consistent() and keeps_states(old self, self)
+
     if @process(watcher).is_alive { @notify(watcher, object) }
   }
 }

@@ -5,12 +5,18 @@ part of callchain
 // The threads, the chains and the pools agree with each other. Unlike the other rules, this also
 // holds between the helpers that make up an operation.
 spec fn Core.is_consistent(self) -> Bool {
+  @records_agree() and ready_threads_are_marked(@threads, none)
+}
+
+spec fn Core.records_agree(self) -> Bool {
   threads_are_recorded(@threads, @chains)
     and members_are_waiting(@threads, @chains)
     and callers_are_in_their_chains(@threads, @chains)
     and calls_are_with_their_owners(@chains, @objects)
     and ids_were_given_out(@chains, @next_call)
     and spare_chains_are_empty(@chains, @empty_chains)
+    and empty_chains_are_spare(@chains, @empty_chains)
+    and wakeups_are_marked(@threads, @wakeups.items())
     and idle_threads_are_idle(@processes, @threads)
     and listed_threads_belong(@processes, @threads)
     and held_calls_are_one_way(@objects, @next_call)
@@ -80,6 +86,12 @@ spec fn spare_chains_are_empty(chains: [Chain], spares: [ChainId]) -> Bool {
     and every j in 0..spares.size {
       every i in 0..j { spares[i] != spares[j] }
     }
+}
+
+spec fn empty_chains_are_spare(chains: [Chain], spares: [ChainId]) -> Bool {
+  every number, chain in chains {
+    chain.calls.size > 0 or any spare in spares { Int(spare) == number }
+  }
 }
 
 spec fn idle_threads_are_idle(processes: [Process], threads: [Thread]) -> Bool {

@@ -27,11 +27,16 @@ spec fn Core.has_no_member_for(self, caller: ThreadId, object: ObjectId) -> Bool
   }
 }
 
-// A living caller has to be given an answer, and a call that's still queued can't have one.
+// A living caller has to be given an answer. The call's thread, if any, has to have received it.
 spec fn Core.can_end_call(self, chain: ChainId, answer: Event?) -> Bool {
   call = @top_call(chain) else return false
   has_caller = call.caller is some(caller) and @is_living(caller)
-  if answer is none { not has_caller } else { has_caller and call.server is not :queued }
+  (answer is not none) == has_caller and match call.server {
+    :pooled(member) | :called_back(member) =>
+      @threads.get(Int(member.thread))?.state is some(:running)
+    :queued => not has_caller
+    :dead => true
+  }
 }
 
 spec fn Core.can_cut(self, id: ChainId, at: Int) -> Bool {
@@ -79,9 +84,9 @@ spec fn Core.is_living(self, id: ThreadId) -> Bool {
   @threads.get(Int(id)) is some(thread) and thread.state is not :dead
 }
 
-// No thread has died or come back to life.
+// No thread has died, come back to life or lost an event.
 spec fn keeps_threads(before: Core, after: Core) -> Bool {
-  before.threads.size <= after.threads.size and every number, thread in before.threads {
+  keeps_events(before, after, none) and every number, thread in before.threads {
     after.threads[number].process == thread.process
       and (after.threads[number].state is :dead) == (thread.state is :dead)
   }
@@ -98,9 +103,20 @@ spec fn keeps_queued_calls(before: Core, after: Core, except: ThreadId?) -> Bool
 
 // These threads have died, and no others.
 spec fn kills_all(before: Core, after: Core, killed: [ThreadId]) -> Bool {
+  keeps_events(before, after, none)
+    and before.threads.size == after.threads.size
+    and every number, thread in before.threads {
+      after.threads[number].process == thread.process
+        and (after.threads[number].state is :dead)
+          == (thread.state is :dead or killed.has(ThreadId(number)))
+    }
+}
+
+spec fn keeps_states(before: Core, after: Core) -> Bool {
   before.threads.size == after.threads.size and every number, thread in before.threads {
-    after.threads[number].process == thread.process
-      and (after.threads[number].state is :dead)
-        == (thread.state is :dead or killed.has(ThreadId(number)))
+    identical(after.threads[number], Thread {
+      ..thread,
+      is_in_wakeups: after.threads[number].is_in_wakeups,
+    })
   }
 }
