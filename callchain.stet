@@ -6,7 +6,7 @@
 pub module
 
 part calls, deaths, views
-part rules/consistency, rules/events, rules/helpers
+part rules/consistency, rules/deaths, rules/events, rules/helpers
 
 import ./chain { Chain, Member, OpenCall }
 import ./one_way { OneWayQueue }
@@ -45,7 +45,9 @@ Refusal is Shown {
 }
 
 pub unique type Kernel { core: Core = Core {} }
-  claim @core.is_consistent()
+  claim @core.is_settled()
+  // No thread is left waiting on a dead process, unless a callback further up is holding its error.
+  claim @core.no_call_waits_on_the_dead()
   // No event is overwritten or dropped while its thread lives.
   claim every pub method except [receive, next_event] { keeps_events(old @core, @core, none) }
 
@@ -154,7 +156,7 @@ pub fn Kernel.next_event(edit self) -> (ThreadId, Event)? {
   }
 
   while @core.wakeups.pop_front() is some(thread) {
-    invariant @core.is_consistent() and keeps_states(old @core, @core)
+    invariant @core.is_settled() and keeps_states(old @core, @core)
 
     @core.thread(thread).is_in_wakeups = false
     if @core.take_event(thread) is some(event) { return (thread, event) }
@@ -167,6 +169,11 @@ fn Core.take_event(edit self, id: ThreadId) -> Event? {
   proved require @records_agree() and ready_threads_are_marked(@threads, id)
   claim @is_consistent() and is_taken(old self, self, id, result)
   claim if result is none { keeps_states(old self, self) }
+  claim if errors_are_held(old @chains)
+      and threads_die_with_processes(old @threads, old @processes)
+      and (old self).queued_calls_are_in_backlogs(none) {
+    @is_settled()
+  }
 
   edit thread = @thread(id)
   event = if thread.state is :ready(_) {

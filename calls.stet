@@ -155,9 +155,9 @@ fn Core.new_chain(edit self) -> ChainId {
 }
 
 fn Core.call_back(edit self, caller: ThreadId, member: Member, take request: Request) {
-  proved require @is_consistent() and @can_open(caller, request.id)
+  proved require @is_settled() and @can_open(caller, request.id)
   proved require @is_member_for(member, caller, request)
-  claim @is_consistent() and keeps_threads(old self, self)
+  claim @is_settled() and keeps_threads(old self, self)
 
   @open_call(caller, OpenCall {
     id: request.id,
@@ -170,8 +170,8 @@ fn Core.call_back(edit self, caller: ThreadId, member: Member, take request: Req
 }
 
 fn Core.queue_call(edit self, caller: ThreadId, id: CallId, object: ObjectId) {
-  proved require @is_consistent() and @can_open(caller, id) and @has_no_member_for(caller, object)
-  claim @is_consistent() and keeps_threads(old self, self)
+  proved require @is_settled() and @can_open(caller, id) and @has_no_member_for(caller, object)
+  claim @is_settled_except(caller) and keeps_threads(old self, self)
   claim queued_call(caller, @threads, @chains) == OpenCall { id, object, caller, server: :queued }
 
   @open_call(caller, OpenCall { id, object, caller, server: :queued })
@@ -197,6 +197,7 @@ fn Core.end_call(edit self, chain: ChainId, take answer: Event?) {
   claim @is_consistent() and keeps_threads(old self, self)
   claim keeps_queued_calls(old self, self, none)
   claim if (old self).top_call(chain)?.server is some(:pooled(member)) { @is_spare(member.thread) }
+  claim pops_call(old @chains, @chains, chain)
 
   call = @chains[chain].pop()
   match call.server {
@@ -218,8 +219,9 @@ fn Core.end_call(edit self, chain: ChainId, take answer: Event?) {
 
 // Starts work on one of a process's pool threads, or queues it if none can be had.
 fn Core.submit(edit self, process: ProcessId, take work: Work) {
-  proved require @is_consistent() and @can_start(work, process)
-  claim @is_consistent() and keeps_threads(old self, self)
+  proved require @is_settled_except(work.caller) and @can_start(work, process)
+  proved require @processes.get(Int(process))?.is_alive == true
+  claim @is_settled() and keeps_events(old self, self, none)
 
   unused = ThreadId(@threads.size)
   thread = @process(process).pool.reserve_thread(unused) else {
@@ -232,9 +234,9 @@ fn Core.submit(edit self, process: ProcessId, take work: Work) {
 }
 
 fn Core.start_work(edit self, thread: ThreadId, take work: Work) {
-  proved require @is_consistent() and @is_spare(thread)
+  proved require @is_settled_except(work.caller) and @is_spare(thread)
   proved require @can_start(work, @threads[Int(thread)].process)
-  claim @is_consistent() and keeps_threads(old self, self)
+  claim @is_settled() and keeps_threads(old self, self)
 
   Work { caller, request } = take work
   chain = match caller {
@@ -261,12 +263,15 @@ inline fn Core.start_one_way_chain(edit self, request: Request) -> ChainId {
 }
 
 fn Core.return_to_pool(edit self, thread: ThreadId) {
-  proved require @is_consistent() and @is_spare(thread)
-  claim @is_consistent() and keeps_threads(old self, self)
+  proved require @is_settled() and @is_spare(thread)
+  claim @is_settled() and keeps_threads(old self, self)
+  claim every number, process in old @processes {
+    @processes.get(number)?.is_alive == process.is_alive
+  }
 
   process = @thread(thread).process
   while @process(process).pool.next_work(thread) is some(work) {
-    invariant @is_consistent() and @is_spare(thread) and keeps_threads(old self, self)
+    invariant @is_settled() and @is_spare(thread) and keeps_threads(old self, self)
 
     if @is_withdrawn(work) { continue }
     @start_work(thread, work)

@@ -26,6 +26,7 @@ pub type Chain {
   claim every j in 0..@calls.size {
     every i in 0..j { @calls[i].id < @calls[j].id }
   }
+  claim every call in @calls { Int(call.id) < Int.max_value() }
   claim every at, call in @calls { call.server is not :queued or at == @calls.size - 1 }
   // Each call after the first was made by the thread that was given the one before it.
   claim every j in 0..@calls.size {
@@ -70,18 +71,21 @@ pub fn Chain.member_in(self, process: ProcessId) -> Member? {
 pub fn Chain.top(self) -> OpenCall { @calls.last() else panic("a chain in use has a call") }
 
 pub fn Chain.push(edit self, call: OpenCall) {
+  proved require Int(call.id) < Int.max_value()
   proved require if @calls.last() is some(top) {
     top.id < call.id and call.caller is not none and call.caller == @top_thread()
   }
 
   proved require call.server is :queued
     or (call.server is :called_back(member) and @members.has(member))
+  claim if (old self).holds_errors() { @holds_errors() }
 
   @calls.push(call)
 }
 
 // Starts a chain with a call from a thread that wasn't in one.
 pub fn Chain.start(edit self, caller: Member, call: OpenCall) {
+  proved require Int(call.id) < Int.max_value()
   proved require @calls.size == 0 and call.caller == caller.thread and call.id == caller.joined
   proved require call.server is :queued or call.server == :called_back(caller)
 
@@ -99,6 +103,8 @@ pub fn Chain.assign(edit self, member: Member) {
     @calls[at]
       == if at == @calls.size - 1 { OpenCall { ..call, server: :pooled(member) } } else { call }
   }
+
+  claim if (old self).holds_errors() { @holds_errors() }
 
   @calls[@calls.size - 1].server = :pooled(member)
   @members.push(member)
@@ -168,9 +174,8 @@ pub fn Chain.lose_queued_server(edit self) {
 // The caller knows that no call before `since` can fail yet, so the search stops there. Otherwise
 // each reply in a deep chain would search all of it.
 pub fn Chain.next_to_fail(self, since: CallId) -> Size? {
-  claim if result is some(at) {
-    at < @calls.size and @calls[at].server is :dead and not @is_held(at)
-  }
+  claim if result is some(at) { @is_next_to_fail(at, since) }
+  claim if result is none and @holds_errors_before(since) { @holds_errors() }
 
   if not @has_seen_death { return none }
 
@@ -179,6 +184,14 @@ pub fn Chain.next_to_fail(self, since: CallId) -> Size? {
   for at, call in reverse @calls {
     invariant every above in at..@calls.size {
       if @calls[above].server is :called_back(member) { held_from <= member.joined }
+    }
+
+    invariant held_from == CallId(Int.max_value()) or any above in at..@calls.size {
+      @calls[above].server is :called_back(member) and member.joined == held_from
+    }
+
+    invariant every above in at..@calls.size {
+      if @calls[above].server is :dead { @is_held(above) }
     }
 
     if call.id < since or held_from <= since { break }
@@ -193,14 +206,16 @@ pub fn Chain.next_to_fail(self, since: CallId) -> Size? {
 }
 
 // Removes the calls above a position that `next_to_fail` gave, along with their threads.
-pub fn Chain.cut_above(edit self, at: Size) -> Chain {
-  proved require at + 1 < @calls.size and @calls[at].server is :dead and not @is_held(at)
+pub fn Chain.cut_above(edit self, at: Size, since: ProofOnly<CallId>) -> Chain {
+  proved require at + 1 < @calls.size and @is_next_to_fail(at, since)
   claim @calls == (old @calls)[..=at] and result.calls == (old @calls)[at + 1..]
   claim @members + result.members == old @members
   claim every member in @members { member.joined <= @calls[at].id }
   claim every member in result.members { member.joined > @calls[at].id }
   claim every member in @members { not result.has_caller(member.thread) }
   claim every member in result.members { not @has_caller(member.thread) }
+  claim result.holds_errors()
+  claim if (old self).holds_errors_before(since) { @holds_errors_before(since) }
 
   last_kept = @calls[at].id
   kept_members = @members.partition_point(member => member.joined <= last_kept)
@@ -258,4 +273,28 @@ pub spec fn Chain.is_held(self, at: Int) -> Bool {
   0 <= at < @calls.size and any above in at + 1..@calls.size {
     @calls[above].server is :called_back(member) and member.joined <= @calls[at].id
   }
+}
+
+// Whether each call whose server is dead has to wait for its error.
+pub spec fn Chain.holds_errors(self) -> Bool {
+  every at, call in @calls {
+    if call.server is :dead { @is_held(at) }
+  }
+}
+
+pub spec fn Chain.holds_errors_before(self, id: CallId) -> Bool {
+  every at, call in @calls {
+    if call.server is :dead and call.id < id { @is_held(at) }
+  }
+}
+
+// Whether this is the highest call whose error isn't held, and is no older than `since`.
+pub spec fn Chain.is_next_to_fail(self, at: Int, since: CallId) -> Bool {
+  @calls.get(at) is some(call)
+    and call.server is :dead
+    and call.id >= since
+    and not @is_held(at)
+    and every above in at + 1..@calls.size {
+      if @calls[above].server is :dead { @is_held(above) }
+    }
 }

@@ -37,20 +37,22 @@ pub fn Kernel.kill(edit self, process: ProcessId) fails Refusal {
   @core.kill_threads(threads, proof_only(process))
   @core.fail_backlog(pool.backlog, proof_only(process))
   for object in objects {
-    invariant @core.is_consistent() and keeps_events(old @core, @core, none)
+    invariant @core.is_settled() and keeps_events(old @core, @core, none)
 
     @core.kill_object(object)
   }
 }
 
 fn Core.kill_threads(edit self, threads: [ThreadId], process: ProofOnly<ProcessId>) {
-  proved require @is_consistent() and @is_dying(process)
+  proved require @is_consistent() and errors_are_held(@chains) and @is_dying(process)
   proved require every thread in threads { belongs_to(thread, Int(process), @threads) }
-  claim @is_consistent() and keeps_queued_calls(old self, self, none)
+  claim @is_consistent() and errors_are_held(@chains) and keeps_queued_calls(old self, self, none)
   claim kills_all(old self, self, threads)
 
   for at, thread in threads {
-    invariant @is_consistent() and keeps_queued_calls(old self, self, none)
+    invariant @is_consistent()
+      and errors_are_held(@chains)
+      and keeps_queued_calls(old self, self, none)
     invariant kills_all(old self, self, threads[..at])
 
     @kill_thread(thread)
@@ -58,12 +60,14 @@ fn Core.kill_threads(edit self, threads: [ThreadId], process: ProofOnly<ProcessI
 }
 
 fn Core.fail_backlog(edit self, backlog: Deque<Work>, process: ProofOnly<ProcessId>) {
-  proved require @is_consistent() and @is_dying(process)
+  proved require @is_consistent() and errors_are_held(@chains) and @is_dying(process)
   proved require @is_backlog(backlog.items(), Int(process))
-  claim @is_consistent() and keeps_threads(old self, self)
+  claim @is_consistent() and errors_are_held(@chains) and keeps_threads(old self, self)
+  claim clears_queued_calls(old self, self, backlog.items())
 
   for at, work in backlog {
-    invariant @is_consistent() and keeps_threads(old self, self)
+    invariant @is_consistent() and errors_are_held(@chains) and keeps_threads(old self, self)
+    invariant clears_queued_calls(old self, self, backlog.items()[..at])
     invariant every later in at..backlog.size {
       is_awaited(backlog.items()[later], @threads, @chains)
     }
@@ -73,8 +77,8 @@ fn Core.fail_backlog(edit self, backlog: Deque<Work>, process: ProofOnly<Process
 }
 
 fn Core.kill_thread(edit self, thread: ThreadId) {
-  proved require @is_consistent() and not @is_listed_idle(thread)
-  claim @is_consistent()
+  proved require @is_consistent() and errors_are_held(@chains) and @is_doomed(thread)
+  claim @is_consistent() and errors_are_held(@chains)
   claim keeps_queued_calls(old self, self, none) and kills_all(old self, self, [thread])
 
   chain = @mark_dead(thread) else return
@@ -87,8 +91,14 @@ fn Core.kill_thread(edit self, thread: ThreadId) {
 
 // Marks a thread and the calls that it was running as dead, and returns the chain that it was in.
 fn Core.mark_dead(edit self, thread: ThreadId) -> ChainId? {
-  proved require @is_consistent() and not @is_listed_idle(thread)
+  proved require @is_consistent() and errors_are_held(@chains) and @is_doomed(thread)
   claim @is_consistent()
+  claim if result is some(chain) {
+    errors_are_held_except(@chains, chain, 0)
+  } else {
+    errors_are_held(@chains)
+  }
+
   claim keeps_queued_calls(old self, self, none) and kills_all(old self, self, [thread])
 
   @thread(thread).state = :dead
@@ -98,10 +108,15 @@ fn Core.mark_dead(edit self, thread: ThreadId) -> ChainId? {
 }
 
 fn Core.fail_queued(edit self, work: Work) {
-  proved require @is_consistent() and is_awaited(work, @threads, @chains)
+  proved require @is_consistent()
+    and errors_are_held(@chains)
+    and is_awaited(work, @threads, @chains)
   proved require @objects.get(Int(work.request.object)) is some(object) and @is_dying(object.owner)
-  claim @is_consistent()
+  claim @is_consistent() and errors_are_held(@chains)
   claim keeps_threads(old self, self) and keeps_queued_calls(old self, self, work.caller)
+  claim if work.caller is some(caller) and @is_living(caller) {
+    queued_call(caller, @threads, @chains) is none
+  }
 
   caller = work.caller else return
   if @is_dead(caller) { return }
@@ -111,12 +126,12 @@ fn Core.fail_queued(edit self, work: Work) {
 }
 
 fn Core.kill_object(edit self, object: ObjectId) {
-  proved require @is_consistent()
-  claim @is_consistent() and keeps_states(old self, self)
+  proved require @is_settled()
+  claim @is_settled() and keeps_states(old self, self)
 
   @object(object).one_way = OneWayQueue.new()
   for watcher in replace(edit @object(object).watchers, Set()) {
-    invariant @is_consistent() and keeps_states(old self, self)
+    invariant @is_settled() and keeps_states(old self, self)
 
     if @process(watcher).is_alive { @notify(watcher, object) }
   }
@@ -144,15 +159,15 @@ fn Core.take_notice(edit self, thread: ThreadId) -> ObjectId? {
 
 // Gives every error that's due in a chain, for the calls from `since` on.
 fn Core.unwind(edit self, chain: ChainId, since: CallId = 0) {
-  proved require @is_consistent()
-  claim @is_consistent()
+  proved require @is_consistent() and errors_are_held_except(@chains, chain, since)
+  claim @is_consistent() and errors_are_held(@chains)
   claim keeps_threads(old self, self) and keeps_queued_calls(old self, self, none)
 
   while @chains[chain].next_to_fail(since) is some(at) {
-    invariant @is_consistent()
+    invariant @is_consistent() and errors_are_held_except(@chains, chain, since)
     invariant keeps_threads(old self, self) and keeps_queued_calls(old self, self, none)
 
-    if at < @chains[chain].calls.size - 1 { @cut_chain(chain, at) }
+    if at < @chains[chain].calls.size - 1 { @cut_chain(chain, at, proof_only(since)) }
     call = @chains[chain].top()
     has_caller = call.caller is some(caller) and not @is_dead(caller)
     @end_call(chain, if has_caller { Event.server_died(call.id) } else { none })
@@ -160,16 +175,42 @@ fn Core.unwind(edit self, chain: ChainId, since: CallId = 0) {
 }
 
 // Lets the calls that a dead server started carry on as a chain of their own.
-fn Core.cut_chain(edit self, chain: ChainId, at: Size) {
-  proved require @is_consistent() and @can_cut(chain, at)
-  claim @is_consistent()
+fn Core.cut_chain(edit self, chain: ChainId, at: Size, since: ProofOnly<CallId>) {
+  proved require @is_consistent() and errors_are_held_except(@chains, chain, since)
+  proved require @chains.get(Int(chain)) is some(cut)
+    and at + 1 < cut.calls.size
+    and cut.is_next_to_fail(at, since)
+  claim @is_consistent() and errors_are_held_except(@chains, chain, since)
   claim keeps_threads(old self, self) and keeps_queued_calls(old self, self, none)
-  claim @top_call(chain)?.server is some(:dead)
+  claim @top_call(chain) is some(top) and top.server is :dead and top.id >= since
 
-  orphans = @chains[chain].cut_above(at)
+  orphans = @chains[chain].cut_above(at, since)
   new_chain = @new_chain()
   @move_members(orphans.members, new_chain)
   @chains[new_chain] = orphans
+
+  spec whole = (old self).chains[chain]
+  spec lower = @chains[chain]
+  spec upper = @chains[new_chain]
+  prove every number, other in @chains {
+    number == Int(chain)
+      or number == Int(new_chain)
+      or identical((old @chains).get(number), some(other))
+  }
+
+  prove every call in lower.calls { whole.calls.has(call) }
+  prove every call in upper.calls { whole.calls.has(call) }
+  prove every member in lower.members {
+    whole.members.has(member) and not upper.has_thread(member.thread)
+  }
+
+  prove every member in upper.members { whole.members.has(member) }
+  prove upper.top_thread() == whole.top_thread()
+  prove every member in lower.members { whole.top_thread() != member.thread }
+  prove threads_are_recorded(@threads, @chains)
+  prove members_are_waiting(@threads, @chains)
+  prove callers_are_in_their_chains(@threads, @chains)
+  prove @dead_calls_have_dead_owners()
 }
 
 fn Core.move_members(edit self, members: [Member], chain: ChainId) {

@@ -13,6 +13,8 @@ spec fn Core.records_agree(self) -> Bool {
     and members_are_waiting(@threads, @chains)
     and callers_are_in_their_chains(@threads, @chains)
     and calls_are_with_their_owners(@chains, @objects)
+    and @dead_calls_have_dead_owners()
+    and Int(@next_call) >= 0
     and ids_were_given_out(@chains, @next_call)
     and spare_chains_are_empty(@chains, @empty_chains)
     and empty_chains_are_spare(@chains, @empty_chains)
@@ -77,7 +79,7 @@ spec fn calls_are_with_their_owners(chains: [Chain], objects: [Object]) -> Bool 
 
 spec fn ids_were_given_out(chains: [Chain], next_call: CallId) -> Bool {
   every chain in chains {
-    every call in chain.calls { call.id < next_call }
+    every call in chain.calls { 0 <= Int(call.id) < Int(next_call) }
   }
 }
 
@@ -122,7 +124,9 @@ spec fn belongs_to(id: ThreadId, process: Int, threads: [Thread]) -> Bool {
 spec fn held_calls_are_one_way(objects: [Object], next_call: CallId) -> Bool {
   every number, object in objects {
     every work in object.one_way.held.items() {
-      work.caller is none and Int(work.request.object) == number and work.request.id < next_call
+      work.caller is none
+        and Int(work.request.object) == number
+        and 0 <= Int(work.request.id) < Int(next_call)
     }
   }
 }
@@ -132,7 +136,7 @@ spec fn Core.is_backlog(self, backlog: [Work], process: Int) -> Bool {
   (every work in backlog {
     is_for(work, process, @objects)
       and is_awaited(work, @threads, @chains)
-      and work.request.id < @next_call
+      and 0 <= Int(work.request.id) < Int(@next_call)
   })
     and every j in 0..backlog.size {
       every i in 0..j {

@@ -5,7 +5,7 @@ part of callchain
 // Whether a thread is running, and the id is the newest.
 spec fn Core.can_open(self, caller: ThreadId, id: CallId) -> Bool {
   @threads.get(Int(caller))?.state is some(:running)
-    and id < @next_call
+    and 0 <= Int(id) < Int(@next_call)
     and ids_were_given_out(@chains, id)
 }
 
@@ -39,17 +39,10 @@ spec fn Core.can_end_call(self, chain: ChainId, answer: Event?) -> Bool {
   }
 }
 
-spec fn Core.can_cut(self, id: ChainId, at: Int) -> Bool {
-  @chains.get(Int(id)) is some(chain)
-    and 0 <= at < chain.calls.size - 1
-    and chain.calls[at].server is :dead
-    and not chain.is_held(at)
-}
-
 // Whether some work is for a process, has no dead caller, and isn't in a backlog.
 spec fn Core.can_start(self, work: Work, process: ProcessId) -> Bool {
   is_for(work, Int(process), @objects)
-    and work.request.id < @next_call
+    and 0 <= Int(work.request.id) < Int(@next_call)
     and if work.caller is some(caller) {
       is_awaited(work, @threads, @chains)
         and @threads.get(Int(caller))?.state is not some(:dead)
@@ -86,10 +79,12 @@ spec fn Core.is_living(self, id: ThreadId) -> Bool {
 
 // No thread has died, come back to life or lost an event.
 spec fn keeps_threads(before: Core, after: Core) -> Bool {
-  keeps_events(before, after, none) and every number, thread in before.threads {
-    after.threads[number].process == thread.process
-      and (after.threads[number].state is :dead) == (thread.state is :dead)
-  }
+  keeps_events(before, after, none)
+    and before.threads.size == after.threads.size
+    and every number, thread in before.threads {
+      after.threads[number].process == thread.process
+        and (after.threads[number].state is :dead) == (thread.state is :dead)
+    }
 }
 
 spec fn keeps_queued_calls(before: Core, after: Core, except: ThreadId?) -> Bool {
@@ -118,5 +113,34 @@ spec fn keeps_states(before: Core, after: Core) -> Bool {
       ..thread,
       is_in_wakeups: after.threads[number].is_in_wakeups,
     })
+  }
+}
+
+// A chain has lost its top call, and the others are as they were.
+spec fn pops_call(before: [Chain], after: [Chain], id: ChainId) -> Bool {
+  before.size == after.size and every number, chain in before {
+    if number == Int(id) {
+      chain.calls.size > 0 and after[number].calls == chain.calls[..chain.calls.size - 1]
+    } else {
+      identical(after[number], chain)
+    }
+  }
+}
+
+spec fn Core.is_doomed(self, thread: ThreadId) -> Bool {
+  @threads.get(Int(thread)) is some(found) and @is_dying(found.process)
+}
+
+// The callers of this work no longer have a queued call, and every other thread's is as it was.
+spec fn clears_queued_calls(before: Core, after: Core, backlog: [Work]) -> Bool {
+  every id: ThreadId {
+    if after.is_living(id) {
+      queued_call(id, after.threads, after.chains)
+        == if any work in backlog { work.caller == id } {
+          none
+        } else {
+          queued_call(id, before.threads, before.chains)
+        }
+    }
   }
 }

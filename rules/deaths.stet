@@ -1,0 +1,79 @@
+// What a death leaves behind.
+
+part of callchain
+
+// Nothing is left to do about any death, or about any call that needs a thread.
+spec fn Core.is_settled(self) -> Bool { @is_settled_except(none) }
+
+// The same, while one caller's work is on its way to a thread or a backlog.
+spec fn Core.is_settled_except(self, submitting: ThreadId?) -> Bool {
+  @is_consistent()
+    and errors_are_held(@chains)
+    and threads_die_with_processes(@threads, @processes)
+    and @queued_calls_are_in_backlogs(submitting)
+}
+
+spec fn errors_are_held(chains: [Chain]) -> Bool {
+  every chain in chains { chain.holds_errors() }
+}
+
+// The same, apart from one chain's calls from `since` on, which are yet to be unwound.
+spec fn errors_are_held_except(chains: [Chain], id: ChainId, since: CallId) -> Bool {
+  every number, chain in chains {
+    if number == Int(id) { chain.holds_errors_before(since) } else { chain.holds_errors() }
+  }
+}
+
+// A living process lists each of its threads, so that `kill` finds them all.
+spec fn threads_die_with_processes(threads: [Thread], processes: [Process]) -> Bool {
+  every number, thread in threads {
+    id = ThreadId(number)
+    processes.get(Int(thread.process)) is some(process)
+      and if process.is_alive {
+        thread.state is not :dead
+          and (id == process.main_thread
+            or process.added_threads.has(id)
+            or process.pool.threads.has(id))
+      } else {
+        thread.state is :dead
+      }
+  }
+}
+
+// A queued call is in a living process's backlog, so that `kill` or a thread will find it.
+spec fn Core.queued_calls_are_in_backlogs(self, except: ThreadId?) -> Bool {
+  every caller: ThreadId {
+    if caller != except
+        and @is_living(caller)
+        and queued_call(caller, @threads, @chains) is some(call) {
+      @owner_of(call.object) is some(owner)
+        and owner.is_alive
+        and any work in owner.pool.backlog.items() { work.caller == caller }
+    }
+  }
+}
+
+spec fn Core.owner_of(self, object: ObjectId) -> Process? {
+  @processes.get(Int((try @objects.get(Int(object))).owner))
+}
+
+spec fn Core.has_died(self, object: ObjectId) -> Bool { @owner_of(object)?.is_alive == false }
+
+spec fn Core.dead_calls_have_dead_owners(self) -> Bool {
+  every chain in @chains {
+    every call in chain.calls {
+      if call.server is :dead { @has_died(call.object) }
+    }
+  }
+}
+
+// A call to a dead process is only still open if its caller has died too, or its error is held.
+spec fn Core.no_call_waits_on_the_dead(self) -> Bool {
+  every chain in @chains {
+    every at, call in chain.calls {
+      if @has_died(call.object) and call.caller is some(caller) and @is_living(caller) {
+        chain.is_held(at)
+      }
+    }
+  }
+}
