@@ -6,7 +6,7 @@
 pub module
 
 part calls, deaths, views
-part rules/consistency, rules/deaths, rules/events, rules/helpers
+part rules/answers, rules/consistency, rules/deaths, rules/events, rules/helpers
 
 import ./chain { Chain, Member, OpenCall }
 import ./one_way { OneWayQueue }
@@ -48,6 +48,9 @@ pub unique type Kernel { core: Core = Core {} }
   claim @core.is_settled()
   // No thread is left waiting on a dead process, unless a callback further up is holding its error.
   claim @core.no_call_waits_on_the_dead()
+  // A call only ends in a reply, or else in exactly one error once its server has died.
+  claim every pub method except [call, reply] { ends_calls_once(old @core, @core, none) }
+  claim every pub method except [kill] { keeps_lives(old @core, @core, none) }
   // No event is overwritten or dropped while its thread lives.
   claim every pub method except [receive, next_event] { keeps_events(old @core, @core, none) }
 
@@ -157,6 +160,7 @@ pub fn Kernel.next_event(edit self) -> (ThreadId, Event)? {
 
   while @core.wakeups.pop_front() is some(thread) {
     invariant @core.is_settled() and keeps_states(old @core, @core)
+    invariant ends_calls_once(old @core, @core, none) and keeps_lives(old @core, @core, none)
 
     @core.thread(thread).is_in_wakeups = false
     if @core.take_event(thread) is some(event) { return (thread, event) }
@@ -174,6 +178,9 @@ fn Core.take_event(edit self, id: ThreadId) -> Event? {
       and (old self).queued_calls_are_in_backlogs(none) {
     @is_settled()
   }
+
+  claim ends_calls_once(old self, self, none)
+  claim keeps_lives(old self, self, none)
 
   edit thread = @thread(id)
   event = if thread.state is :ready(_) {

@@ -34,6 +34,12 @@ pub fn Kernel.call(
     }
   }
 
+  // It opens this call and no other, and no call ends.
+  claim if succeeds {
+    @core.is_open(made_call(thread, result, object))
+      and ends_calls_once(old @core, @core, made_call(thread, result, object))
+  }
+
   @core.check_running(thread)
   owner = @core.live_owner(object)
   waiting = @core.waiting_member(thread, owner)
@@ -45,7 +51,9 @@ pub fn Kernel.call(
     @core.call_back(thread, member, request)
   } else {
     @core.queue_call(thread, id, object)
+    spec queued = @core
     @core.submit(owner, Work { caller: thread, request })
+    proof calls_still_end_once(old @core, queued, @core, made_call(thread, id, object))
   }
 
   id
@@ -79,6 +87,22 @@ pub fn Kernel.send(
 pub fn Kernel.reply(edit self, thread: ThreadId, code: u32, payload: [u8]) fails Refusal {
   claim if fails { identical(self, old self) }
 
+  // It ends the call that the thread was running, and a living caller gets the reply as it was
+  // sent.
+  spec running = (old @core).call_run_by(thread)
+
+  claim succeeds == (running?.caller is not none)
+  claim if succeeds { ends_calls_once(old @core, @core, running) }
+  claim if running is some(answered)
+      and answered.caller is some(caller)
+      and @core.is_living(caller) {
+    @core.event_of(caller) is some(:reply(reply))
+      and reply.call == answered.id
+      and reply.code == code
+      and reply.payload == payload
+      and not @core.waits_for(caller, answered.id)
+  }
+
   @core.check_running(thread)
   chain = @core.thread(thread).chain else fail Refusal.nothing_to_reply
   call = @core.chains[chain].top()
@@ -108,9 +132,13 @@ pub fn Kernel.finish(edit self, thread: ThreadId) fails Refusal {
 
   // The thread goes back first, so that the next call can use it instead of growing the pool. That
   // call queues behind any other work, so a flood for one object can't starve the rest.
+  spec ended = @core
   @core.return_to_pool(thread)
+  proof calls_still_end_once(old @core, ended, @core, none)
   if @core.object(object).one_way.pass_turn() is some(work) {
+    spec passed = @core
     @core.submit(@core.object(object).owner, work)
+    proof calls_still_end_once(old @core, passed, @core, none)
   }
 }
 
@@ -158,6 +186,8 @@ fn Core.call_back(edit self, caller: ThreadId, member: Member, take request: Req
   proved require @is_settled() and @can_open(caller, request.id)
   proved require @is_member_for(member, caller, request)
   claim @is_settled() and keeps_threads(old self, self)
+  claim ends_calls_once(old self, self, made_call(caller, request.id, request.object))
+  claim @is_open(made_call(caller, request.id, request.object))
 
   @open_call(caller, OpenCall {
     id: request.id,
@@ -173,6 +203,7 @@ fn Core.queue_call(edit self, caller: ThreadId, id: CallId, object: ObjectId) {
   proved require @is_settled() and @can_open(caller, id) and @has_no_member_for(caller, object)
   claim @is_settled_except(caller) and keeps_threads(old self, self)
   claim queued_call(caller, @threads, @chains) == OpenCall { id, object, caller, server: :queued }
+  claim ends_calls_once(old self, self, made_call(caller, id, object))
 
   @open_call(caller, OpenCall { id, object, caller, server: :queued })
 }
@@ -198,6 +229,16 @@ fn Core.end_call(edit self, chain: ChainId, take answer: Event?) {
   claim keeps_queued_calls(old self, self, none)
   claim if (old self).top_call(chain)?.server is some(:pooled(member)) { @is_spare(member.thread) }
   claim pops_call(old @chains, @chains, chain)
+  claim ends_calls_once(
+    old self,
+    self,
+    if answer is some(:reply(_)) { (old self).top_call(chain) } else { none },
+  )
+  claim if (old self).top_call(chain) is some(call)
+      and call.caller is some(caller)
+      and answer is not none {
+    identical(@event_of(caller), answer) and not @waits_for(caller, call.id)
+  }
 
   call = @chains[chain].pop()
   match call.server {
@@ -222,6 +263,8 @@ fn Core.submit(edit self, process: ProcessId, take work: Work) {
   proved require @is_settled_except(work.caller) and @can_start(work, process)
   proved require @processes.get(Int(process))?.is_alive == true
   claim @is_settled() and keeps_events(old self, self, none)
+  claim ends_calls_once(old self, self, none)
+  claim keeps_lives(old self, self, none)
 
   unused = ThreadId(@threads.size)
   thread = @process(process).pool.reserve_thread(unused) else {
@@ -237,6 +280,7 @@ fn Core.start_work(edit self, thread: ThreadId, take work: Work) {
   proved require @is_settled_except(work.caller) and @is_spare(thread)
   proved require @can_start(work, @threads[Int(thread)].process)
   claim @is_settled() and keeps_threads(old self, self)
+  claim ends_calls_once(old self, self, none)
 
   Work { caller, request } = take work
   chain = match caller {
@@ -265,13 +309,13 @@ inline fn Core.start_one_way_chain(edit self, request: Request) -> ChainId {
 fn Core.return_to_pool(edit self, thread: ThreadId) {
   proved require @is_settled() and @is_spare(thread)
   claim @is_settled() and keeps_threads(old self, self)
-  claim every number, process in old @processes {
-    @processes.get(number)?.is_alive == process.is_alive
-  }
+  claim keeps_lives(old self, self, none)
+  claim ends_calls_once(old self, self, none)
 
   process = @thread(thread).process
   while @process(process).pool.next_work(thread) is some(work) {
     invariant @is_settled() and @is_spare(thread) and keeps_threads(old self, self)
+    invariant ends_calls_once(old self, self, none) and keeps_lives(old self, self, none)
 
     if @is_withdrawn(work) { continue }
     @start_work(thread, work)
@@ -308,4 +352,10 @@ spec fn Core.has_call_ready(self, thread: ThreadId, id: CallId, payload: [u8]) -
   @threads.get(Int(thread))?.state is some(:ready(:call(request)))
     and request.id == id
     and request.payload == payload
+}
+
+// The call that a running thread has to reply to or finish next.
+spec fn Core.call_run_by(self, id: ThreadId) -> OpenCall? {
+  thread = try @threads.get(Int(id))
+  if thread.state is :running { @top_call(try thread.chain) } else { none }
 }

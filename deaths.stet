@@ -24,6 +24,18 @@ pub fn Kernel.watch(edit self, watcher: ProcessId, object: ObjectId) fails Refus
 // running or queued, ends in one `:server_died`.
 pub fn Kernel.kill(edit self, process: ProcessId) fails Refusal {
   claim if fails { identical(self, old self) }
+  claim succeeds == ((old @core).processes.get(Int(process))?.is_alive == true)
+  claim keeps_lives(old @core, @core, process)
+  claim if succeeds { @core.processes[Int(process)].is_alive == false }
+
+  // Each call of a living thread's that was waiting on it has its error, or else that's held.
+  claim every chain in (old @core).chains {
+    every call in chain.calls {
+      if call.caller is some(caller) and @core.is_living(caller) and @core.has_died(call.object) {
+        @core.has_error(caller, call.id) or @core.holds_error(call)
+      }
+    }
+  }
 
   @core.check_alive(process)
 
@@ -38,8 +50,20 @@ pub fn Kernel.kill(edit self, process: ProcessId) fails Refusal {
   @core.fail_backlog(pool.backlog, proof_only(process))
   for object in objects {
     invariant @core.is_settled() and keeps_events(old @core, @core, none)
+    invariant ends_calls_once(old @core, @core, none)
+    invariant @core.processes.get(Int(process))?.is_alive == false
+      and keeps_lives(old @core, @core, process)
 
     @core.kill_object(object)
+  }
+
+  prove every call: OpenCall {
+    if @core.is_open(call)
+        and @core.has_died(call.object)
+        and call.caller is some(caller)
+        and @core.is_living(caller) {
+      @core.holds_error(call)
+    }
   }
 }
 
@@ -48,11 +72,13 @@ fn Core.kill_threads(edit self, threads: [ThreadId], process: ProofOnly<ProcessI
   proved require every thread in threads { belongs_to(thread, Int(process), @threads) }
   claim @is_consistent() and errors_are_held(@chains) and keeps_queued_calls(old self, self, none)
   claim kills_all(old self, self, threads)
+  claim ends_calls_once(old self, self, none)
 
   for at, thread in threads {
     invariant @is_consistent()
       and errors_are_held(@chains)
       and keeps_queued_calls(old self, self, none)
+    invariant ends_calls_once(old self, self, none)
     invariant kills_all(old self, self, threads[..at])
 
     @kill_thread(thread)
@@ -64,9 +90,11 @@ fn Core.fail_backlog(edit self, backlog: Deque<Work>, process: ProofOnly<Process
   proved require @is_backlog(backlog.items(), Int(process))
   claim @is_consistent() and errors_are_held(@chains) and keeps_threads(old self, self)
   claim clears_queued_calls(old self, self, backlog.items())
+  claim ends_calls_once(old self, self, none)
 
   for at, work in backlog {
     invariant @is_consistent() and errors_are_held(@chains) and keeps_threads(old self, self)
+    invariant ends_calls_once(old self, self, none)
     invariant clears_queued_calls(old self, self, backlog.items()[..at])
     invariant every later in at..backlog.size {
       is_awaited(backlog.items()[later], @threads, @chains)
@@ -80,13 +108,18 @@ fn Core.kill_thread(edit self, thread: ThreadId) {
   proved require @is_consistent() and errors_are_held(@chains) and @is_doomed(thread)
   claim @is_consistent() and errors_are_held(@chains)
   claim keeps_queued_calls(old self, self, none) and kills_all(old self, self, [thread])
+  claim ends_calls_once(old self, self, none)
 
   chain = @mark_dead(thread) else return
+  spec marked = self
 
   // A queued call is withdrawn. Its work stays in the pool's backlog, and is skipped in its turn.
   top = @chains[chain].top()
   if top.caller == thread and top.server is :queued { @end_call(chain, none) }
+  proof calls_still_end_once(old self, marked, self, none)
+  spec withdrawn = self
   @unwind(chain)
+  proof calls_still_end_once(old self, withdrawn, self, none)
 }
 
 // Marks a thread and the calls that it was running as dead, and returns the chain that it was in.
@@ -100,6 +133,7 @@ fn Core.mark_dead(edit self, thread: ThreadId) -> ChainId? {
   }
 
   claim keeps_queued_calls(old self, self, none) and kills_all(old self, self, [thread])
+  claim ends_calls_once(old self, self, none)
 
   @thread(thread).state = :dead
   chain = try @thread(thread).chain.take()
@@ -118,6 +152,8 @@ fn Core.fail_queued(edit self, work: Work) {
     queued_call(caller, @threads, @chains) is none
   }
 
+  claim ends_calls_once(old self, self, none)
+
   caller = work.caller else return
   if @is_dead(caller) { return }
   chain = @chain_of(caller)
@@ -127,11 +163,13 @@ fn Core.fail_queued(edit self, work: Work) {
 
 fn Core.kill_object(edit self, object: ObjectId) {
   proved require @is_settled()
-  claim @is_settled() and keeps_states(old self, self)
+  claim @is_settled() and keeps_states(old self, self) and keeps_lives(old self, self, none)
+  claim ends_calls_once(old self, self, none)
 
   @object(object).one_way = OneWayQueue.new()
   for watcher in replace(edit @object(object).watchers, Set()) {
-    invariant @is_settled() and keeps_states(old self, self)
+    invariant @is_settled() and keeps_states(old self, self) and keeps_lives(old self, self, none)
+    invariant ends_calls_once(old self, self, none)
 
     if @process(watcher).is_alive { @notify(watcher, object) }
   }
@@ -162,15 +200,21 @@ fn Core.unwind(edit self, chain: ChainId, since: CallId = 0) {
   proved require @is_consistent() and errors_are_held_except(@chains, chain, since)
   claim @is_consistent() and errors_are_held(@chains)
   claim keeps_threads(old self, self) and keeps_queued_calls(old self, self, none)
+  claim ends_calls_once(old self, self, none)
 
   while @chains[chain].next_to_fail(since) is some(at) {
     invariant @is_consistent() and errors_are_held_except(@chains, chain, since)
+    invariant ends_calls_once(old self, self, none)
     invariant keeps_threads(old self, self) and keeps_queued_calls(old self, self, none)
 
+    spec uncut = self
     if at < @chains[chain].calls.size - 1 { @cut_chain(chain, at, proof_only(since)) }
+    proof calls_still_end_once(old self, uncut, self, none)
+    spec cut = self
     call = @chains[chain].top()
     has_caller = call.caller is some(caller) and not @is_dead(caller)
     @end_call(chain, if has_caller { Event.server_died(call.id) } else { none })
+    proof calls_still_end_once(old self, cut, self, none)
   }
 }
 
@@ -183,6 +227,7 @@ fn Core.cut_chain(edit self, chain: ChainId, at: Size, since: ProofOnly<CallId>)
   claim @is_consistent() and errors_are_held_except(@chains, chain, since)
   claim keeps_threads(old self, self) and keeps_queued_calls(old self, self, none)
   claim @top_call(chain) is some(top) and top.server is :dead and top.id >= since
+  claim ends_calls_once(old self, self, none)
 
   orphans = @chains[chain].cut_above(at, since)
   new_chain = @new_chain()

@@ -69,11 +69,33 @@ spec fn Core.dead_calls_have_dead_owners(self) -> Bool {
 
 // A call to a dead process is only still open if its caller has died too, or its error is held.
 spec fn Core.no_call_waits_on_the_dead(self) -> Bool {
+  opaque
   every chain in @chains {
     every at, call in chain.calls {
       if @has_died(call.object) and call.caller is some(caller) and @is_living(caller) {
         chain.is_held(at)
       }
     }
+  }
+}
+
+proof fn settling_leaves_no_call_waiting(core: Core) {
+  about core.no_call_waits_on_the_dead()
+
+  require core.is_settled()
+
+  claim core.no_call_waits_on_the_dead()
+}
+
+spec fn Core.holds_error(self, call: OpenCall) -> Bool {
+  any chain in @chains {
+    any at, other in chain.calls { is_same(call, other) and chain.is_held(at) }
+  }
+}
+
+// No other process has died or come back to life.
+spec fn keeps_lives(before: Core, after: Core, killed: ProcessId?) -> Bool {
+  every number, process in before.processes {
+    killed == ProcessId(number) or after.processes.get(number)?.is_alive == process.is_alive
   }
 }

@@ -31,7 +31,14 @@ spec fn Core.has_no_member_for(self, caller: ThreadId, object: ObjectId) -> Bool
 spec fn Core.can_end_call(self, chain: ChainId, answer: Event?) -> Bool {
   call = @top_call(chain) else return false
   has_caller = call.caller is some(caller) and @is_living(caller)
-  (answer is not none) == has_caller and match call.server {
+  is_answer = match answer {
+    some(:reply(reply)) => has_caller and reply.call == call.id
+    some(:server_died(id)) => has_caller and id == call.id and call.server is :dead
+    some(_) => false
+    none => not has_caller
+  }
+
+  is_answer and match call.server {
     :pooled(member) | :called_back(member) =>
       @threads.get(Int(member.thread))?.state is some(:running)
     :queued => not has_caller
