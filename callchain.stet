@@ -6,7 +6,7 @@
 pub module
 
 part calls, deaths, views
-part rules/answers, rules/consistency, rules/deaths, rules/events, rules/helpers
+part rules/answers, rules/consistency, rules/deaths, rules/events, rules/helpers, rules/turns
 
 import ./chain { Chain, Member, OpenCall }
 import ./one_way { OneWayQueue }
@@ -51,6 +51,9 @@ pub unique type Kernel { core: Core = Core {} }
   // A call only ends in a reply, or else in exactly one error once its server has died.
   claim every pub method except [call, reply] { ends_calls_once(old @core, @core, none) }
   claim every pub method except [kill] { keeps_lives(old @core, @core, none) }
+  claim @core.one_way_calls_take_turns()
+  claim @core.dead_objects_hold_nothing()
+  claim every pub method except [send, finish] { keeps_unfinished(old @core, @core, none) }
   // No event is overwritten or dropped while its thread lives.
   claim every pub method except [receive, next_event] { keeps_events(old @core, @core, none) }
 
@@ -160,6 +163,7 @@ pub fn Kernel.next_event(edit self) -> (ThreadId, Event)? {
 
   while @core.wakeups.pop_front() is some(thread) {
     invariant @core.is_settled() and keeps_states(old @core, @core)
+    invariant @core.one_way_calls_take_turns()
     invariant ends_calls_once(old @core, @core, none) and keeps_lives(old @core, @core, none)
 
     @core.thread(thread).is_in_wakeups = false
@@ -181,6 +185,7 @@ fn Core.take_event(edit self, id: ThreadId) -> Event? {
 
   claim ends_calls_once(old self, self, none)
   claim keeps_lives(old self, self, none)
+  claim if (old self).one_way_calls_take_turns() { @one_way_calls_take_turns() }
 
   edit thread = @thread(id)
   event = if thread.state is :ready(_) {

@@ -43,17 +43,22 @@ pub fn Kernel.call(
   @core.check_running(thread)
   owner = @core.live_owner(object)
   waiting = @core.waiting_member(thread, owner)
+  prove every target: ThreadId {
+    if @core.can_call_back(thread, object, target) {
+      waiting?.thread == target
+        and (target == thread or @core.threads[Int(target)].state is :waiting)
+    }
+  }
+
   if waiting is none and @core.process(owner).pool.limit == 0 { fail Refusal.no_pool }
 
   request = @core.new_request(thread, object, code, payload)
   id = request.id
   if waiting is some(member) {
     @core.call_back(thread, member, request)
+    proof turns_are_kept(old @core, @core)
   } else {
-    @core.queue_call(thread, id, object)
-    spec queued = @core
-    @core.submit(owner, Work { caller: thread, request })
-    proof calls_still_end_once(old @core, queued, @core, made_call(thread, id, object))
+    @core.call_pool(thread, owner, request)
   }
 
   id
@@ -69,6 +74,21 @@ pub fn Kernel.send(
   payload: [u8],
 ) -> ignorable CallId fails Refusal {
   claim if fails { identical(self, old self) }
+  claim succeeds
+    == ((old @core).is_running_and_alive(thread, object)
+      and (old @core).owner_of(object)?.pool.limit != 0)
+
+  // The call goes after all of its object's unfinished ones.
+  spec earlier = (old @core).unfinished(object)
+
+  claim keeps_unfinished(old @core, @core, object)
+  claim if succeeds {
+    @core.unfinished(object).last() is some(work)
+      and identical(@core.unfinished(object), earlier + [work])
+      and work.request.id == result
+      and work.request.code == code
+      and work.request.payload == payload
+  }
 
   @core.check_running(thread)
   owner = @core.live_owner(object)
@@ -112,34 +132,50 @@ pub fn Kernel.reply(edit self, thread: ThreadId, code: u32, payload: [u8]) fails
     chain,
     if @core.is_dead(caller) { none } else { Event.reply(Reply { call: call.id, code, payload }) },
   )
+  proof turns_are_kept(old @core, @core)
+  spec replied = @core
   if call.server is :called_back(member) {
     @core.unwind(chain, member.joined)  // This callback may have been holding an error back.
+    proof turns_are_kept(old @core, @core)
   } else {
     @core.return_to_pool(thread)
   }
+
+  proof calls_still_end_once(old @core, replied, @core, running)
 }
 
 // Ends the one-way call that the thread is running, so that its object's next one can start.
 pub fn Kernel.finish(edit self, thread: ThreadId) fails Refusal {
   claim if fails { identical(self, old self) }
 
+  // The call that it ends is the oldest of its object's unfinished ones.
+  spec running = (old @core).call_run_by(thread)
+
+  claim succeeds == (running is some(call) and call.caller is none)
+  claim keeps_unfinished(old @core, @core, running?.object)
+  claim if succeeds and running is some(call) {
+    (old @core).unfinished(call.object).first()?.request.id == call.id
+      and identical(@core.unfinished(call.object), (old @core).unfinished(call.object)[1..])
+  }
+
   @core.check_running(thread)
   chain = @core.thread(thread).chain else fail Refusal.nothing_to_finish
   OpenCall { caller, object, .. } = @core.chains[chain].top()
   if caller is not none { fail Refusal.nothing_to_finish }
 
+  prove @core.one_way_call_of(thread)?.object == object and not @core.has_died(object)
+  prove @core.unfinished(object).first()?.request.id == running?.id
   @core.end_call(chain, none)
+  proof turn_has_ended(old @core, @core, thread, object)
 
   // The thread goes back first, so that the next call can use it instead of growing the pool. That
   // call queues behind any other work, so a flood for one object can't starve the rest.
   spec ended = @core
   @core.return_to_pool(thread)
   proof calls_still_end_once(old @core, ended, @core, none)
-  if @core.object(object).one_way.pass_turn() is some(work) {
-    spec passed = @core
-    @core.submit(@core.object(object).owner, work)
-    proof calls_still_end_once(old @core, passed, @core, none)
-  }
+  spec returned = @core
+  @core.pass_turn(object)
+  proof calls_still_end_once(old @core, returned, @core, none)
 }
 
 fn Core.live_owner(self, object: ObjectId) -> ProcessId {
@@ -188,6 +224,8 @@ fn Core.call_back(edit self, caller: ThreadId, member: Member, take request: Req
   claim @is_settled() and keeps_threads(old self, self)
   claim ends_calls_once(old self, self, made_call(caller, request.id, request.object))
   claim @is_open(made_call(caller, request.id, request.object))
+  claim keeps_one_way_calls(old self, self, none)
+  claim @has_call_ready(member.thread, request.id, request.payload)
 
   @open_call(caller, OpenCall {
     id: request.id,
@@ -199,11 +237,30 @@ fn Core.call_back(edit self, caller: ThreadId, member: Member, take request: Req
   @deliver(member.thread, :call(request))
 }
 
+fn Core.call_pool(edit self, caller: ThreadId, owner: ProcessId, take request: Request) {
+  spec call = made_call(caller, (old request).id, (old request).object)
+
+  proved require @is_settled() and @one_way_calls_take_turns() and @can_open(caller, request.id)
+  proved require @has_no_member_for(caller, request.object)
+  proved require @objects[Int(request.object)].owner == owner and not @has_died(request.object)
+  claim @is_settled() and @one_way_calls_take_turns()
+  claim keeps_events(old self, self, none) and keeps_lives(old self, self, none)
+  claim ends_calls_once(old self, self, call) and @is_open(call)
+
+  @queue_call(caller, request.id, request.object)
+  spec queued = self
+  prove @is_open(call)
+  @submit(owner, Work { caller, request })
+  proof calls_still_end_once(old self, queued, self, call)
+  prove not @is_gone(caller) and not @has_died(call.object)
+}
+
 fn Core.queue_call(edit self, caller: ThreadId, id: CallId, object: ObjectId) {
   proved require @is_settled() and @can_open(caller, id) and @has_no_member_for(caller, object)
   claim @is_settled_except(caller) and keeps_threads(old self, self)
   claim queued_call(caller, @threads, @chains) == OpenCall { id, object, caller, server: :queued }
   claim ends_calls_once(old self, self, made_call(caller, id, object))
+  claim keeps_one_way_calls(old self, self, none)
 
   @open_call(caller, OpenCall { id, object, caller, server: :queued })
 }
@@ -240,6 +297,16 @@ fn Core.end_call(edit self, chain: ChainId, take answer: Event?) {
     identical(@event_of(caller), answer) and not @waits_for(caller, call.id)
   }
 
+  claim keeps_one_way_calls(
+    old self,
+    self,
+    if (old self).top_call(chain)?.caller is none {
+      (old self).chains[chain].top_thread()
+    } else {
+      none
+    },
+  )
+
   call = @chains[chain].pop()
   match call.server {
     :pooled(member) => {
@@ -258,13 +325,31 @@ fn Core.end_call(edit self, chain: ChainId, take answer: Event?) {
   if take answer is some(event) and call.caller is some(caller) { @deliver(caller, event) }
 }
 
+// Lets an object's next one-way call through, if it has one.
+fn Core.pass_turn(edit self, object: ObjectId) {
+  proved require @is_settled() and @is_between_turns(object)
+  proved require @oldest_for(object) is not none and not @has_died(object)
+  claim @is_settled() and @one_way_calls_take_turns()
+  claim keeps_events(old self, self, none) and keeps_lives(old self, self, none)
+  claim ends_calls_once(old self, self, none) and keeps_unfinished(old self, self, object)
+  claim identical(@unfinished(object), (old self).unfinished(object)[1..])
+  claim if (old self).dead_objects_hold_nothing() { @dead_objects_hold_nothing() }
+
+  work = @object(object).one_way.pass_turn() else return
+  spec passed = self
+  @submit(@object(object).owner, work)
+  proof calls_still_end_once(old self, passed, self, none)
+}
+
 // Starts work on one of a process's pool threads, or queues it if none can be had.
 fn Core.submit(edit self, process: ProcessId, take work: Work) {
+  proved require @may_let_through(work)
   proved require @is_settled_except(work.caller) and @can_start(work, process)
   proved require @processes.get(Int(process))?.is_alive == true
   claim @is_settled() and keeps_events(old self, self, none)
   claim ends_calls_once(old self, self, none)
   claim keeps_lives(old self, self, none)
+  claim lets_through(old self, self, work)
 
   unused = ThreadId(@threads.size)
   thread = @process(process).pool.reserve_thread(unused) else {
@@ -277,10 +362,12 @@ fn Core.submit(edit self, process: ProcessId, take work: Work) {
 }
 
 fn Core.start_work(edit self, thread: ThreadId, take work: Work) {
+  proved require @may_let_through(work)
   proved require @is_settled_except(work.caller) and @is_spare(thread)
   proved require @can_start(work, @threads[Int(thread)].process)
   claim @is_settled() and keeps_threads(old self, self)
   claim ends_calls_once(old self, self, none)
+  claim lets_through(old self, self, work)
 
   Work { caller, request } = take work
   chain = match caller {
@@ -291,6 +378,24 @@ fn Core.start_work(edit self, thread: ThreadId, take work: Work) {
   @chains[chain].assign(@as_member(thread, request.id))
   @thread(thread).chain = chain
   @deliver(thread, if caller is none { :one_way(request) } else { :call(request) })
+
+  prove every other: ThreadId {
+    other == thread or @one_way_call_of(other) == (old self).one_way_call_of(other)
+  }
+
+  prove (old self).one_way_call_of(thread) is none
+  prove if caller is none {
+    @one_way_call_of(thread) is some(call)
+      and call.object == (old work).request.object
+      and call.id == (old work).request.id
+  } else {
+    @one_way_call_of(thread) is none
+  }
+
+  prove every object: ObjectId {
+    @is_running_for(object)
+      == ((old self).is_running_for(object) or is_one_way_to(old work, object))
+  }
 }
 
 // A one-way call isn't part of its sender's chain, since the sender doesn't wait for it.
@@ -307,14 +412,16 @@ inline fn Core.start_one_way_chain(edit self, request: Request) -> ChainId {
 }
 
 fn Core.return_to_pool(edit self, thread: ThreadId) {
-  proved require @is_settled() and @is_spare(thread)
+  proved require @is_settled() and @is_spare(thread) and @turns_are_exclusive()
   claim @is_settled() and keeps_threads(old self, self)
   claim keeps_lives(old self, self, none)
   claim ends_calls_once(old self, self, none)
+  claim lets_through(old self, self, none)
 
   process = @thread(thread).process
   while @process(process).pool.next_work(thread) is some(work) {
     invariant @is_settled() and @is_spare(thread) and keeps_threads(old self, self)
+    invariant lets_through(old self, self, none)
     invariant ends_calls_once(old self, self, none) and keeps_lives(old self, self, none)
 
     if @is_withdrawn(work) { continue }

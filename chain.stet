@@ -28,6 +28,7 @@ pub type Chain {
   }
   claim every call in @calls { Int(call.id) < Int.max_value() }
   claim every at, call in @calls { call.server is not :queued or at == @calls.size - 1 }
+  claim every at, call in @calls { call.caller is not none or at == 0 }
   // Each call after the first was made by the thread that was given the one before it.
   claim every j in 0..@calls.size {
     every i in 0..j {

@@ -29,41 +29,54 @@ pub fn Kernel.kill(edit self, process: ProcessId) fails Refusal {
   claim if succeeds { @core.processes[Int(process)].is_alive == false }
 
   // Each call of a living thread's that was waiting on it has its error, or else that's held.
-  claim every chain in (old @core).chains {
-    every call in chain.calls {
-      if call.caller is some(caller) and @core.is_living(caller) and @core.has_died(call.object) {
-        @core.has_error(caller, call.id) or @core.holds_error(call)
-      }
-    }
-  }
+  claim gives_or_holds_errors(old @core, @core)
 
   @core.check_alive(process)
+  objects = @core.stop(process)
+  spec stopped = @core
+  @core.kill_objects(objects)
+  proof calls_still_end_once(old @core, stopped, @core, none)
+  proof errors_are_given_or_held(old @core, @core)
+}
 
-  edit dying = @core.process(process)
+// Kills a process's threads and fails the calls to it, and returns its objects.
+fn Core.stop(edit self, process: ProcessId) -> List<ObjectId> {
+  proved require @is_settled() and @one_way_calls_take_turns()
+  proved require @processes.get(Int(process))?.is_alive == true
+  claim @is_settled() and @one_way_calls_take_turns()
+  claim keeps_events(old self, self, none) and ends_calls_once(old self, self, none)
+  claim keeps_lives(old self, self, process) and @processes.get(Int(process))?.is_alive == false
+  claim result == (old @processes)[Int(process)].objects
+
+  edit dying = @process(process)
   dying.is_alive = false
   dying.death_notices = Deque()
   pool = replace(edit dying.pool, Pool.new(0))
   objects = dying.objects.take()
   threads = [dying.main_thread] + dying.added_threads.take() + pool.threads
 
-  @core.kill_threads(threads, proof_only(process))
-  @core.fail_backlog(pool.backlog, proof_only(process))
-  for object in objects {
-    invariant @core.is_settled() and keeps_events(old @core, @core, none)
-    invariant ends_calls_once(old @core, @core, none)
-    invariant @core.processes.get(Int(process))?.is_alive == false
-      and keeps_lives(old @core, @core, process)
+  spec marked = self
+  @kill_threads(threads, proof_only(process))
+  proof calls_still_end_once(old self, marked, self, none)
+  spec killed = self
+  @fail_backlog(pool.backlog, proof_only(process))
+  proof calls_still_end_once(old self, killed, self, none)
+  prove @is_settled()
+  proof turns_are_kept(old self, self)
+  objects
+}
 
-    @core.kill_object(object)
-  }
+fn Core.kill_objects(edit self, objects: [ObjectId]) {
+  proved require @is_settled() and @one_way_calls_take_turns()
+  proved require every object in objects { @has_died(object) }
+  claim @is_settled() and @one_way_calls_take_turns()
+  claim ends_calls_once(old self, self, none) and clears_objects(old self, self, objects)
 
-  prove every call: OpenCall {
-    if @core.is_open(call)
-        and @core.has_died(call.object)
-        and call.caller is some(caller)
-        and @core.is_living(caller) {
-      @core.holds_error(call)
-    }
+  for at, object in objects {
+    invariant @is_settled() and @one_way_calls_take_turns()
+    invariant clears_objects(old self, self, objects[..at])
+
+    @kill_object(object)
   }
 }
 
@@ -73,12 +86,14 @@ fn Core.kill_threads(edit self, threads: [ThreadId], process: ProofOnly<ProcessI
   claim @is_consistent() and errors_are_held(@chains) and keeps_queued_calls(old self, self, none)
   claim kills_all(old self, self, threads)
   claim ends_calls_once(old self, self, none)
+  claim keeps_one_way_calls(old self, self, none)
 
   for at, thread in threads {
     invariant @is_consistent()
       and errors_are_held(@chains)
       and keeps_queued_calls(old self, self, none)
     invariant ends_calls_once(old self, self, none)
+    invariant keeps_one_way_calls(old self, self, none)
     invariant kills_all(old self, self, threads[..at])
 
     @kill_thread(thread)
@@ -91,10 +106,12 @@ fn Core.fail_backlog(edit self, backlog: Deque<Work>, process: ProofOnly<Process
   claim @is_consistent() and errors_are_held(@chains) and keeps_threads(old self, self)
   claim clears_queued_calls(old self, self, backlog.items())
   claim ends_calls_once(old self, self, none)
+  claim keeps_one_way_calls(old self, self, none)
 
   for at, work in backlog {
     invariant @is_consistent() and errors_are_held(@chains) and keeps_threads(old self, self)
     invariant ends_calls_once(old self, self, none)
+    invariant keeps_one_way_calls(old self, self, none)
     invariant clears_queued_calls(old self, self, backlog.items()[..at])
     invariant every later in at..backlog.size {
       is_awaited(backlog.items()[later], @threads, @chains)
@@ -109,6 +126,7 @@ fn Core.kill_thread(edit self, thread: ThreadId) {
   claim @is_consistent() and errors_are_held(@chains)
   claim keeps_queued_calls(old self, self, none) and kills_all(old self, self, [thread])
   claim ends_calls_once(old self, self, none)
+  claim keeps_one_way_calls(old self, self, none)
 
   chain = @mark_dead(thread) else return
   spec marked = self
@@ -134,6 +152,7 @@ fn Core.mark_dead(edit self, thread: ThreadId) -> ChainId? {
 
   claim keeps_queued_calls(old self, self, none) and kills_all(old self, self, [thread])
   claim ends_calls_once(old self, self, none)
+  claim keeps_one_way_calls(old self, self, none)
 
   @thread(thread).state = :dead
   chain = try @thread(thread).chain.take()
@@ -153,6 +172,7 @@ fn Core.fail_queued(edit self, work: Work) {
   }
 
   claim ends_calls_once(old self, self, none)
+  claim keeps_one_way_calls(old self, self, none)
 
   caller = work.caller else return
   if @is_dead(caller) { return }
@@ -162,14 +182,13 @@ fn Core.fail_queued(edit self, work: Work) {
 }
 
 fn Core.kill_object(edit self, object: ObjectId) {
-  proved require @is_settled()
-  claim @is_settled() and keeps_states(old self, self) and keeps_lives(old self, self, none)
-  claim ends_calls_once(old self, self, none)
+  proved require @is_settled() and @one_way_calls_take_turns() and @has_died(object)
+  claim @is_settled() and @one_way_calls_take_turns() and clears_objects(old self, self, [object])
 
   @object(object).one_way = OneWayQueue.new()
   for watcher in replace(edit @object(object).watchers, Set()) {
-    invariant @is_settled() and keeps_states(old self, self) and keeps_lives(old self, self, none)
-    invariant ends_calls_once(old self, self, none)
+    invariant @is_settled() and @one_way_calls_take_turns()
+    invariant clears_objects(old self, self, [object])
 
     if @process(watcher).is_alive { @notify(watcher, object) }
   }
@@ -201,10 +220,12 @@ fn Core.unwind(edit self, chain: ChainId, since: CallId = 0) {
   claim @is_consistent() and errors_are_held(@chains)
   claim keeps_threads(old self, self) and keeps_queued_calls(old self, self, none)
   claim ends_calls_once(old self, self, none)
+  claim keeps_one_way_calls(old self, self, none)
 
   while @chains[chain].next_to_fail(since) is some(at) {
     invariant @is_consistent() and errors_are_held_except(@chains, chain, since)
     invariant ends_calls_once(old self, self, none)
+    invariant keeps_one_way_calls(old self, self, none)
     invariant keeps_threads(old self, self) and keeps_queued_calls(old self, self, none)
 
     spec uncut = self
@@ -228,6 +249,7 @@ fn Core.cut_chain(edit self, chain: ChainId, at: Size, since: ProofOnly<CallId>)
   claim keeps_threads(old self, self) and keeps_queued_calls(old self, self, none)
   claim @top_call(chain) is some(top) and top.server is :dead and top.id >= since
   claim ends_calls_once(old self, self, none)
+  claim keeps_one_way_calls(old self, self, none)
 
   orphans = @chains[chain].cut_above(at, since)
   new_chain = @new_chain()

@@ -4,7 +4,9 @@
 pub type OneWayQueue<Work: Owned> {
   pub readonly is_turn_taken: Bool = false,
   pub readonly held: Deque<Work> = Deque(),
+  pub readonly turn_holder: ProofOnly<Work?> = proof_only(none),
 }
+  claim @is_turn_taken == (@turn_holder is not none)
   // A call is never held with nothing ahead of it to let it through.
   claim @is_turn_taken or @held.size == 0
 
@@ -19,7 +21,14 @@ pub fn OneWayQueue.admit(edit self, take work: Work) -> Work? {
     identical(result, some(old work)) and @held.size == 0
   }
 
-  if not replace(edit @is_turn_taken, true) { return work }
+  claim identical(@unfinished(), (old self).unfinished() + [old work])
+  claim identical(@turn_holder, if old @is_turn_taken { old @turn_holder } else { some(old work) })
+
+  if not replace(edit @is_turn_taken, true) {
+    @turn_holder = proof_only(some(work))
+    return work
+  }
+
   @held.push_back(work)
   none
 }
@@ -33,9 +42,18 @@ pub fn OneWayQueue.pass_turn(edit self) -> Work? {
     old @held.size == 0
   }
 
+  claim identical(@turn_holder, result)
+  claim if old @is_turn_taken { identical(@unfinished(), (old self).unfinished()[1..]) }
+
   next = @held.pop_front()
   @is_turn_taken = next is not none
+  @turn_holder = proof_only(next)
   next
+}
+
+// The calls that have been admitted and haven't passed the turn on, oldest first.
+pub spec fn OneWayQueue.unfinished(self) -> [Work] {
+  if @turn_holder is some(work) { [work] + @held.items() } else { [] }
 }
 
 spec fn in_order<Work: Owned>(queue: Deque<Work>) -> [Work] {

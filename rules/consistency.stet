@@ -21,6 +21,9 @@ spec fn Core.records_agree(self) -> Bool {
     and wakeups_are_marked(@threads, @wakeups.items())
     and idle_threads_are_idle(@processes, @threads)
     and listed_threads_belong(@processes, @threads)
+    and listed_objects_belong(@processes, @objects)
+    and (every process in @processes { process.is_alive or process.pool.backlog.size == 0 })
+    and living_owners_list_objects(@processes, @objects)
     and held_calls_are_one_way(@objects, @next_call)
     and every number, process in @processes { @is_backlog(process.pool.backlog.items(), number) }
 }
@@ -114,6 +117,21 @@ spec fn listed_threads_belong(processes: [Process], threads: [Thread]) -> Bool {
     belongs_to(process.main_thread, number, threads)
       and (every id in process.added_threads { belongs_to(id, number, threads) })
       and every id in process.pool.threads { belongs_to(id, number, threads) }
+  }
+}
+
+spec fn listed_objects_belong(processes: [Process], objects: [Object]) -> Bool {
+  every number, process in processes {
+    every id in process.objects {
+      objects.get(Int(id)) is some(object) and Int(object.owner) == number
+    }
+  }
+}
+
+spec fn living_owners_list_objects(processes: [Process], objects: [Object]) -> Bool {
+  every number, object in objects {
+    processes.get(Int(object.owner)) is some(owner)
+      and if owner.is_alive { owner.objects.has(ObjectId(number)) }
   }
 }
 

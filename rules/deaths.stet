@@ -96,6 +96,22 @@ spec fn Core.holds_error(self, call: OpenCall) -> Bool {
 // No other process has died or come back to life.
 spec fn keeps_lives(before: Core, after: Core, killed: ProcessId?) -> Bool {
   every number, process in before.processes {
-    killed == ProcessId(number) or after.processes.get(number)?.is_alive == process.is_alive
+    killed == ProcessId(number)
+      or (after.processes.get(number) is some(now) and now.is_alive == process.is_alive)
   }
+}
+
+spec fn gives_or_holds_errors(before: Core, after: Core) -> Bool {
+  every chain in before.chains {
+    every call in chain.calls {
+      if call.caller is some(caller) and after.is_living(caller) and after.has_died(call.object) {
+        after.has_error(caller, call.id) or after.holds_error(call)
+      }
+    }
+  }
+}
+
+proof fn errors_are_given_or_held(before: Core, after: Core) {
+  require ends_calls_once(before, after, none) and after.no_call_waits_on_the_dead()
+  claim gives_or_holds_errors(before, after)
 }

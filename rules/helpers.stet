@@ -151,3 +151,20 @@ spec fn clears_queued_calls(before: Core, after: Core, backlog: [Work]) -> Bool 
     }
   }
 }
+
+// These objects have lost their one-way calls. Otherwise only death notices have changed.
+spec fn clears_objects(before: Core, after: Core, cleared: [ObjectId]) -> Bool {
+  keeps_states(before, after)
+    and keeps_lives(before, after, none)
+    and identical(after.chains, before.chains)
+    and before.objects.size == after.objects.size
+    and every number, object in before.objects {
+      now = after.objects[number]
+      now.owner == object.owner
+        and if cleared.has(ObjectId(number)) {
+          not now.one_way.is_turn_taken
+        } else {
+          identical(now.one_way, object.one_way)
+        }
+    }
+}
