@@ -54,6 +54,7 @@ pub unique type Kernel { core: Core = Core {} }
   claim @core.one_way_calls_take_turns()
   claim @core.dead_objects_hold_nothing()
   claim every pub method except [send, finish] { keeps_unfinished(old @core, @core, none) }
+  claim every pub method { @core.next_call >= old @core.next_call }
   // No event is overwritten or dropped while its thread lives.
   claim every pub method except [receive, next_event] { keeps_events(old @core, @core, none) }
 
@@ -148,6 +149,7 @@ pub fn Kernel.publish(edit self, owner: ProcessId, name: Str) -> ObjectId fails 
 pub fn Kernel.receive(edit self, thread: ThreadId) -> Event? fails Refusal {
   claim if fails { identical(self, old self) }
   claim if succeeds { is_taken(old @core, @core, thread, result) }
+  claim succeeds == (0 <= Int(thread) < @core.threads.size)
 
   @core.check_thread(thread)
   @core.take_event(thread)

@@ -34,11 +34,20 @@ pub fn Kernel.call(
     }
   }
 
-  // It opens this call and no other, and no call ends.
+  // It opens this call and no other.
   claim if succeeds {
     @core.is_open(made_call(thread, result, object))
       and ends_calls_once(old @core, @core, made_call(thread, result, object))
   }
+
+  // Any other call to a living object is accepted if its process has a pool.
+  spec is_possible = (old @core).is_running_and_alive(thread, object)
+
+  claim if succeeds {
+    is_possible and result == old @core.next_call and result < @core.next_call
+  }
+
+  claim if is_possible and (old @core).owner_of(object)?.pool.limit != 0 { succeeds }
 
   @core.check_running(thread)
   owner = @core.live_owner(object)
@@ -77,6 +86,7 @@ pub fn Kernel.send(
   claim succeeds
     == ((old @core).is_running_and_alive(thread, object)
       and (old @core).owner_of(object)?.pool.limit != 0)
+  claim if succeeds { result == old @core.next_call and result < @core.next_call }
 
   // The call goes after all of its object's unfinished ones.
   spec earlier = (old @core).unfinished(object)

@@ -9,6 +9,9 @@ part of callchain
 // and the thread is free to make calls about it.
 pub fn Kernel.watch(edit self, watcher: ProcessId, object: ObjectId) fails Refusal {
   claim if fails { identical(self, old self) }
+  claim succeeds
+    == ((old @core).processes.get(Int(watcher))?.is_alive == true
+      and 0 <= Int(object) < @core.objects.size)
 
   @core.check_alive(watcher)
   @core.check_object(object)

@@ -38,7 +38,7 @@ spec fn is_taken(before: Core, after: Core, thread: ThreadId, event: Event?) -> 
   keeps_events(before, after, thread)
     and after.event_of(thread) is none
     and if before.event_of(thread) is some(ready) {
-      identical(event, some(ready))
+      identical(event, some(ready)) and after.threads[Int(thread)].state is :running
     } else {
       event is none | some(:death_notice(_))
     }
