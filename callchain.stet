@@ -5,7 +5,7 @@
 
 pub module
 
-part calls, deaths, views
+part calls, routing, deaths, views
 part rules/answers, rules/consistency, rules/deaths, rules/events, rules/helpers, rules/turns
 
 import ./chain { Chain, Member, OpenCall }
@@ -45,16 +45,18 @@ Refusal is Shown {
 }
 
 pub unique type Kernel { core: Core = Core {} }
+  // The records agree, and every thread that's waiting is in its chain. rules/ defines these terms.
   claim @core.is_settled()
   // No thread is left waiting on a dead process, unless a callback further up is holding its error.
   claim @core.no_call_waits_on_the_dead()
   // A call only ends in a reply, or else in exactly one error once its server has died.
   claim every pub method except [call, reply] { ends_calls_once(old @core, @core, none) }
+  claim every pub method { @core.next_call >= old @core.next_call }
   claim every pub method except [kill] { keeps_lives(old @core, @core, none) }
+  // Only an object's oldest unfinished one-way call is running or queued for a thread.
   claim @core.one_way_calls_take_turns()
   claim @core.dead_objects_hold_nothing()
   claim every pub method except [send, finish] { keeps_unfinished(old @core, @core, none) }
-  claim every pub method { @core.next_call >= old @core.next_call }
   // No event is overwritten or dropped while its thread lives.
   claim every pub method except [receive, next_event] { keeps_events(old @core, @core, none) }
 
@@ -164,11 +166,14 @@ pub fn Kernel.next_event(edit self) -> (ThreadId, Event)? {
   }
 
   while @core.wakeups.pop_front() is some(thread) {
-    invariant @core.is_settled() and keeps_states(old @core, @core)
-    invariant @core.one_way_calls_take_turns()
-    invariant ends_calls_once(old @core, @core, none) and keeps_lives(old @core, @core, none)
+    invariant @core.is_valid()
+      and keeps_states(old @core, @core)
+      and keeps_lives(old @core, @core, none)
 
+    spec before = @core
     @core.thread(thread).is_in_wakeups = false
+    prove keeps_one_way_calls(before, @core, none)
+    prove @core.one_way_calls_take_turns()
     if @core.take_event(thread) is some(event) { return (thread, event) }
   }
 
@@ -185,8 +190,7 @@ fn Core.take_event(edit self, id: ThreadId) -> Event? {
     @is_settled()
   }
 
-  claim ends_calls_once(old self, self, none)
-  claim keeps_lives(old self, self, none)
+  claim ends_calls_once(old self, self, none) and keeps_lives(old self, self, none)
   claim if (old self).one_way_calls_take_turns() { @one_way_calls_take_turns() }
 
   edit thread = @thread(id)

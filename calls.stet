@@ -1,4 +1,4 @@
-// Making calls, routing them to threads, and answering them.
+// Making calls and answering them.
 
 part of callchain
 
@@ -151,7 +151,7 @@ pub fn Kernel.reply(edit self, thread: ThreadId, code: u32, payload: [u8]) fails
     @core.return_to_pool(thread)
   }
 
-  proof calls_still_end_once(old @core, replied, @core, running)
+  proof call_stays_ended(replied, @core, caller, call.id)
 }
 
 // Ends the one-way call that the thread is running, so that its object's next one can start.
@@ -180,267 +180,11 @@ pub fn Kernel.finish(edit self, thread: ThreadId) fails Refusal {
 
   // The thread goes back first, so that the next call can use it instead of growing the pool. That
   // call queues behind any other work, so a flood for one object can't starve the rest.
-  spec ended = @core
   @core.return_to_pool(thread)
-  proof calls_still_end_once(old @core, ended, @core, none)
-  spec returned = @core
   @core.pass_turn(object)
-  proof calls_still_end_once(old @core, returned, @core, none)
 }
 
-fn Core.live_owner(self, object: ObjectId) -> ProcessId {
-  @check_object(object)
-  owner = @object(object).owner
-  @check_alive(owner)
-  owner
-}
-
-// Returns the thread of a process that will be waiting in the caller's chain once it has called.
-fn Core.waiting_member(self, caller: ThreadId, process: ProcessId) -> Member? {
-  if @thread(caller).chain is some(chain) { return @chains[chain].member_in(process) }
-  if @thread(caller).process == process { @as_member(caller, @next_call) } else { none }
-}
-
-fn Core.as_member(self, thread: ThreadId, joined: CallId) -> Member {
-  Member { process: @thread(thread).process, thread, joined }
-}
-
-// This is a request's one copy of its payload. From here to the receiver, it's only moved.
-fn Core.new_request(
-  edit self,
-  thread: ThreadId,
-  object: ObjectId,
-  code: u32,
-  payload: [u8],
-) -> Request {
-  id = @next_call
-  @next_call += 1
-  Request { id, sender: @thread(thread).process, object, code, payload }
-}
-
-fn Core.chain_of(self, caller: ThreadId) -> ChainId {
-  @thread(caller).chain else panic("a waiting caller is in a chain")
-}
-
-fn Core.new_chain(edit self) -> ChainId {
-  if @empty_chains.pop() is some(chain) { return chain }
-  @chains.push(Chain.new())
-  ChainId.at(@chains, @chains.size - 1)
-}
-
-fn Core.call_back(edit self, caller: ThreadId, member: Member, take request: Request) {
-  proved require @is_settled() and @can_open(caller, request.id)
-  proved require @is_member_for(member, caller, request)
-  claim @is_settled() and keeps_threads(old self, self)
-  claim ends_calls_once(old self, self, made_call(caller, request.id, request.object))
-  claim @is_open(made_call(caller, request.id, request.object))
-  claim keeps_one_way_calls(old self, self, none)
-  claim @has_call_ready(member.thread, request.id, request.payload)
-
-  @open_call(caller, OpenCall {
-    id: request.id,
-    object: request.object,
-    caller,
-    server: :called_back(member),
-  })
-
-  @deliver(member.thread, :call(request))
-}
-
-fn Core.call_pool(edit self, caller: ThreadId, owner: ProcessId, take request: Request) {
-  spec call = made_call(caller, (old request).id, (old request).object)
-
-  proved require @is_settled() and @one_way_calls_take_turns() and @can_open(caller, request.id)
-  proved require @has_no_member_for(caller, request.object)
-  proved require @objects[Int(request.object)].owner == owner and not @has_died(request.object)
-  claim @is_settled() and @one_way_calls_take_turns()
-  claim keeps_events(old self, self, none) and keeps_lives(old self, self, none)
-  claim ends_calls_once(old self, self, call) and @is_open(call)
-
-  @queue_call(caller, request.id, request.object)
-  spec queued = self
-  prove @is_open(call)
-  @submit(owner, Work { caller, request })
-  proof calls_still_end_once(old self, queued, self, call)
-  prove not @is_gone(caller) and not @has_died(call.object)
-}
-
-fn Core.queue_call(edit self, caller: ThreadId, id: CallId, object: ObjectId) {
-  proved require @is_settled() and @can_open(caller, id) and @has_no_member_for(caller, object)
-  claim @is_settled_except(caller) and keeps_threads(old self, self)
-  claim queued_call(caller, @threads, @chains) == OpenCall { id, object, caller, server: :queued }
-  claim ends_calls_once(old self, self, made_call(caller, id, object))
-  claim keeps_one_way_calls(old self, self, none)
-
-  @open_call(caller, OpenCall { id, object, caller, server: :queued })
-}
-
-// Adds a call to its caller's chain, or starts one, and has the caller wait.
-inline fn Core.open_call(edit self, caller: ThreadId, call: OpenCall) {
-  if @thread(caller).chain is some(chain) {
-    @chains[chain].push(call)
-  } else {
-    chain = @new_chain()
-    @chains[chain].start(@as_member(caller, call.id), call)
-    @thread(caller).chain = chain
-  }
-
-  @thread(caller).state = :waiting
-}
-
-// Takes a chain's top call from its thread, and ends the chain if that was its last. There's an
-// answer unless nobody is waiting for one.
-fn Core.end_call(edit self, chain: ChainId, take answer: Event?) {
-  proved require @is_consistent() and @can_end_call(chain, answer)
-  claim @is_consistent() and keeps_threads(old self, self)
-  claim keeps_queued_calls(old self, self, none)
-  claim if (old self).top_call(chain)?.server is some(:pooled(member)) { @is_spare(member.thread) }
-  claim pops_call(old @chains, @chains, chain)
-  claim ends_calls_once(
-    old self,
-    self,
-    if answer is some(:reply(_)) { (old self).top_call(chain) } else { none },
-  )
-  claim if (old self).top_call(chain) is some(call)
-      and call.caller is some(caller)
-      and answer is not none {
-    identical(@event_of(caller), answer) and not @waits_for(caller, call.id)
-  }
-
-  claim keeps_one_way_calls(
-    old self,
-    self,
-    if (old self).top_call(chain)?.caller is none {
-      (old self).chains[chain].top_thread()
-    } else {
-      none
-    },
-  )
-
-  call = @chains[chain].pop()
-  match call.server {
-    :pooled(member) => {
-      @thread(member.thread).chain = none
-      @thread(member.thread).state = :idle
-    }
-    :called_back(member) => @thread(member.thread).state = :waiting
-    :queued | :dead => {}
-  }
-
-  if @chains[chain].calls.is_empty() {
-    @empty_chains.push(chain)
-    if call.caller is some(caller) { @thread(caller).chain = none }
-  }
-
-  if take answer is some(event) and call.caller is some(caller) { @deliver(caller, event) }
-}
-
-// Lets an object's next one-way call through, if it has one.
-fn Core.pass_turn(edit self, object: ObjectId) {
-  proved require @is_settled() and @is_between_turns(object)
-  proved require @oldest_for(object) is not none and not @has_died(object)
-  claim @is_settled() and @one_way_calls_take_turns()
-  claim keeps_events(old self, self, none) and keeps_lives(old self, self, none)
-  claim ends_calls_once(old self, self, none) and keeps_unfinished(old self, self, object)
-  claim identical(@unfinished(object), (old self).unfinished(object)[1..])
-  claim if (old self).dead_objects_hold_nothing() { @dead_objects_hold_nothing() }
-
-  work = @object(object).one_way.pass_turn() else return
-  spec passed = self
-  @submit(@object(object).owner, work)
-  proof calls_still_end_once(old self, passed, self, none)
-}
-
-// Starts work on one of a process's pool threads, or queues it if none can be had.
-fn Core.submit(edit self, process: ProcessId, take work: Work) {
-  proved require @may_let_through(work)
-  proved require @is_settled_except(work.caller) and @can_start(work, process)
-  proved require @processes.get(Int(process))?.is_alive == true
-  claim @is_settled() and keeps_events(old self, self, none)
-  claim ends_calls_once(old self, self, none)
-  claim keeps_lives(old self, self, none)
-  claim lets_through(old self, self, work)
-
-  unused = ThreadId(@threads.size)
-  thread = @process(process).pool.reserve_thread(unused) else {
-    @process(process).pool.enqueue(work)
-    return
-  }
-
-  if thread == unused { @threads.push(Thread { process, state: :idle }) }
-  @start_work(thread, work)
-}
-
-fn Core.start_work(edit self, thread: ThreadId, take work: Work) {
-  proved require @may_let_through(work)
-  proved require @is_settled_except(work.caller) and @is_spare(thread)
-  proved require @can_start(work, @threads[Int(thread)].process)
-  claim @is_settled() and keeps_threads(old self, self)
-  claim ends_calls_once(old self, self, none)
-  claim lets_through(old self, self, work)
-
-  Work { caller, request } = take work
-  chain = match caller {
-    some(waiting) => @chain_of(waiting)
-    none => @start_one_way_chain(request)
-  }
-
-  @chains[chain].assign(@as_member(thread, request.id))
-  @thread(thread).chain = chain
-  @deliver(thread, if caller is none { :one_way(request) } else { :call(request) })
-
-  prove every other: ThreadId {
-    other == thread or @one_way_call_of(other) == (old self).one_way_call_of(other)
-  }
-
-  prove (old self).one_way_call_of(thread) is none
-  prove if caller is none {
-    @one_way_call_of(thread) is some(call)
-      and call.object == (old work).request.object
-      and call.id == (old work).request.id
-  } else {
-    @one_way_call_of(thread) is none
-  }
-
-  prove every object: ObjectId {
-    @is_running_for(object)
-      == ((old self).is_running_for(object) or is_one_way_to(old work, object))
-  }
-}
-
-// A one-way call isn't part of its sender's chain, since the sender doesn't wait for it.
-inline fn Core.start_one_way_chain(edit self, request: Request) -> ChainId {
-  chain = @new_chain()
-  @chains[chain].push(OpenCall {
-    id: request.id,
-    object: request.object,
-    caller: none,
-    server: :queued,
-  })
-
-  chain
-}
-
-fn Core.return_to_pool(edit self, thread: ThreadId) {
-  proved require @is_settled() and @is_spare(thread) and @turns_are_exclusive()
-  claim @is_settled() and keeps_threads(old self, self)
-  claim keeps_lives(old self, self, none)
-  claim ends_calls_once(old self, self, none)
-  claim lets_through(old self, self, none)
-
-  process = @thread(thread).process
-  while @process(process).pool.next_work(thread) is some(work) {
-    invariant @is_settled() and @is_spare(thread) and keeps_threads(old self, self)
-    invariant lets_through(old self, self, none)
-    invariant ends_calls_once(old self, self, none) and keeps_lives(old self, self, none)
-
-    if @is_withdrawn(work) { continue }
-    @start_work(thread, work)
-    return
-  }
-}
-
-// The claims on `call` are written in terms of these definitions, which are never compiled.
+// The claims above are written in terms of these definitions and those in rules/.
 
 // The thread of an object's process that's recorded as being in a caller's chain.
 spec fn Core.member_for(self, caller: ThreadId, object: ObjectId) -> ThreadId? {

@@ -36,19 +36,19 @@ pub fn Kernel.kill(edit self, process: ProcessId) fails Refusal {
 
   @core.check_alive(process)
   objects = @core.stop(process)
-  spec stopped = @core
   @core.kill_objects(objects)
-  proof calls_still_end_once(old @core, stopped, @core, none)
   proof errors_are_given_or_held(old @core, @core)
 }
 
 // Kills a process's threads and fails the calls to it, and returns its objects.
 fn Core.stop(edit self, process: ProcessId) -> List<ObjectId> {
-  proved require @is_settled() and @one_way_calls_take_turns()
+  proved require @is_valid()
   proved require @processes.get(Int(process))?.is_alive == true
-  claim @is_settled() and @one_way_calls_take_turns()
-  claim keeps_events(old self, self, none) and ends_calls_once(old self, self, none)
-  claim keeps_lives(old self, self, process) and @processes.get(Int(process))?.is_alive == false
+  claim @is_valid()
+  claim keeps_events(old self, self, none)
+    and ends_calls_once(old self, self, none)
+    and keeps_lives(old self, self, process)
+    and @processes.get(Int(process))?.is_alive == false
   claim result == (old @processes)[Int(process)].objects
 
   edit dying = @process(process)
@@ -58,25 +58,21 @@ fn Core.stop(edit self, process: ProcessId) -> List<ObjectId> {
   objects = dying.objects.take()
   threads = [dying.main_thread] + dying.added_threads.take() + pool.threads
 
-  spec marked = self
   @kill_threads(threads, proof_only(process))
-  proof calls_still_end_once(old self, marked, self, none)
-  spec killed = self
   @fail_backlog(pool.backlog, proof_only(process))
-  proof calls_still_end_once(old self, killed, self, none)
   prove @is_settled()
   proof turns_are_kept(old self, self)
   objects
 }
 
 fn Core.kill_objects(edit self, objects: [ObjectId]) {
-  proved require @is_settled() and @one_way_calls_take_turns()
+  proved require @is_valid()
   proved require every object in objects { @has_died(object) }
-  claim @is_settled() and @one_way_calls_take_turns()
+  claim @is_valid()
   claim ends_calls_once(old self, self, none) and clears_objects(old self, self, objects)
 
   for at, object in objects {
-    invariant @is_settled() and @one_way_calls_take_turns()
+    invariant @is_valid()
     invariant clears_objects(old self, self, objects[..at])
 
     @kill_object(object)
@@ -84,19 +80,14 @@ fn Core.kill_objects(edit self, objects: [ObjectId]) {
 }
 
 fn Core.kill_threads(edit self, threads: [ThreadId], process: ProofOnly<ProcessId>) {
-  proved require @is_consistent() and errors_are_held(@chains) and @is_dying(process)
+  proved require @is_unwound() and @is_dying(process)
   proved require every thread in threads { belongs_to(thread, Int(process), @threads) }
-  claim @is_consistent() and errors_are_held(@chains) and keeps_queued_calls(old self, self, none)
-  claim kills_all(old self, self, threads)
-  claim ends_calls_once(old self, self, none)
-  claim keeps_one_way_calls(old self, self, none)
+  claim @is_unwound() and keeps_queued_calls(old self, self, none)
+  claim kills_all(old self, self, threads) and only_gives_errors(old self, self)
 
   for at, thread in threads {
-    invariant @is_consistent()
-      and errors_are_held(@chains)
-      and keeps_queued_calls(old self, self, none)
-    invariant ends_calls_once(old self, self, none)
-    invariant keeps_one_way_calls(old self, self, none)
+    invariant @is_unwound() and keeps_queued_calls(old self, self, none)
+    invariant only_gives_errors(old self, self)
     invariant kills_all(old self, self, threads[..at])
 
     @kill_thread(thread)
@@ -104,17 +95,15 @@ fn Core.kill_threads(edit self, threads: [ThreadId], process: ProofOnly<ProcessI
 }
 
 fn Core.fail_backlog(edit self, backlog: Deque<Work>, process: ProofOnly<ProcessId>) {
-  proved require @is_consistent() and errors_are_held(@chains) and @is_dying(process)
+  proved require @is_unwound() and @is_dying(process)
   proved require @is_backlog(backlog.items(), Int(process))
-  claim @is_consistent() and errors_are_held(@chains) and keeps_threads(old self, self)
+  claim @is_unwound() and keeps_threads(old self, self)
   claim clears_queued_calls(old self, self, backlog.items())
-  claim ends_calls_once(old self, self, none)
-  claim keeps_one_way_calls(old self, self, none)
+  claim only_gives_errors(old self, self)
 
   for at, work in backlog {
-    invariant @is_consistent() and errors_are_held(@chains) and keeps_threads(old self, self)
-    invariant ends_calls_once(old self, self, none)
-    invariant keeps_one_way_calls(old self, self, none)
+    invariant @is_unwound() and keeps_threads(old self, self)
+    invariant only_gives_errors(old self, self)
     invariant clears_queued_calls(old self, self, backlog.items()[..at])
     invariant every later in at..backlog.size {
       is_awaited(backlog.items()[later], @threads, @chains)
@@ -125,27 +114,22 @@ fn Core.fail_backlog(edit self, backlog: Deque<Work>, process: ProofOnly<Process
 }
 
 fn Core.kill_thread(edit self, thread: ThreadId) {
-  proved require @is_consistent() and errors_are_held(@chains) and @is_doomed(thread)
-  claim @is_consistent() and errors_are_held(@chains)
+  proved require @is_unwound() and @is_doomed(thread)
+  claim @is_unwound()
   claim keeps_queued_calls(old self, self, none) and kills_all(old self, self, [thread])
-  claim ends_calls_once(old self, self, none)
-  claim keeps_one_way_calls(old self, self, none)
+  claim only_gives_errors(old self, self)
 
   chain = @mark_dead(thread) else return
-  spec marked = self
 
   // A queued call is withdrawn. Its work stays in the pool's backlog, and is skipped in its turn.
   top = @chains[chain].top()
   if top.caller == thread and top.server is :queued { @end_call(chain, none) }
-  proof calls_still_end_once(old self, marked, self, none)
-  spec withdrawn = self
   @unwind(chain)
-  proof calls_still_end_once(old self, withdrawn, self, none)
 }
 
 // Marks a thread and the calls that it was running as dead, and returns the chain that it was in.
 fn Core.mark_dead(edit self, thread: ThreadId) -> ChainId? {
-  proved require @is_consistent() and errors_are_held(@chains) and @is_doomed(thread)
+  proved require @is_unwound() and @is_doomed(thread)
   claim @is_consistent()
   claim if result is some(chain) {
     errors_are_held_except(@chains, chain, 0)
@@ -154,28 +138,30 @@ fn Core.mark_dead(edit self, thread: ThreadId) -> ChainId? {
   }
 
   claim keeps_queued_calls(old self, self, none) and kills_all(old self, self, [thread])
-  claim ends_calls_once(old self, self, none)
-  claim keeps_one_way_calls(old self, self, none)
+  claim only_gives_errors(old self, self)
 
   @thread(thread).state = :dead
   chain = try @thread(thread).chain.take()
   @chains[chain].lose_member(thread)
+  prove every member in @chains[chain].members {
+    (@chains[chain].top_thread() == member.thread)
+      == ((old self).chains[chain].top_thread() == member.thread)
+  }
+
+  prove members_are_waiting(@threads, @chains)
   chain
 }
 
 fn Core.fail_queued(edit self, work: Work) {
-  proved require @is_consistent()
-    and errors_are_held(@chains)
-    and is_awaited(work, @threads, @chains)
+  proved require @is_unwound() and is_awaited(work, @threads, @chains)
   proved require @objects.get(Int(work.request.object)) is some(object) and @is_dying(object.owner)
-  claim @is_consistent() and errors_are_held(@chains)
+  claim @is_unwound()
   claim keeps_threads(old self, self) and keeps_queued_calls(old self, self, work.caller)
   claim if work.caller is some(caller) and @is_living(caller) {
     queued_call(caller, @threads, @chains) is none
   }
 
-  claim ends_calls_once(old self, self, none)
-  claim keeps_one_way_calls(old self, self, none)
+  claim only_gives_errors(old self, self)
 
   caller = work.caller else return
   if @is_dead(caller) { return }
@@ -185,12 +171,12 @@ fn Core.fail_queued(edit self, work: Work) {
 }
 
 fn Core.kill_object(edit self, object: ObjectId) {
-  proved require @is_settled() and @one_way_calls_take_turns() and @has_died(object)
-  claim @is_settled() and @one_way_calls_take_turns() and clears_objects(old self, self, [object])
+  proved require @is_valid() and @has_died(object)
+  claim @is_valid() and clears_objects(old self, self, [object])
 
   @object(object).one_way = OneWayQueue.new()
   for watcher in replace(edit @object(object).watchers, Set()) {
-    invariant @is_settled() and @one_way_calls_take_turns()
+    invariant @is_valid()
     invariant clears_objects(old self, self, [object])
 
     if @process(watcher).is_alive { @notify(watcher, object) }
@@ -220,25 +206,19 @@ fn Core.take_notice(edit self, thread: ThreadId) -> ObjectId? {
 // Gives every error that's due in a chain, for the calls from `since` on.
 fn Core.unwind(edit self, chain: ChainId, since: CallId = 0) {
   proved require @is_consistent() and errors_are_held_except(@chains, chain, since)
-  claim @is_consistent() and errors_are_held(@chains)
+  claim @is_unwound()
   claim keeps_threads(old self, self) and keeps_queued_calls(old self, self, none)
-  claim ends_calls_once(old self, self, none)
-  claim keeps_one_way_calls(old self, self, none)
+  claim only_gives_errors(old self, self)
 
   while @chains[chain].next_to_fail(since) is some(at) {
     invariant @is_consistent() and errors_are_held_except(@chains, chain, since)
-    invariant ends_calls_once(old self, self, none)
-    invariant keeps_one_way_calls(old self, self, none)
+    invariant only_gives_errors(old self, self)
     invariant keeps_threads(old self, self) and keeps_queued_calls(old self, self, none)
 
-    spec uncut = self
     if at < @chains[chain].calls.size - 1 { @cut_chain(chain, at, proof_only(since)) }
-    proof calls_still_end_once(old self, uncut, self, none)
-    spec cut = self
     call = @chains[chain].top()
     has_caller = call.caller is some(caller) and not @is_dead(caller)
     @end_call(chain, if has_caller { Event.server_died(call.id) } else { none })
-    proof calls_still_end_once(old self, cut, self, none)
   }
 }
 
@@ -251,8 +231,7 @@ fn Core.cut_chain(edit self, chain: ChainId, at: Size, since: ProofOnly<CallId>)
   claim @is_consistent() and errors_are_held_except(@chains, chain, since)
   claim keeps_threads(old self, self) and keeps_queued_calls(old self, self, none)
   claim @top_call(chain) is some(top) and top.server is :dead and top.id >= since
-  claim ends_calls_once(old self, self, none)
-  claim keeps_one_way_calls(old self, self, none)
+  claim only_gives_errors(old self, self)
 
   orphans = @chains[chain].cut_above(at, since)
   new_chain = @new_chain()

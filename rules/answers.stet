@@ -88,7 +88,15 @@ spec fn Core.is_gone(self, thread: ThreadId) -> Bool {
 
 // The rule carries over from each helper to the next.
 proof fn calls_still_end_once(first: Core, middle: Core, last: Core, except: OpenCall?) {
+  about ends_calls_once(first, middle, except), ends_calls_once(middle, last, none)
+
   require ends_calls_once(first, middle, except) and ends_calls_once(middle, last, none)
   require keeps_events(middle, last, none)
+
   claim ends_calls_once(first, last, except)
+}
+
+proof fn call_stays_ended(before: Core, after: Core, caller: ThreadId, id: CallId) {
+  require ends_calls_once(before, after, none)
+  claim if after.waits_for(caller, id) { before.waits_for(caller, id) }
 }

@@ -2,6 +2,16 @@
 
 part of callchain
 
+// What holds between operations.
+spec fn Core.is_valid(self) -> Bool { @is_settled() and @one_way_calls_take_turns() }
+
+// What holds between the steps of a death.
+spec fn Core.is_unwound(self) -> Bool { @is_consistent() and errors_are_held(@chains) }
+
+spec fn only_gives_errors(before: Core, after: Core) -> Bool {
+  ends_calls_once(before, after, none) and keeps_one_way_calls(before, after, none)
+}
+
 // Whether a thread is running, and the id is the newest.
 spec fn Core.can_open(self, caller: ThreadId, id: CallId) -> Bool {
   @threads.get(Int(caller))?.state is some(:running)
@@ -166,5 +176,24 @@ spec fn clears_objects(before: Core, after: Core, cleared: [ObjectId]) -> Bool {
         } else {
           identical(now.one_way, object.one_way)
         }
+    }
+}
+
+// The call that this answer replies to, unless it's an error.
+spec fn Core.call_replied_to(self, chain: ChainId, answer: Event?) -> OpenCall? {
+  if answer is some(:reply(_)) { @top_call(chain) } else { none }
+}
+
+// The thread whose one-way call is on top of a chain.
+spec fn Core.one_way_thread_of(self, id: ChainId) -> ThreadId? {
+  chain = try @chains.get(Int(id))
+  if chain.calls.last()?.caller is none { chain.top_thread() } else { none }
+}
+
+// A call's thread is free if it came from the pool, and its caller has the answer if there's one.
+spec fn Core.has_ended(self, call: OpenCall, answer: Event?) -> Bool {
+  (if call.server is :pooled(member) { @is_spare(member.thread) })
+    and if call.caller is some(caller) and answer is not none {
+      identical(@event_of(caller), answer) and not @waits_for(caller, call.id)
     }
 }

@@ -189,3 +189,36 @@ proof fn turn_has_ended(before: Core, after: Core, thread: ThreadId, object: Obj
   require identical(after.objects, before.objects) and identical(after.processes, before.processes)
   claim after.is_between_turns(object)
 }
+
+// Each thread's one-way call is as it was, except that this one has been given this work.
+proof fn work_is_let_through(before: Core, after: Core, thread: ThreadId, work: Work) {
+  require before.may_let_through(work) and before.one_way_call_of(thread) is none
+  require identical(after.processes, before.processes) and identical(after.objects, before.objects)
+  require before.is_consistent()
+  require every other: ThreadId {
+    other == thread
+      or (after.one_way_call_of(other) == before.one_way_call_of(other)
+        and identical(after.event_of(other), before.event_of(other)))
+  }
+
+  require if work.caller is none {
+    after.one_way_call_of(thread) is some(call)
+      and call.object == work.request.object
+      and call.id == work.request.id
+      and after.event_of(thread) is some(:one_way(request))
+      and identical(request, work.request)
+  } else {
+    after.one_way_call_of(thread) is none and after.event_of(thread) is not some(:one_way(_))
+  }
+
+  claim lets_through(before, after, work)
+
+  prove every object: ObjectId {
+    after.is_running_for(object) == (before.is_running_for(object) or is_one_way_to(work, object))
+  }
+
+  prove after.only_the_oldest_runs()
+  prove after.one_runs_at_a_time()
+  prove after.only_the_oldest_is_queued()
+  prove after.one_way_events_are_running()
+}
