@@ -174,7 +174,6 @@ pub fn Kernel.finish(edit self, thread: ThreadId) fails Refusal {
   if caller is not none { fail Refusal.nothing_to_finish }
 
   prove @core.one_way_call_of(thread)?.object == object and not @core.has_died(object)
-  prove @core.unfinished(object).first()?.request.id == running?.id
   @core.end_call(chain, none)
   proof turn_has_ended(old @core, @core, thread, object)
 

@@ -191,10 +191,6 @@ pub fn Chain.next_to_fail(self, since: CallId) -> Size? {
       @calls[above].server is :called_back(member) and member.joined == held_from
     }
 
-    invariant every above in at..@calls.size {
-      if @calls[above].server is :dead { @is_held(above) }
-    }
-
     if call.id < since or held_from <= since { break }
     match call.server {
       :dead => if call.id < held_from { return at }

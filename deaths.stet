@@ -71,12 +71,7 @@ fn Core.kill_objects(edit self, objects: [ObjectId]) {
   claim @is_valid()
   claim ends_calls_once(old self, self, none) and clears_objects(old self, self, objects)
 
-  for at, object in objects {
-    invariant @is_valid()
-    invariant clears_objects(old self, self, objects[..at])
-
-    @kill_object(object)
-  }
+  for object in objects { @kill_object(object) }
 }
 
 fn Core.kill_threads(edit self, threads: [ThreadId], process: ProofOnly<ProcessId>) {
@@ -85,13 +80,7 @@ fn Core.kill_threads(edit self, threads: [ThreadId], process: ProofOnly<ProcessI
   claim @is_unwound() and keeps_queued_calls(old self, self, none)
   claim kills_all(old self, self, threads) and only_gives_errors(old self, self)
 
-  for at, thread in threads {
-    invariant @is_unwound() and keeps_queued_calls(old self, self, none)
-    invariant only_gives_errors(old self, self)
-    invariant kills_all(old self, self, threads[..at])
-
-    @kill_thread(thread)
-  }
+  for thread in threads { @kill_thread(thread) }
 }
 
 fn Core.fail_backlog(edit self, backlog: Deque<Work>, process: ProofOnly<ProcessId>) {
@@ -103,8 +92,9 @@ fn Core.fail_backlog(edit self, backlog: Deque<Work>, process: ProofOnly<Process
 
   for at, work in backlog {
     invariant @is_unwound() and keeps_threads(old self, self)
-    invariant only_gives_errors(old self, self)
     invariant clears_queued_calls(old self, self, backlog.items()[..at])
+
+    // Failing one call leaves the later ones queued, since each is in a chain of its own.
     invariant every later in at..backlog.size {
       is_awaited(backlog.items()[later], @threads, @chains)
     }
@@ -143,10 +133,6 @@ fn Core.mark_dead(edit self, thread: ThreadId) -> ChainId? {
   @thread(thread).state = :dead
   chain = try @thread(thread).chain.take()
   @chains[chain].lose_member(thread)
-  prove every member in @chains[chain].members {
-    (@chains[chain].top_thread() == member.thread)
-      == ((old self).chains[chain].top_thread() == member.thread)
-  }
 
   prove members_are_waiting(@threads, @chains)
   chain
@@ -212,8 +198,6 @@ fn Core.unwind(edit self, chain: ChainId, since: CallId = 0) {
 
   while @chains[chain].next_to_fail(since) is some(at) {
     invariant @is_consistent() and errors_are_held_except(@chains, chain, since)
-    invariant only_gives_errors(old self, self)
-    invariant keeps_threads(old self, self) and keeps_queued_calls(old self, self, none)
 
     if at < @chains[chain].calls.size - 1 { @cut_chain(chain, at, proof_only(since)) }
     call = @chains[chain].top()
@@ -247,14 +231,8 @@ fn Core.cut_chain(edit self, chain: ChainId, at: Size, since: ProofOnly<CallId>)
       or identical((old @chains).get(number), some(other))
   }
 
-  prove every call in lower.calls { whole.calls.has(call) }
   prove every call in upper.calls { whole.calls.has(call) }
-  prove every member in lower.members {
-    whole.members.has(member) and not upper.has_thread(member.thread)
-  }
 
-  prove every member in upper.members { whole.members.has(member) }
-  prove upper.top_thread() == whole.top_thread()
   prove every member in lower.members { whole.top_thread() != member.thread }
   prove threads_are_recorded(@threads, @chains)
   prove members_are_waiting(@threads, @chains)

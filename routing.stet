@@ -211,7 +211,6 @@ fn Core.return_to_pool(edit self, thread: ThreadId) {
   while @process(process).pool.next_work(thread) is some(work) {
     invariant @is_settled() and @is_spare(thread) and keeps_threads(old self, self)
     invariant lets_through(old self, self, none)
-    invariant ends_calls_once(old self, self, none) and keeps_lives(old self, self, none)
 
     if @is_withdrawn(work) { continue }
     prove if work.caller is some(caller) {

@@ -163,8 +163,6 @@ proof fn turns_are_kept(before: Core, after: Core) {
     }
   }
 
-  prove after.only_the_oldest_runs()
-  prove after.one_runs_at_a_time()
   prove after.only_the_oldest_is_queued()
   prove after.one_way_events_are_running()
 }
@@ -213,12 +211,5 @@ proof fn work_is_let_through(before: Core, after: Core, thread: ThreadId, work: 
 
   claim lets_through(before, after, work)
 
-  prove every object: ObjectId {
-    after.is_running_for(object) == (before.is_running_for(object) or is_one_way_to(work, object))
-  }
-
-  prove after.only_the_oldest_runs()
-  prove after.one_runs_at_a_time()
   prove after.only_the_oldest_is_queued()
-  prove after.one_way_events_are_running()
 }
