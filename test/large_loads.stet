@@ -12,6 +12,7 @@ fn main() {
   timed("two copies of 1 MiB, with no kernel", 2000, count => plain_copies(count, large))
   timed("one-way calls, all queued first", 1_000_000, one_way_flood)
   timed("nested callbacks, in one chain", 1_000_000, nested_callbacks)
+  timed("the same, once a caller has died", 1_000_000, orphaned_callbacks)
   timed("errors from one death, in one chain", 500_000, deep_death)
   timed("errors from one death, a chain each", 500_000, wide_death)
   timed("calls in one chain, a process each", 10_000, long_chain)
@@ -64,6 +65,29 @@ fn nested_callbacks(depth: Size) {
   var kernel = Kernel.new()
   apps = [start(edit kernel, 0), start(edit kernel, 1)]
   reply_down(edit kernel, call_around(edit kernel, apps, depth), depth)
+}
+
+// A chain that has seen a death looks for held errors at each reply. If that search went down the
+// whole chain, this would take many minutes.
+fn orphaned_callbacks(depth: Size) {
+  var kernel = Kernel.new()
+  (client, first, second) = (start(edit kernel, 0), start(edit kernel, 1), start(edit kernel, 1))
+  doomed = start(edit kernel, 1)
+  server = call_around(edit kernel, [client, doomed, first], 2)
+  kernel.kill(doomed.process)
+  some((_, :server_died(_))) = kernel.next_event() else panic("no error")
+
+  var top = call_around(edit kernel, [App { ..first, main: server }, second], depth)
+  deadline = Clock.monotonic() + 30s
+  for level in 0..depth {
+    if level % 1000 == 0 and Clock.monotonic() > deadline { panic("replies slow down with depth") }
+    kernel.reply(top, 0, small)
+    some((thread, :reply(_))) = kernel.next_event() else panic("no reply")
+    top = thread
+  }
+
+  kernel.reply(server, 0, small)
+  expect_quiet(edit kernel)
 }
 
 // Every other call in the chain is to the server that dies.

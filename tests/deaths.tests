@@ -31,6 +31,11 @@ test "a dead process can't act or be called" {
   expect kernel.add_thread(tuner.process) fails :dead_process
   expect kernel.publish(tuner.process, "late") fails :dead_process
   expect kernel.kill(tuner.process) fails :dead_process
+  expect kernel.pool_view(tuner.process) fails :dead_process
+
+  // Its ids still mean what they did.
+  expect kernel.main_thread(tuner.process) == tuner.main
+  expect kernel.process_of(tuner.main) == tuner.process
 }
 
 test "a reply that was made before the death is the call's only answer" {
