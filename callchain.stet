@@ -127,6 +127,7 @@ pub fn Kernel.main_thread(self, process: ProcessId) -> ThreadId fails Refusal {
 
 // Adds a thread that can make calls, as the main thread does. It isn't part of the pool.
 pub fn Kernel.add_thread(edit self, process: ProcessId) -> ThreadId fails Refusal {
+  claim never panics
   claim if fails { identical(self, old self) }
 
   @core.check_alive(process)
@@ -138,6 +139,7 @@ pub fn Kernel.add_thread(edit self, process: ProcessId) -> ThreadId fails Refusa
 
 // Makes an object that any process can call.
 pub fn Kernel.publish(edit self, owner: ProcessId, name: Str) -> ObjectId fails Refusal {
+  claim never panics
   claim if fails { identical(self, old self) }
 
   @core.check_alive(owner)
@@ -149,6 +151,7 @@ pub fn Kernel.publish(edit self, owner: ProcessId, name: Str) -> ObjectId fails 
 
 // Takes a thread's event, if it has one, and lets the thread run.
 pub fn Kernel.receive(edit self, thread: ThreadId) -> Event? fails Refusal {
+  claim never panics
   claim if fails { identical(self, old self) }
   claim if succeeds { is_taken(old @core, @core, thread, result) }
   claim succeeds == (0 <= Int(thread) < @core.threads.size)
@@ -160,6 +163,7 @@ pub fn Kernel.receive(edit self, thread: ThreadId) -> Event? fails Refusal {
 // Takes an event for one of the threads that have one, which take turns, or returns none if there
 // are no events. This is also how a program meets the threads that a pool has added.
 pub fn Kernel.next_event(edit self) -> (ThreadId, Event)? {
+  claim never panics
   claim if result is some((thread, event)) { is_taken(old @core, @core, thread, event) }
   claim if result is none {
     every thread: ThreadId { (old @core).event_of(thread) is none }
@@ -205,7 +209,7 @@ fn Core.take_event(edit self, id: ThreadId) -> Event? {
   event
 }
 
-fn Core.deliver(edit self, thread: ThreadId, take event: Event) {
+inline fn Core.deliver(edit self, thread: ThreadId, take event: Event) {
   @thread(thread).state = :ready(event)
   @wake(thread)
 }

@@ -69,7 +69,11 @@ pub fn Chain.member_in(self, process: ProcessId) -> Member? {
   @members.last_where(member => member.process == process)
 }
 
-pub fn Chain.top(self) -> OpenCall { @calls.last() else panic("a chain in use has a call") }
+pub fn Chain.top(self) -> OpenCall {
+  proved require @calls.size > 0
+
+  @calls.last() else panic("a chain in use has a call")
+}
 
 pub fn Chain.push(edit self, call: OpenCall) {
   proved require Int(call.id) < Int.max_value()

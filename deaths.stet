@@ -8,6 +8,7 @@ part of callchain
 // The notice goes to the watcher's main thread when that's outside any call, so it needs no pool,
 // and the thread is free to make calls about it.
 pub fn Kernel.watch(edit self, watcher: ProcessId, object: ObjectId) fails Refusal {
+  claim never panics
   claim if fails { identical(self, old self) }
   claim succeeds
     == ((old @core).processes.get(Int(watcher))?.is_alive == true
@@ -26,6 +27,7 @@ pub fn Kernel.watch(edit self, watcher: ProcessId, object: ObjectId) fails Refus
 // Ends a process at once, whatever its threads are doing. Each call that's waiting on it, whether
 // running or queued, ends in one `:server_died`.
 pub fn Kernel.kill(edit self, process: ProcessId) fails Refusal {
+  claim never panics except [Core.new_chain]
   claim if fails { identical(self, old self) }
   claim succeeds == ((old @core).processes.get(Int(process))?.is_alive == true)
   claim keeps_lives(old @core, @core, process)
@@ -122,7 +124,7 @@ fn Core.mark_dead(edit self, thread: ThreadId) -> ChainId? {
   proved require @is_unwound() and @is_doomed(thread)
   claim @is_consistent()
   claim if result is some(chain) {
-    errors_are_held_except(@chains, chain, 0)
+    errors_are_held_except(@chains, chain, 0) and @top_call(chain) is not none
   } else {
     errors_are_held(@chains)
   }
@@ -170,6 +172,8 @@ fn Core.kill_object(edit self, object: ObjectId) {
 }
 
 fn Core.notify(edit self, watcher: ProcessId, object: ObjectId) {
+  proved require @is_consistent() and 0 <= Int(watcher) < @processes.size
+
   @process(watcher).death_notices.push_back(object)
   main_thread = @process(watcher).main_thread
   if @has_notice(main_thread) { @wake(main_thread) }
@@ -191,6 +195,7 @@ fn Core.take_notice(edit self, thread: ThreadId) -> ObjectId? {
 
 // Gives every error that's due in a chain, for the calls from `since` on.
 fn Core.unwind(edit self, chain: ChainId, since: CallId = 0) {
+  proved require 0 <= Int(chain) < @chains.size
   proved require @is_consistent() and errors_are_held_except(@chains, chain, since)
   claim @is_unwound()
   claim keeps_threads(old self, self) and keeps_queued_calls(old self, self, none)
@@ -198,6 +203,7 @@ fn Core.unwind(edit self, chain: ChainId, since: CallId = 0) {
 
   while @chains[chain].next_to_fail(since) is some(at) {
     invariant @is_consistent() and errors_are_held_except(@chains, chain, since)
+    invariant Int(chain) < @chains.size
 
     if at < @chains[chain].calls.size - 1 { @cut_chain(chain, at, proof_only(since)) }
     call = @chains[chain].top()
@@ -250,6 +256,8 @@ fn Core.move_members(edit self, members: [Member], chain: ChainId) {
   for member in members { @thread(member.thread).chain = chain }
 }
 
-fn Core.is_dead(self, thread: ThreadId) -> Bool { @thread(thread).state is :dead }
+inline fn Core.is_dead(self, thread: ThreadId) -> Bool { @thread(thread).state is :dead }
 
-fn Core.is_withdrawn(self, work: Work) -> Bool { work.caller is some(caller) and @is_dead(caller) }
+inline fn Core.is_withdrawn(self, work: Work) -> Bool {
+  work.caller is some(caller) and @is_dead(caller)
+}

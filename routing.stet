@@ -10,7 +10,7 @@ fn Core.live_owner(self, object: ObjectId) -> ProcessId {
 }
 
 // Returns the thread of a process that will be waiting in the caller's chain once it has called.
-fn Core.waiting_member(self, caller: ThreadId, process: ProcessId) -> Member? {
+inline fn Core.waiting_member(self, caller: ThreadId, process: ProcessId) -> Member? {
   if @thread(caller).chain is some(chain) { return @chains[chain].member_in(process) }
   if @thread(caller).process == process { @as_member(caller, @next_call) } else { none }
 }
@@ -20,6 +20,7 @@ fn Core.as_member(self, thread: ThreadId, joined: CallId) -> Member {
 }
 
 // This is a request's one copy of its payload. From here to the receiver, it's only moved.
+// It panics if the ids run out, after 2^63 calls.
 fn Core.new_request(
   edit self,
   thread: ThreadId,
@@ -32,10 +33,11 @@ fn Core.new_request(
   Request { id, sender: @thread(thread).process, object, code, payload }
 }
 
-fn Core.chain_of(self, caller: ThreadId) -> ChainId {
+inline fn Core.chain_of(self, caller: ThreadId) -> ChainId {
   @thread(caller).chain else panic("a waiting caller is in a chain")
 }
 
+// This panics if it would need more than 2^32 chains at once.
 fn Core.new_chain(edit self) -> ChainId {
   if @empty_chains.pop() is some(chain) { return chain }
   @chains.push(Chain.new())
@@ -184,6 +186,8 @@ fn Core.start_work(edit self, thread: ThreadId, take work: Work) {
   @chains[chain].assign(@as_member(thread, request.id))
   @thread(thread).chain = chain
   @deliver(thread, if caller is none { :one_way(request) } else { :call(request) })
+  prove @is_consistent()
+  prove @queued_calls_are_in_backlogs(none)
   proof work_is_let_through(old self, self, thread, old work)
 }
 
@@ -221,6 +225,10 @@ fn Core.return_to_pool(edit self, thread: ThreadId) {
 
     prove @turns_are_exclusive()
     prove @may_let_through(work)
+    prove every object: ObjectId {
+      (old self).is_let_through(object) == (@is_let_through(object) or is_one_way_to(work, object))
+    }
+
     @start_work(thread, work)
     return
   }

@@ -24,6 +24,7 @@ spec fn Core.records_agree(self) -> Bool {
     and listed_objects_belong(@processes, @objects)
     and (every process in @processes { process.is_alive or process.pool.backlog.size == 0 })
     and living_owners_list_objects(@processes, @objects)
+    and watchers_exist(@objects, @processes.size)
     and held_calls_are_one_way(@objects, @next_call)
     and every number, process in @processes { @is_backlog(process.pool.backlog.items(), number) }
 }
@@ -132,6 +133,12 @@ spec fn living_owners_list_objects(processes: [Process], objects: [Object]) -> B
   every number, object in objects {
     processes.get(Int(object.owner)) is some(owner)
       and if owner.is_alive { owner.objects.has(ObjectId(number)) }
+  }
+}
+
+spec fn watchers_exist(objects: [Object], process_count: Int) -> Bool {
+  every object in objects {
+    every watcher in object.watchers { 0 <= Int(watcher) < process_count }
   }
 }
 
