@@ -113,6 +113,9 @@ pub fn Kernel.new() -> Kernel { Kernel {} }
 // Starts a process, with a main thread and an empty pool that may grow to `pool_limit` threads.
 // With a limit of 0, its objects can only be reached by callbacks.
 pub fn Kernel.spawn(edit self, name: Str, pool_limit: Size) -> ProcessId {
+  claim never panics
+  claim terminates
+
   process = ProcessId(@core.processes.size)
   main_thread = ThreadId(@core.threads.size)
   @core.threads.push(Thread { process, state: :running })
@@ -128,6 +131,7 @@ pub fn Kernel.main_thread(self, process: ProcessId) -> ThreadId fails Refusal {
 // Adds a thread that can make calls, as the main thread does. It isn't part of the pool.
 pub fn Kernel.add_thread(edit self, process: ProcessId) -> ThreadId fails Refusal {
   claim never panics
+  claim terminates
   claim if fails { identical(self, old self) }
 
   @core.check_alive(process)
@@ -140,6 +144,7 @@ pub fn Kernel.add_thread(edit self, process: ProcessId) -> ThreadId fails Refusa
 // Makes an object that any process can call.
 pub fn Kernel.publish(edit self, owner: ProcessId, name: Str) -> ObjectId fails Refusal {
   claim never panics
+  claim terminates
   claim if fails { identical(self, old self) }
 
   @core.check_alive(owner)
@@ -152,6 +157,7 @@ pub fn Kernel.publish(edit self, owner: ProcessId, name: Str) -> ObjectId fails 
 // Takes a thread's event, if it has one, and lets the thread run.
 pub fn Kernel.receive(edit self, thread: ThreadId) -> Event? fails Refusal {
   claim never panics
+  claim terminates
   claim if fails { identical(self, old self) }
   claim if succeeds { is_taken(old @core, @core, thread, result) }
   claim succeeds == (0 <= Int(thread) < @core.threads.size)
@@ -164,6 +170,7 @@ pub fn Kernel.receive(edit self, thread: ThreadId) -> Event? fails Refusal {
 // are no events. This is also how a program meets the threads that a pool has added.
 pub fn Kernel.next_event(edit self) -> (ThreadId, Event)? {
   claim never panics
+  claim terminates
   claim if result is some((thread, event)) { is_taken(old @core, @core, thread, event) }
   claim if result is none {
     every thread: ThreadId { (old @core).event_of(thread) is none }

@@ -14,6 +14,7 @@ pub fn Kernel.call(
   payload: [u8],
 ) -> CallId fails Refusal {
   claim never panics except [Core.new_chain, Core.new_request]
+  claim terminates
   claim if fails { identical(self, old self) }
 
   // A callback is accepted whatever state the pool is in, and goes straight to the waiting thread.
@@ -84,6 +85,7 @@ pub fn Kernel.send(
   payload: [u8],
 ) -> ignorable CallId fails Refusal {
   claim never panics except [Core.new_chain, Core.new_request]
+  claim terminates
   claim if fails { identical(self, old self) }
   claim succeeds
     == ((old @core).is_running_and_alive(thread, object)
@@ -118,6 +120,7 @@ pub fn Kernel.send(
 // Answers the call that the thread is running. If its caller has died, the reply is dropped.
 pub fn Kernel.reply(edit self, thread: ThreadId, code: u32, payload: [u8]) fails Refusal {
   claim never panics except [Core.new_chain]
+  claim terminates
   claim if fails { identical(self, old self) }
 
   // It ends the call that the thread was running, and a living caller gets the reply as it was
@@ -160,6 +163,7 @@ pub fn Kernel.reply(edit self, thread: ThreadId, code: u32, payload: [u8]) fails
 // Ends the one-way call that the thread is running, so that its object's next one can start.
 pub fn Kernel.finish(edit self, thread: ThreadId) fails Refusal {
   claim never panics except [Core.new_chain]
+  claim terminates
   claim if fails { identical(self, old self) }
 
   // The call that it ends is the oldest of its object's unfinished ones.

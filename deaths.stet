@@ -9,6 +9,7 @@ part of callchain
 // and the thread is free to make calls about it.
 pub fn Kernel.watch(edit self, watcher: ProcessId, object: ObjectId) fails Refusal {
   claim never panics
+  claim terminates
   claim if fails { identical(self, old self) }
   claim succeeds
     == ((old @core).processes.get(Int(watcher))?.is_alive == true
@@ -28,6 +29,7 @@ pub fn Kernel.watch(edit self, watcher: ProcessId, object: ObjectId) fails Refus
 // running or queued, ends in one `:server_died`.
 pub fn Kernel.kill(edit self, process: ProcessId) fails Refusal {
   claim never panics except [Core.new_chain]
+  claim terminates
   claim if fails { identical(self, old self) }
   claim succeeds == ((old @core).processes.get(Int(process))?.is_alive == true)
   claim keeps_lives(old @core, @core, process)
@@ -204,6 +206,7 @@ fn Core.unwind(edit self, chain: ChainId, since: CallId = 0) {
   while @chains[chain].next_to_fail(since) is some(at) {
     invariant @is_consistent() and errors_are_held_except(@chains, chain, since)
     invariant Int(chain) < @chains.size
+    decreases @chains[chain].calls.size
 
     if at < @chains[chain].calls.size - 1 { @cut_chain(chain, at, proof_only(since)) }
     call = @chains[chain].top()
@@ -221,6 +224,7 @@ fn Core.cut_chain(edit self, chain: ChainId, at: Size, since: ProofOnly<CallId>)
   claim @is_consistent() and errors_are_held_except(@chains, chain, since)
   claim keeps_threads(old self, self) and keeps_queued_calls(old self, self, none)
   claim @top_call(chain) is some(top) and top.server is :dead and top.id >= since
+  claim @chains[chain].calls.size == at + 1
   claim only_gives_errors(old self, self)
 
   orphans = @chains[chain].cut_above(at, since)
