@@ -61,15 +61,36 @@ An operation that can't be done fails at once with a `Refusal`. That includes a 
 Two separate chains can still deadlock, if each is queued for a full pool that the other is holding. The views show them as queued. NOTES.md has the finer rules.
 
 ## What's proved
-- If a chain records a thread of the process that's being called, a running thread's call to that living process is accepted and goes to that thread with its payload. No pool changes, and no thread is made.
+These hold after any operations, in any order. The claims are on `Kernel` and its methods, and rules/ defines their terms.
+
+**Callbacks**
+- If a running thread calls a living process that has a thread waiting in its chain, the call is accepted and goes to that thread with its payload. That thread had no event to lose, no pool changes, and no thread is made.
+- A call to the caller's own process goes to the caller in the same way, whether or not it's in a chain yet.
+
+**Deaths and answers**
+- When a process dies, each call that a living thread has open to it ends in a `:server_died` for that thread. The error comes at once, unless a thread that was in the chain by that call is running a callback further up. Then it comes as soon as none is.
+- A living thread's call ends in no other way, apart from a `reply` by the thread that's running it, which gives the caller that code and payload. A call that has ended is never open again, so it gets no second answer.
+- Only `kill` ends a process, and only the one that it's given.
+
+**One-way calls**
+- `send` puts a call after its object's unfinished ones, and `finish` ends the oldest. Nothing else adds, drops or reorders one while the object's process lives.
+- An object's oldest unfinished call is running on one thread or is queued for one, and no other call of that object's is. Its event has the code and payload that were sent.
+
+**The rest**
+- A call, reply or error that a thread has been given stays there until the thread receives it or dies. `next_event` returns none only if no thread has one.
 - A pool never has more threads than its limit, and grows only when it records none as idle. It has queued work only when it's at its limit with none idle.
-- An object's queue lets one one-way call through at a time, in the order they came, and loses none.
-- A refused operation changes nothing.
+- A running thread's `call` or `send` to a living process that has a pool is accepted. `reply`, `finish`, `receive`, `watch` and `kill` are refused only when they can't be done. A refused operation changes nothing.
+- A dead process keeps no queued or held call, a thread is in the queue of wakeups at most once, and every empty chain is listed for reuse.
+- Each operation that changes the kernel ends, and doesn't panic unless it runs out of memory or ids (2^63 calls, or 2^32 chains at once).
 
 ## What's only tested
-That the kernel keeps those records right, and passes a queue's turn at the right time, is only tested. So are replies, unwinding with exactly one error for each call, death notices and the views. The tests compare the kernel with a plain model on random schedules, and separately look for deadlocks, lost answers and reordering. Indexes and the kernel's own assumptions are checked at run time.
+- **Pools.** That a thread which ends its call is recorded as idle or takes the oldest queued work, so that a queued call gets its turn. That a pool thread is given each call once, and an ordinary call's payload with it.
+- **A request's `sender`,** and an ordinary call's `code`.
+- **Death notices,** the views, and which `Refusal` is given.
+- **That a dead caller's queued call is withdrawn.**
+- **That a payload is copied once.** The tests count the bytes that are allocated on each route that a payload can take. They also find that a warmed-up kernel allocates nothing else, and that a dead process keeps no payloads.
 
-Nothing proves that a payload is copied once. The compiler's list of copies has one for a request and one for a reply, and a large round trip is timed beside two plain copies.
+The tests compare the kernel with a plain model on random schedules, and separately look for deadlocks, lost answers and reordering. The views' indexes are checked at run time.
 
 ## Speed
 test/large_loads.stet gave these times on one core.
@@ -79,7 +100,7 @@ test/large_loads.stet gave these times on one core.
 | A call and its reply, 32 bytes each way | 70 ns |
 | The same with 1 MiB each way, which is as long as two plain copies | 170 µs |
 | A million queued one-way calls | 110 ns |
-| A million nested callbacks in one chain | 70 ns |
+| A million nested callbacks in one chain, whether or not it has seen a death | 70 ns |
 | Half a million errors from one death | 130 to 320 ns |
 | A chain through 10,000 processes | 2.8 µs |
 
