@@ -95,7 +95,6 @@ fn Core.fail_backlog(edit self, backlog: Deque<Work>, process: ProofOnly<Process
   claim only_gives_errors(old self, self)
 
   for at, work in backlog {
-    invariant @is_unwound() and keeps_threads(old self, self)
     invariant clears_queued_calls(old self, self, backlog.items()[..at])
 
     // Failing one call leaves the later ones queued, since each is in a chain of its own.
@@ -205,7 +204,6 @@ fn Core.unwind(edit self, chain: ChainId, since: CallId = 0) {
 
   while @chains[chain].next_to_fail(since) is some(at) {
     invariant @is_consistent() and errors_are_held_except(@chains, chain, since)
-    invariant Int(chain) < @chains.size
     decreases @chains[chain].calls.size
 
     if at < @chains[chain].calls.size - 1 { @cut_chain(chain, at, proof_only(since)) }

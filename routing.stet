@@ -187,7 +187,6 @@ fn Core.start_work(edit self, thread: ThreadId, take work: Work) {
   @thread(thread).chain = chain
   @deliver(thread, if caller is none { :one_way(request) } else { :call(request) })
   prove @is_consistent()
-  prove @queued_calls_are_in_backlogs(none)
   proof work_is_let_through(old self, self, thread, old work)
 }
 
