@@ -59,23 +59,23 @@ pub type Chain {
     @calls.size > 0 and if @calls[0].caller == member.thread { @calls[0].id == member.joined }
   }
 
-pub fn Chain.new() -> Chain { Chain {} }
+internal fn Chain.new() -> Chain { Chain {} }
 
 // Returns the thread that has to take a call from this chain into a process, if there is one.
-pub fn Chain.member_in(self, process: ProcessId) -> Member? {
+internal fn Chain.member_in(self, process: ProcessId) -> Member? {
   claim (result is not none) == @members.any(member => member.process == process)
   claim if result is some(member) { member.process == process and @members.has(member) }
 
   @members.last_where(member => member.process == process)
 }
 
-pub fn Chain.top(self) -> OpenCall {
+internal fn Chain.top(self) -> OpenCall {
   proved require @calls.size > 0
 
   @calls.last() else panic("a chain in use has a call")
 }
 
-pub fn Chain.push(edit self, call: OpenCall) {
+internal fn Chain.push(edit self, call: OpenCall) {
   proved require Int(call.id) < Int.max_value()
   proved require if @calls.last() is some(top) {
     top.id < call.id and call.caller is not none and call.caller == @top_thread()
@@ -89,7 +89,7 @@ pub fn Chain.push(edit self, call: OpenCall) {
 }
 
 // Starts a chain with a call from a thread that wasn't in one.
-pub fn Chain.start(edit self, caller: Member, call: OpenCall) {
+internal fn Chain.start(edit self, caller: Member, call: OpenCall) {
   proved require Int(call.id) < Int.max_value()
   proved require @calls.size == 0 and call.caller == caller.thread and call.id == caller.joined
   proved require call.server is :queued or call.server == :called_back(caller)
@@ -99,7 +99,7 @@ pub fn Chain.start(edit self, caller: Member, call: OpenCall) {
 }
 
 // Gives the top call, which was queued, to a pool thread.
-pub fn Chain.assign(edit self, member: Member) {
+internal fn Chain.assign(edit self, member: Member) {
   proved require @calls.last() is some(top) and top.server is :queued and top.id == member.joined
   proved require not @has_thread(member.thread) and not @has_process(member.process)
   proved require not @has_caller(member.thread)
@@ -116,7 +116,7 @@ pub fn Chain.assign(edit self, member: Member) {
 }
 
 // Removes the top call, and the members that were only in the chain for it.
-pub fn Chain.pop(edit self) -> OpenCall {
+internal fn Chain.pop(edit self) -> OpenCall {
   claim @calls + [result] == old @calls
   claim if @calls.size > 0 {
     if result.server is :pooled(member) {
@@ -143,7 +143,7 @@ pub fn Chain.pop(edit self) -> OpenCall {
 }
 
 // Removes a thread that has died, and marks every call that it was running.
-pub fn Chain.lose_member(edit self, thread: ThreadId) {
+internal fn Chain.lose_member(edit self, thread: ThreadId) {
   claim every member: Member {
     @members.has(member) == ((old @members).has(member) and member.thread != thread)
   }
@@ -163,7 +163,7 @@ pub fn Chain.lose_member(edit self, thread: ThreadId) {
 }
 
 // Marks the top call, which was queued for a process that has died.
-pub fn Chain.lose_queued_server(edit self) {
+internal fn Chain.lose_queued_server(edit self) {
   proved require @calls.last()?.server is some(:queued)
 
   @calls[@calls.size - 1].server = :dead
@@ -178,7 +178,7 @@ pub fn Chain.lose_queued_server(edit self) {
 //
 // The caller knows that no call before `since` can fail yet, so the search stops there. Otherwise
 // each reply in a deep chain would search all of it.
-pub fn Chain.next_to_fail(self, since: CallId) -> Size? {
+internal fn Chain.next_to_fail(self, since: CallId) -> Size? {
   claim if result is some(at) { @is_next_to_fail(at, since) }
   claim if result is none and @holds_errors_before(since) { @holds_errors() }
 
@@ -207,7 +207,7 @@ pub fn Chain.next_to_fail(self, since: CallId) -> Size? {
 }
 
 // Removes the calls above a position that `next_to_fail` gave, along with their threads.
-pub fn Chain.cut_above(edit self, at: Size, since: ProofOnly<CallId>) -> Chain {
+internal fn Chain.cut_above(edit self, at: Size, since: ProofOnly<CallId>) -> Chain {
   proved require at + 1 < @calls.size and @is_next_to_fail(at, since)
   claim @calls == (old @calls)[..=at] and result.calls == (old @calls)[at + 1..]
   claim @members + result.members == old @members
@@ -227,7 +227,7 @@ pub fn Chain.cut_above(edit self, at: Size, since: ProofOnly<CallId>) -> Chain {
   }
 }
 
-pub fn Server.thread(self) -> ThreadId? {
+internal fn Server.thread(self) -> ThreadId? {
   match self {
     :pooled(member) | :called_back(member) => member.thread
     :queued | :dead => none
@@ -249,20 +249,20 @@ spec fn has_joined(member: Member, calls: [OpenCall]) -> Bool {
     or any call in calls { call.server == :pooled(member) }
 }
 
-pub spec fn Chain.has_thread(self, thread: ThreadId) -> Bool {
+internal spec fn Chain.has_thread(self, thread: ThreadId) -> Bool {
   any member in @members { member.thread == thread }
 }
 
-pub spec fn Chain.has_process(self, process: ProcessId) -> Bool {
+internal spec fn Chain.has_process(self, process: ProcessId) -> Bool {
   any member in @members { member.process == process }
 }
 
-pub spec fn Chain.has_caller(self, thread: ThreadId) -> Bool {
+internal spec fn Chain.has_caller(self, thread: ThreadId) -> Bool {
   any call in @calls { call.caller == thread }
 }
 
 // The one thread of the chain that can act.
-pub spec fn Chain.top_thread(self) -> ThreadId? {
+internal spec fn Chain.top_thread(self) -> ThreadId? {
   match (try @calls.last()).server {
     :pooled(member) | :called_back(member) => member.thread
     :queued | :dead => none
@@ -270,27 +270,27 @@ pub spec fn Chain.top_thread(self) -> ThreadId? {
 }
 
 // Whether a thread that was in the chain by this call is running a callback above it.
-pub spec fn Chain.is_held(self, at: Int) -> Bool {
+internal spec fn Chain.is_held(self, at: Int) -> Bool {
   0 <= at < @calls.size and any above in at + 1..@calls.size {
     @calls[above].server is :called_back(member) and member.joined <= @calls[at].id
   }
 }
 
 // Whether each call whose server is dead has to wait for its error.
-pub spec fn Chain.holds_errors(self) -> Bool {
+internal spec fn Chain.holds_errors(self) -> Bool {
   every at, call in @calls {
     if call.server is :dead { @is_held(at) }
   }
 }
 
-pub spec fn Chain.holds_errors_before(self, id: CallId) -> Bool {
+internal spec fn Chain.holds_errors_before(self, id: CallId) -> Bool {
   every at, call in @calls {
     if call.server is :dead and call.id < id { @is_held(at) }
   }
 }
 
 // Whether this is the highest call whose error isn't held, and is no older than `since`.
-pub spec fn Chain.is_next_to_fail(self, at: Int, since: CallId) -> Bool {
+internal spec fn Chain.is_next_to_fail(self, at: Int, since: CallId) -> Bool {
   @calls.get(at) is some(call)
     and call.server is :dead
     and call.id >= since
