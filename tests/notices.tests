@@ -32,6 +32,20 @@ test "a watch that comes too late gets its notice at once" {
   expect all_events(edit kernel) == [(menu.main, :death_notice(tuner.object))]
 }
 
+test "watching again before the notice is received still gives one notice" {
+  var kernel = Kernel.new()
+  menu = start(edit kernel, "menu", 0)
+  tuner = start(edit kernel, "tuner", 1)
+  kernel.watch(menu.process, tuner.object)
+  kernel.kill(tuner.process)
+  kernel.watch(menu.process, tuner.object)
+  expect all_events(edit kernel) == [(menu.main, :death_notice(tuner.object))]
+
+  // That watch is over, so this is a new one.
+  kernel.watch(menu.process, tuner.object)
+  expect all_events(edit kernel) == [(menu.main, :death_notice(tuner.object))]
+}
+
 test "a notice waits until the main thread is out of its call" {
   var kernel = Kernel.new()
   menu = start(edit kernel, "menu", 0)
