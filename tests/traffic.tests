@@ -1,5 +1,5 @@
-// Many threads call, send and die in a random order. Unlike the model, this knows nothing of how
-// calls are routed or unwound. It only keeps what each thread saw, and looks for harm.
+// Many threads call, send, watch and die in a random order. Unlike the model, this knows nothing of
+// how calls are routed or unwound. It only keeps what each thread saw, and looks for harm.
 import callchain { CallId, Event, Kernel, ObjectId, ThreadId }
 import random
 import ./helpers { App, start }
@@ -17,6 +17,9 @@ type Traffic {
   unfinished: Map<ObjectId, List<CallId>> = Map(),
   // The app that each unanswered call went to.
   callees: Map<CallId, App> = Map(),
+  published: List<ObjectId> = [],
+  // For each app's main thread, the objects that it watches and hasn't heard are dead.
+  watched: Set<(ThreadId, ObjectId)> = Set(),
 }
 
 test "one request never deadlocks on pools of one thread, however it calls back" (seed: u64) {
@@ -31,34 +34,55 @@ test "one request never deadlocks on pools of one thread, however it calls back"
 }
 
 test "whoever dies, every call is answered once, and one-way calls keep their order" (seed: u64) {
-  var traffic = Traffic { rng: random.new(seed) }
-
-  // Requests that cross can fill each other's pools, so these have more threads than there are
-  // calls.
-  for _ in 0..5 { traffic.add_app(1000) }
-  for _ in 0..600 {
-    match traffic.rng.below(100) {
-      0..=24 => if traffic.pick_running() is some(thread) { traffic.call(thread) }
-      25..=31 => if traffic.pick_running() is some(thread) { traffic.send(thread) }
-      32..=49 => if traffic.pick_running() is some(thread) { traffic.end_call(thread) }
-      50..=51 => traffic.restart_app()
-      else => _ = traffic.take_event()
-    }
-  }
-
-  loop {
-    for thread in traffic.running.take() { traffic.end_call(thread) }
-    if not traffic.take_event() { break }
-  }
+  var traffic = Traffic.with_large_pools(seed)
+  for _ in 0..600 { traffic.take_step() }
+  traffic.drain()
 
   expect traffic.stacks.all((_, stack) => stack.is_empty())
   expect traffic.unfinished.all((_, calls) => calls.is_empty())
   expect traffic.kernel.chain_views().is_empty()
 }
 
+test "however often a process watches an object, it hears once that it has died" (seed: u64) {
+  var traffic = Traffic.with_large_pools(seed)
+  for _ in 0..600 {
+    if traffic.rng.chance(0.2) { traffic.watch() }
+    traffic.take_step()
+  }
+
+  traffic.drain()
+  expect traffic.watched.all(((_, object)) => traffic.is_alive(object))
+}
+
+// Requests that cross can fill each other's pools, so these have more threads than there are calls.
+fn Traffic.with_large_pools(seed: u64) -> Traffic {
+  var traffic = Traffic { rng: random.new(seed) }
+  for _ in 0..5 { traffic.add_app(1000) }
+  traffic
+}
+
+fn Traffic.take_step(edit self) {
+  match @rng.below(100) {
+    0..=24 => if @pick_running() is some(thread) { @call(thread) }
+    25..=31 => if @pick_running() is some(thread) { @send(thread) }
+    32..=49 => if @pick_running() is some(thread) { @end_call(thread) }
+    50..=51 => @restart_app()
+    else => _ = @take_event()
+  }
+}
+
+// Ends every call, and takes every event.
+fn Traffic.drain(edit self) {
+  loop {
+    for thread in @running.take() { @end_call(thread) }
+    if not @take_event() { break }
+  }
+}
+
 fn Traffic.add_app(edit self, pool_limit: Size) {
   app = start(edit @kernel, "app", pool_limit)
   @apps.push(app)
+  @published.push(app.object)
   @running.push(app.main)
 }
 
@@ -68,7 +92,17 @@ fn Traffic.restart_app(edit self) {
   @stacks.retain((thread, _) => @kernel.process_of(thread) != app.process)
   @running.retain(thread => @kernel.process_of(thread) != app.process)
   _ = @unfinished.swap_remove(app.object)
+  @watched.retain(((thread, _)) => thread != app.main)
   @add_app(1000)
+}
+
+fn Traffic.is_alive(self, object: ObjectId) -> Bool { @apps.any(app => app.object == object) }
+
+fn Traffic.watch(edit self) {
+  watcher = @apps[@rng.below(@apps.size)]
+  object = @published[@rng.below(@published.size)]
+  @kernel.watch(watcher.process, object)
+  @watched.add((watcher.main, object))
 }
 
 // The thread that woke last is favored, so that chains get deep.
@@ -105,8 +139,10 @@ fn Traffic.end_call(edit self, thread: ThreadId) {
 
 fn Traffic.take_event(edit self) -> Bool {
   (thread, event) = @kernel.next_event() else return false
-  expect not @running.has(thread)
-  @running.push(thread)
+
+  // A notice goes to a thread that's already running, and any other event wakes its thread.
+  expect @running.has(thread) == (event is :death_notice(_))
+  @running.push_unique(thread)
 
   edit stack = @stacks.get_or_insert(thread, [])
   match event {
@@ -120,7 +156,10 @@ fn Traffic.take_event(edit self) -> Bool {
     }
     :reply(reply) => expect stack.pop() == :made(reply.call)
     :server_died(call) => expect stack.pop() == :made(call) and not @apps.has(@callees[call])
-    :death_notice(_) => panic("nobody is watching")
+    :death_notice(object) => {
+      was_watched = @watched.swap_remove((thread, object))
+      expect was_watched and stack.is_empty() and not @is_alive(object)
+    }
   }
 
   true
