@@ -20,5 +20,5 @@
 - Queued work starts oldest first. A one-way call joins that queue when the one before it finishes.
 - A pool never shrinks, and a thread only ends with its process.
 - Any process that has an object's id may call it or watch it. Ids can be guessed, so a server that cares checks the request's `sender`.
-- A watch can't be canceled.
+- A watch can't be canceled. It lasts until its notice is received, and until then, watching the same object again does nothing.
 - A dead process leaves a small record for itself and each of its threads, objects and watches, for as long as the kernel lasts.

@@ -83,6 +83,8 @@ type Process {
   added_threads: List<ThreadId> = [],
   pool: Pool<Work>,
   objects: List<ObjectId> = [],
+  // An object is watched until its notice is received, which may be long after it has died.
+  watching: Set<ObjectId> = Set(),
   death_notices: Deque<ObjectId> = Deque(),
   is_alive: Bool = true,
 }

@@ -3,7 +3,7 @@
 part of callchain
 
 // Asks for one `:death_notice` when an object's process dies, or at once if it already has.
-// Watching a living object twice is the same as watching it once.
+// Watching it again does nothing until that notice has been received.
 //
 // The notice goes to the watcher's main thread when that's outside any call, so it needs no pool,
 // and the thread is free to make calls about it.
@@ -18,6 +18,7 @@ pub fn Kernel.watch(edit self, watcher: ProcessId, object: ObjectId) fails Refus
   @core.check_alive(watcher)
   @core.check_object(object)
 
+  if not @core.process(watcher).watching.add(object) { return }
   if @core.process(@core.object(object).owner).is_alive {
     @core.object(object).watchers.add(watcher)
   } else {
@@ -57,6 +58,7 @@ fn Core.stop(edit self, process: ProcessId) -> List<ObjectId> {
 
   edit dying = @process(process)
   dying.is_alive = false
+  dying.watching = Set()
   dying.death_notices = Deque()
   pool = replace(edit dying.pool, Pool.new(0))
   objects = dying.objects.take()
@@ -190,8 +192,10 @@ fn Core.has_notice(self, id: ThreadId) -> Bool {
 
 fn Core.take_notice(edit self, thread: ThreadId) -> ObjectId? {
   if not @has_notice(thread) { return none }
-  process = @thread(thread).process
-  @process(process).death_notices.pop_front()
+  edit process = @process(@thread(thread).process)
+  object = process.death_notices.pop_front() else panic("the process has a notice")
+  process.watching.swap_remove(object)
+  object
 }
 
 // Gives every error that's due in a chain, for the calls from `since` on.

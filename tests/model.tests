@@ -91,7 +91,7 @@ pub fn Model.finish(edit self, thread: ThreadId) {
 }
 
 pub fn Model.watch(edit self, watcher: ProcessId, object: ObjectId) {
-  @watches.add((watcher, object))
+  if not @process(watcher).notices.has(object) { @watches.add((watcher, object)) }
   @settle()
 }
 
