@@ -14,3 +14,14 @@ test "a dead process's records keep no list that had grown" {
   object = kernel.core.object(control)
   expect object.one_way.held.is_empty() and object.watchers.is_empty()
 }
+
+test "a dead watcher is taken off the objects that it watched" {
+  var kernel = Kernel.new()
+  menu = kernel.spawn("menu", 0)
+  player = kernel.spawn("player", 0)
+  control = kernel.publish(kernel.spawn("tuner", 1), "control")
+  for watcher in [menu, player] { kernel.watch(watcher, control) }
+
+  kernel.kill(menu)
+  expect kernel.core.object(control).watchers == Set.of([player])
+}

@@ -153,3 +153,19 @@ test "a dead process keeps none of the payloads that were on their way to it" {
     }
   })
 }
+
+test "a client that keeps crashing leaves no payloads in a stuck server's queue" {
+  tasks.isolated(limits: tasks.Limits { memory: 50 * large_size }, () => {
+    var kernel = Kernel.new()
+    tuner = start(edit kernel, "tuner", 1)
+    kernel.send(tuner.main, tuner.object, 0, "")
+    payload = large_payload()
+    for _ in 0..250 {
+      menu = start(edit kernel, "menu", 0)
+      _ = kernel.call(menu.main, tuner.object, 0, payload)
+      kernel.kill(menu.process)
+    }
+
+    expect kernel.pool_view(tuner.process).queued == 0
+  })
+}
