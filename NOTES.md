@@ -14,11 +14,11 @@
 
 ## Other rules
 - A reply that was made before its server died is still delivered, and there's no error as well.
-- If a caller dies, a call of its that's still queued is withdrawn, though its payload is only freed when its turn comes. One that has been given to a thread runs to its end, and its reply is dropped.
+- If a caller dies, a call of its that's still queued is withdrawn. One that has been given to a thread runs to its end, and its reply is dropped.
 - One-way calls still run if their sender dies. If the object's process dies they're dropped, and the sender gets no error.
 - An ordinary call may overtake one-way calls that were sent to the same object before it, and may run beside one.
 - Queued work starts oldest first. A one-way call joins that queue when the one before it finishes.
 - A pool never shrinks, and a thread only ends with its process.
 - Any process that has an object's id may call it or watch it. Ids can be guessed, so a server that cares checks the request's `sender`.
 - A watch can't be canceled. It lasts until its notice is received, and until then, watching the same object again does nothing.
-- A dead process leaves a small record for itself and each of its threads, objects and watches, for as long as the kernel lasts.
+- A dead process leaves a small record for itself and each of its threads and objects, for as long as the kernel lasts.

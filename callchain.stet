@@ -92,7 +92,7 @@ type Process {
 type Object {
   name: Text,
   owner: ProcessId,
-  one_way: OneWayQueue<Work> = OneWayQueue.new(),
+  one_way: OneWayQueue<Request> = OneWayQueue.new(),
   watchers: Set<ProcessId> = Set(),
 }
 
@@ -105,10 +105,17 @@ type Thread {
 
 // Only one thread of a chain can act at a time, so a thread never has more than one event of that
 // chain's. Death notices are kept apart, in the process.
-type ThreadState = running | waiting | idle | ready(Event) | dead
+type ThreadState =
+  | running
+  | waiting
+  | queued(Request)  // It's waiting, and no pool thread has taken its call yet.
+  | idle
+  | ready(Event)
+  | dead
 
-// A request on its way to a pool thread. A one-way call has no caller, since nobody waits for it.
-type Work { caller: ThreadId?, request: Request }
+// What a pool thread is needed for. An ordinary call's request stays with its caller until then, so
+// that it's freed if the caller dies. A one-way call outlives its sender.
+type Work = call(ThreadId) | one_way(Request)
 
 pub fn Kernel.new() -> Kernel { Kernel {} }
 

@@ -97,11 +97,11 @@ pub fn Kernel.send(
 
   claim keeps_unfinished(old @core, @core, object)
   claim if succeeds {
-    @core.unfinished(object).last() is some(work)
-      and identical(@core.unfinished(object), earlier + [work])
-      and work.request.id == result
-      and work.request.code == code
-      and work.request.payload == payload
+    @core.unfinished(object).last() is some(sent)
+      and identical(@core.unfinished(object), earlier + [sent])
+      and sent.id == result
+      and sent.code == code
+      and sent.payload == payload
   }
 
   @core.check_running(thread)
@@ -110,8 +110,8 @@ pub fn Kernel.send(
 
   request = @core.new_request(thread, object, code, payload)
   id = request.id
-  if @core.object(object).one_way.admit(Work { caller: none, request }) is some(work) {
-    @core.submit(owner, work)
+  if @core.object(object).one_way.admit(request) is some(admitted) {
+    @core.submit(owner, :one_way(admitted))
   }
 
   id
@@ -172,7 +172,7 @@ pub fn Kernel.finish(edit self, thread: ThreadId) fails Refusal {
   claim succeeds == (running is some(call) and call.caller is none)
   claim keeps_unfinished(old @core, @core, running?.object)
   claim if succeeds and running is some(call) {
-    (old @core).unfinished(call.object).first()?.request.id == call.id
+    (old @core).unfinished(call.object).first()?.id == call.id
       and identical(@core.unfinished(call.object), (old @core).unfinished(call.object)[1..])
   }
 

@@ -40,9 +40,20 @@ pub fn Kernel.kill(edit self, process: ProcessId) fails Refusal {
   claim gives_or_holds_errors(old @core, @core)
 
   @core.check_alive(process)
+  @core.drop_watches(process)
   objects = @core.stop(process)
   @core.kill_objects(objects)
   proof errors_are_given_or_held(old @core, @core)
+}
+
+fn Core.drop_watches(edit self, watcher: ProcessId) {
+  proved require @is_valid() and 0 <= Int(watcher) < @processes.size
+  claim @is_valid()
+  claim ends_calls_once(old self, self, none) and clears_objects(old self, self, [])
+
+  for object in replace(edit @process(watcher).watching, Set()) {
+    @object(object).watchers.swap_remove(watcher)
+  }
 }
 
 // Kills a process's threads and fails the calls to it, and returns its objects.
@@ -58,7 +69,6 @@ fn Core.stop(edit self, process: ProcessId) -> List<ObjectId> {
 
   edit dying = @process(process)
   dying.is_alive = false
-  dying.watching = Set()
   dying.death_notices = Deque()
   pool = replace(edit dying.pool, Pool.new(0))
   objects = dying.objects.take()
@@ -101,10 +111,10 @@ fn Core.fail_backlog(edit self, backlog: Deque<Work>, process: ProofOnly<Process
 
     // Failing one call leaves the later ones queued, since each is in a chain of its own.
     invariant every later in at..backlog.size {
-      is_awaited(backlog.items()[later], @threads, @chains)
+      @is_queued_for(backlog.items()[later], Int(process))
     }
 
-    @fail_queued(work)
+    @fail_queued(work, process)
   }
 }
 
@@ -116,7 +126,7 @@ fn Core.kill_thread(edit self, thread: ThreadId) {
 
   chain = @mark_dead(thread) else return
 
-  // A queued call is withdrawn. Its work stays in the pool's backlog, and is skipped in its turn.
+  // A queued call is withdrawn. Its place in the pool's backlog stays, and is skipped in its turn.
   top = @chains[chain].top()
   if top.caller == thread and top.server is :queued { @end_call(chain, none) }
   @unwind(chain)
@@ -143,19 +153,19 @@ fn Core.mark_dead(edit self, thread: ThreadId) -> ChainId? {
   chain
 }
 
-fn Core.fail_queued(edit self, work: Work) {
-  proved require @is_unwound() and is_awaited(work, @threads, @chains)
-  proved require @objects.get(Int(work.request.object)) is some(object) and @is_dying(object.owner)
+fn Core.fail_queued(edit self, work: Work, process: ProofOnly<ProcessId>) {
+  proved require @is_unwound() and @is_dying(process) and @is_queued_for(work, Int(process))
   claim @is_unwound()
-  claim keeps_threads(old self, self) and keeps_queued_calls(old self, self, work.caller)
-  claim if work.caller is some(caller) and @is_living(caller) {
+  claim keeps_threads(old self, self) and keeps_queued_calls(old self, self, work.caller())
+  claim if work is :call(caller) and @is_living(caller) {
     queued_call(caller, @threads, @chains) is none
   }
 
   claim only_gives_errors(old self, self)
 
-  caller = work.caller else return
+  :call(caller) = work else return
   if @is_dead(caller) { return }
+  @thread(caller).state = :waiting
   chain = @chain_of(caller)
   @chains[chain].lose_queued_server()
   @unwind(chain)
@@ -170,7 +180,7 @@ fn Core.kill_object(edit self, object: ObjectId) {
     invariant @is_valid()
     invariant clears_objects(old self, self, [object])
 
-    if @process(watcher).is_alive { @notify(watcher, object) }
+    @notify(watcher, object)
   }
 }
 
@@ -264,6 +274,4 @@ fn Core.move_members(edit self, members: [Member], chain: ChainId) {
 
 inline fn Core.is_dead(self, thread: ThreadId) -> Bool { @thread(thread).state is :dead }
 
-inline fn Core.is_withdrawn(self, work: Work) -> Bool {
-  work.caller is some(caller) and @is_dead(caller)
-}
+inline fn Core.is_withdrawn(self, work: Work) -> Bool { work is :call(caller) and @is_dead(caller) }

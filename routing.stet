@@ -77,20 +77,24 @@ fn Core.call_pool(edit self, caller: ThreadId, owner: ProcessId, take request: R
     and ends_calls_once(old self, self, call)
     and @is_open(call)
 
-  @queue_call(caller, request.id, request.object)
+  @queue_call(caller, request)
   prove @is_open(call)
-  @submit(owner, Work { caller, request })
+  @submit(owner, :call(caller))
   prove not @is_gone(caller) and not @has_died(call.object)
 }
 
-fn Core.queue_call(edit self, caller: ThreadId, id: CallId, object: ObjectId) {
-  proved require @is_settled() and @can_open(caller, id) and @has_no_member_for(caller, object)
+fn Core.queue_call(edit self, caller: ThreadId, take request: Request) {
+  spec call = made_call(caller, (old request).id, (old request).object)
+
+  proved require @is_settled() and @can_open(caller, request.id)
+  proved require @has_no_member_for(caller, request.object)
   claim @is_settled_except(caller) and keeps_threads(old self, self)
-  claim queued_call(caller, @threads, @chains) == OpenCall { id, object, caller, server: :queued }
-  claim ends_calls_once(old self, self, made_call(caller, id, object))
+  claim queued_call(caller, @threads, @chains) == call
+  claim ends_calls_once(old self, self, call)
   claim keeps_one_way_calls(old self, self, none)
 
-  @open_call(caller, OpenCall { id, object, caller, server: :queued })
+  @open_call(caller, OpenCall { id: request.id, object: request.object, caller, server: :queued })
+  @thread(caller).state = :queued(request)
 }
 
 // Adds a call to its caller's chain, or starts one, and has the caller wait.
@@ -146,14 +150,14 @@ fn Core.pass_turn(edit self, object: ObjectId) {
   claim identical(@unfinished(object), (old self).unfinished(object)[1..])
   claim if (old self).dead_objects_hold_nothing() { @dead_objects_hold_nothing() }
 
-  work = @object(object).one_way.pass_turn() else return
-  @submit(@object(object).owner, work)
+  request = @object(object).one_way.pass_turn() else return
+  @submit(@object(object).owner, :one_way(request))
 }
 
 // Starts work on one of a process's pool threads, or queues it if none can be had.
 fn Core.submit(edit self, process: ProcessId, take work: Work) {
   proved require @may_let_through(work)
-  proved require @is_settled_except(work.caller) and @can_start(work, process)
+  proved require @is_settled_except(work.caller()) and @can_start(work, process)
   proved require @processes.get(Int(process))?.is_alive == true
   claim @is_settled() and keeps_events(old self, self, none)
   claim ends_calls_once(old self, self, none) and keeps_lives(old self, self, none)
@@ -171,23 +175,32 @@ fn Core.submit(edit self, process: ProcessId, take work: Work) {
 
 fn Core.start_work(edit self, thread: ThreadId, take work: Work) {
   proved require @may_let_through(work)
-  proved require @is_settled_except(work.caller) and @is_spare(thread)
+  proved require @is_settled_except(work.caller()) and @is_spare(thread)
   proved require @can_start(work, @threads[Int(thread)].process)
   claim @is_settled() and keeps_threads(old self, self)
   claim ends_calls_once(old self, self, none)
   claim lets_through(old self, self, work)
 
-  Work { caller, request } = take work
-  chain = match caller {
-    some(waiting) => @chain_of(waiting)
-    none => @start_one_way_chain(request)
+  match take work {
+    :call(caller) => {
+      :queued(request) = replace(edit @thread(caller).state, :waiting)
+        else panic("the caller of queued work has its request")
+      @join_chain(thread, @chain_of(caller), request.id)
+      @deliver(thread, :call(request))
+    }
+    :one_way(request) => {
+      @join_chain(thread, @start_one_way_chain(request), request.id)
+      @deliver(thread, :one_way(request))
+    }
   }
 
-  @chains[chain].assign(@as_member(thread, request.id))
-  @thread(thread).chain = chain
-  @deliver(thread, if caller is none { :one_way(request) } else { :call(request) })
   prove @is_consistent()
   proof work_is_let_through(old self, self, thread, old work)
+}
+
+inline fn Core.join_chain(edit self, thread: ThreadId, chain: ChainId, call: CallId) {
+  @chains[chain].assign(@as_member(thread, call))
+  @thread(thread).chain = chain
 }
 
 // A one-way call isn't part of its sender's chain, since the sender doesn't wait for it.
@@ -216,9 +229,14 @@ fn Core.return_to_pool(edit self, thread: ThreadId) {
     invariant lets_through(old self, self, none)
 
     if @is_withdrawn(work) { continue }
-    prove if work.caller is some(caller) {
+    prove @is_queued_for(work, Int(process))
+    prove if work is :call(caller) {
+      every other in @processes[Int(process)].pool.backlog.items() { other.caller() != caller }
+    }
+
+    prove if work is :call(caller) {
       every each in @processes {
-        every other in each.pool.backlog.items() { other.caller != caller }
+        every other in each.pool.backlog.items() { other.caller() != caller }
       }
     }
 

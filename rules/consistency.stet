@@ -25,7 +25,8 @@ spec fn Core.records_agree(self) -> Bool {
     and (every process in @processes { process.is_alive or process.pool.backlog.size == 0 })
     and living_owners_list_objects(@processes, @objects)
     and watchers_exist(@objects, @processes.size)
-    and held_calls_are_one_way(@objects, @next_call)
+    and watched_objects_exist(@processes, @objects.size)
+    and held_calls_belong(@objects, @next_call)
     and every number, process in @processes { @is_backlog(process.pool.backlog.items(), number) }
 }
 
@@ -35,12 +36,13 @@ spec fn threads_are_recorded(threads: [Thread], chains: [Chain]) -> Bool {
     match thread.chain {
       some(chain) =>
         0 <= Int(chain) < chains.size and chains[Int(chain)].has_thread(ThreadId(number))
-      none => thread.state is not :waiting
+      none => thread.state is not :waiting | :queued(_)
     }
   }
 }
 
-// Only the thread that has a chain's top call can run or have an event. Its other members wait.
+// Only the thread that has a chain's top call can run or have an event. Its other members wait,
+// and if that call is queued, its caller has the request.
 spec fn members_are_waiting(threads: [Thread], chains: [Chain]) -> Bool {
   every number, chain in chains {
     every member in chain.members {
@@ -50,9 +52,15 @@ spec fn members_are_waiting(threads: [Thread], chains: [Chain]) -> Bool {
         and Int(id) == number
         and if chain.top_thread() == member.thread {
           thread.state is :running | :ready(_)
-        } else {
-          thread.state is :waiting
-        }
+        } else if chain.calls.last() is some(top)
+            and top.server is :queued
+            and top.caller == member.thread {
+              thread.state is :queued(request)
+                and request.id == top.id
+                and request.object == top.object
+            } else {
+              thread.state is :waiting
+            }
     }
   }
 }
@@ -123,9 +131,7 @@ spec fn listed_threads_belong(processes: [Process], threads: [Thread]) -> Bool {
 
 spec fn listed_objects_belong(processes: [Process], objects: [Object]) -> Bool {
   every number, process in processes {
-    every id in process.objects {
-      objects.get(Int(id)) is some(object) and Int(object.owner) == number
-    }
+    every id in process.objects { is_owned_by(id, number, objects) }
   }
 }
 
@@ -142,45 +148,52 @@ spec fn watchers_exist(objects: [Object], process_count: Int) -> Bool {
   }
 }
 
+spec fn watched_objects_exist(processes: [Process], object_count: Int) -> Bool {
+  every process in processes {
+    every object in process.watching { 0 <= Int(object) < object_count }
+  }
+}
+
 spec fn belongs_to(id: ThreadId, process: Int, threads: [Thread]) -> Bool {
   threads.get(Int(id)) is some(thread) and Int(thread.process) == process
 }
 
-spec fn held_calls_are_one_way(objects: [Object], next_call: CallId) -> Bool {
+spec fn held_calls_belong(objects: [Object], next_call: CallId) -> Bool {
   every number, object in objects {
-    every work in object.one_way.held.items() {
-      work.caller is none
-        and Int(work.request.object) == number
-        and 0 <= Int(work.request.id) < Int(next_call)
+    every request in object.one_way.held.items() {
+      Int(request.object) == number and 0 <= Int(request.id) < Int(next_call)
     }
   }
 }
 
-// Each call in a backlog is there once, and is still queued in its chain unless its caller died.
+// Each call in a backlog is there once.
 spec fn Core.is_backlog(self, backlog: [Work], process: Int) -> Bool {
-  (every work in backlog {
-    is_for(work, process, @objects)
-      and is_awaited(work, @threads, @chains)
-      and 0 <= Int(work.request.id) < Int(@next_call)
-  })
-    and every j in 0..backlog.size {
-      every i in 0..j {
-        backlog[i].caller is none or backlog[i].caller != backlog[j].caller
-      }
+  (every work in backlog { @is_queued_for(work, process) }) and every j in 0..backlog.size {
+    every i in 0..j {
+      backlog[i].caller() is none or backlog[i].caller() != backlog[j].caller()
     }
+  }
 }
 
-spec fn is_for(work: Work, process: Int, objects: [Object]) -> Bool {
-  objects.get(Int(work.request.object)) is some(object) and Int(object.owner) == process
+// Work is for one of a process's objects. A call is still queued in its chain, unless it's
+// withdrawn.
+spec fn Core.is_queued_for(self, work: Work, process: Int) -> Bool {
+  match work {
+    :call(caller) => @threads.get(Int(caller)) is some(thread)
+      and (thread.state is :dead
+        or (queued_call(caller, @threads, @chains) is some(call)
+          and is_owned_by(call.object, process, @objects)))
+    :one_way(request) =>
+      is_owned_by(request.object, process, @objects) and 0 <= Int(request.id) < Int(@next_call)
+  }
 }
 
-spec fn is_awaited(work: Work, threads: [Thread], chains: [Chain]) -> Bool {
-  caller = work.caller else return true
-  thread = threads.get(Int(caller)) else return false
-  thread.state is :dead
-    or (queued_call(caller, threads, chains) is some(call)
-      and call.id == work.request.id
-      and call.object == work.request.object)
+spec fn is_owned_by(id: ObjectId, process: Int, objects: [Object]) -> Bool {
+  objects.get(Int(id)) is some(object) and Int(object.owner) == process
+}
+
+spec fn Work.caller(self) -> ThreadId? {
+  if self is :call(caller) { caller } else { none }
 }
 
 // The call that a thread has made, and that's waiting for a pool thread.

@@ -48,7 +48,7 @@ spec fn Core.queued_calls_are_in_backlogs(self, except: ThreadId?) -> Bool {
         and queued_call(caller, @threads, @chains) is some(call) {
       @owner_of(call.object) is some(owner)
         and owner.is_alive
-        and any work in owner.pool.backlog.items() { work.caller == caller }
+        and any work in owner.pool.backlog.items() { work.caller() == caller }
     }
   }
 }

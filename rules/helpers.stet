@@ -58,14 +58,11 @@ spec fn Core.can_end_call(self, chain: ChainId, answer: Event?) -> Bool {
 
 // Whether some work is for a process, has no dead caller, and isn't in a backlog.
 spec fn Core.can_start(self, work: Work, process: ProcessId) -> Bool {
-  is_for(work, Int(process), @objects)
-    and 0 <= Int(work.request.id) < Int(@next_call)
-    and if work.caller is some(caller) {
-      is_awaited(work, @threads, @chains)
-        and @threads.get(Int(caller))?.state is not some(:dead)
-        and every each in @processes {
-          every other in each.pool.backlog.items() { other.caller != caller }
-        }
+  @is_queued_for(work, Int(process))
+    and if work is :call(caller) {
+      @threads.get(Int(caller))?.state is not some(:dead) and every each in @processes {
+        every other in each.pool.backlog.items() { other.caller() != caller }
+      }
     }
 }
 
@@ -153,7 +150,7 @@ spec fn clears_queued_calls(before: Core, after: Core, backlog: [Work]) -> Bool 
   every id: ThreadId {
     if after.is_living(id) {
       queued_call(id, after.threads, after.chains)
-        == if any work in backlog { work.caller == id } {
+        == if any work in backlog { work.caller() == id } {
           none
         } else {
           queued_call(id, before.threads, before.chains)

@@ -54,9 +54,9 @@ spec fn Core.only_the_oldest_is_queued(self) -> Bool {
   every process in @processes {
     backlog = process.pool.backlog.items()
     every j in 0..backlog.size {
-      if backlog[j].caller is none {
-        object = backlog[j].request.object
-        identical(@oldest_for(object), some(backlog[j].request))
+      if backlog[j] is :one_way(request) {
+        object = request.object
+        identical(@oldest_for(object), some(request))
           and not @is_running_for(object)
           and every i in 0..j { not is_one_way_to(backlog[i], object) }
       }
@@ -86,7 +86,7 @@ spec fn Core.one_way_call_of(self, thread: ThreadId) -> OpenCall? {
 }
 
 spec fn Core.oldest_for(self, object: ObjectId) -> Request? {
-  (try (try @objects.get(Int(object))).one_way.turn_holder).request
+  (try @objects.get(Int(object))).one_way.turn_holder
 }
 
 spec fn Core.is_running_for(self, object: ObjectId) -> Bool {
@@ -100,15 +100,14 @@ spec fn Core.is_let_through(self, object: ObjectId) -> Bool {
 }
 
 spec fn is_one_way_to(work: Work, object: ObjectId) -> Bool {
-  work.caller is none and work.request.object == object
+  work is :one_way(request) and request.object == object
 }
 
 // Whether some work is an ordinary call, or else has its object's turn and is yet to use it.
 spec fn Core.may_let_through(self, work: Work) -> Bool {
   @turns_are_exclusive()
-    and if work.caller is none {
-      identical(@oldest_for(work.request.object), some(work.request))
-        and not @is_let_through(work.request.object)
+    and if work is :one_way(request) {
+      identical(@oldest_for(request.object), some(request)) and not @is_let_through(request.object)
     }
 }
 
@@ -132,7 +131,7 @@ spec fn keeps_one_way_calls(before: Core, after: Core, ending: ThreadId?) -> Boo
 }
 
 // An object's one-way calls that have been sent and haven't finished, in sending order.
-spec fn Core.unfinished(self, object: ObjectId) -> [Work] {
+spec fn Core.unfinished(self, object: ObjectId) -> [Request] {
   if @objects.get(Int(object)) is some(found) { found.one_way.unfinished() } else { [] }
 }
 
@@ -199,12 +198,12 @@ proof fn work_is_let_through(before: Core, after: Core, thread: ThreadId, work: 
         and identical(after.event_of(other), before.event_of(other)))
   }
 
-  require if work.caller is none {
+  require if work is :one_way(sent) {
     after.one_way_call_of(thread) is some(call)
-      and call.object == work.request.object
-      and call.id == work.request.id
+      and call.object == sent.object
+      and call.id == sent.id
       and after.event_of(thread) is some(:one_way(request))
-      and identical(request, work.request)
+      and identical(request, sent)
   } else {
     after.one_way_call_of(thread) is none and after.event_of(thread) is not some(:one_way(_))
   }

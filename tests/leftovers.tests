@@ -21,8 +21,8 @@ type Neighbors { free: App, stuck: App, living: List<ObjectId>, dead: List<Objec
 test "whatever a process was doing, its death frees its payloads and its watches" {
   activity = each(Activity.all)
 
-  // If each round's payload or watches were kept, they would pass this limit several times over.
-  tasks.isolated(limits: tasks.Limits { memory: 1 << 20 }, () => {
+  // The records take about half of this. Keeping each round's payload or watches would take 13 MB.
+  tasks.isolated(limits: tasks.Limits { memory: 2 << 20 }, () => {
     var kernel = Kernel.new()
     neighbors = start_neighbors(edit kernel)
     for _ in 0..200 {
@@ -33,6 +33,8 @@ test "whatever a process was doing, its death frees its payloads and its watches
         if thread != neighbors.free.main { kernel.reply(thread, 0, "") }
       }
     }
+
+    expect kernel.chain_views().size == 1  // That's the stuck app's.
   })
 }
 
