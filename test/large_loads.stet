@@ -13,6 +13,7 @@ fn main() {
   timed("one-way calls, all queued first", 1_000_000, one_way_flood)
   timed("nested callbacks, in one chain", 1_000_000, nested_callbacks)
   timed("the same, once a caller has died", 1_000_000, orphaned_callbacks)
+  timed("the same, each reporting progress", 500_000, reported_callbacks)
   timed("errors from one death, in one chain", 500_000, deep_death)
   timed("errors from one death, a chain each", 500_000, wide_death)
   timed("calls in one chain, a process each", 10_000, long_chain)
@@ -90,6 +91,27 @@ fn orphaned_callbacks(depth: Size) {
   expect_quiet(edit kernel)
 }
 
+// After one death, each level of a recursion calls back to the chain's first caller.
+fn reported_callbacks(depth: Size) {
+  var kernel = Kernel.new()
+  (client, doomed) = (start(edit kernel, 0), start(edit kernel, 1))
+  (middle, first, second) = (start(edit kernel, 1), start(edit kernel, 1), start(edit kernel, 1))
+  _ = call_around(edit kernel, [client, middle, doomed], 2)
+  kernel.kill(doomed.process)
+  some((survivor, :server_died(_))) = kernel.next_event() else panic("no error")
+
+  var top = survivor
+  deadline = Clock.monotonic() + 30s
+  for level in 0..depth {
+    if level % 1000 == 0 and Clock.monotonic() > deadline { panic("replies slow down with depth") }
+    top = call_from(edit kernel, top, if level % 2 == 0 { first } else { second })
+    kernel.reply(call_from(edit kernel, top, client), 0, small)
+    some((_, :reply(_))) = kernel.next_event() else panic("no reply")
+  }
+
+  reply_down(edit kernel, top, depth + 1)
+}
+
 // Every other call in the chain is to the server that dies.
 fn deep_death(count: Size) {
   var kernel = Kernel.new()
@@ -133,13 +155,15 @@ fn start(edit kernel: Kernel, pool_limit: Size) -> App {
 // Has each app call the next, round and round, and returns the thread at the top of the chain.
 fn call_around(edit kernel: Kernel, apps: [App], depth: Size) -> ThreadId {
   var top = apps[0].main
-  for level in 1..=depth {
-    _ = kernel.call(top, apps[level % apps.size].object, 0, small)
-    some((thread, :call(_))) = kernel.next_event() else panic("no call")
-    top = thread
-  }
-
+  for level in 1..=depth { top = call_from(edit kernel, top, apps[level % apps.size]) }
   top
+}
+
+// Calls an app, and returns the thread that received the call.
+fn call_from(edit kernel: Kernel, caller: ThreadId, app: App) -> ThreadId {
+  _ = kernel.call(caller, app.object, 0, small)
+  some((thread, :call(_))) = kernel.next_event() else panic("no call")
+  thread
 }
 
 fn reply_down(edit kernel: Kernel, first: ThreadId, depth: Size) {
