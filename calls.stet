@@ -151,7 +151,8 @@ pub fn Kernel.reply(edit self, thread: ThreadId, code: u32, payload: [u8]) fails
   proof turns_are_kept(old @core, @core)
   spec replied = @core
   if call.server is :called_back(member) {
-    @core.unwind(chain, member.joined)  // This callback may have been holding an error back.
+    // This callback may have been holding an error back.
+    @core.unwind(chain, max(member.joined, call.may_release_from))
     proof turns_are_kept(old @core, @core)
   } else {
     @core.return_to_pool(thread)

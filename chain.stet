@@ -2,8 +2,18 @@
 // spans processes, and only the thread at its top can act.
 import ./callchain { CallId, ObjectId, ProcessId, ThreadId }
 
-// A one-way call has no caller, and can only be the first in its chain.
-pub data OpenCall { id: CallId, object: ObjectId, caller: ThreadId?, server: Server }
+// This comes after every call's id.
+const no_call = CallId(Int.max_value())
+
+pub data OpenCall {
+  id: CallId,
+  object: ObjectId,
+  caller: ThreadId?,  // A one-way call has no caller, and can only be the first in its chain.
+  server: Server,
+  // The end of a callback can't release the error of any call before this one. Only a death that
+  // happens below the callback while it's open lowers this, so most replies search nothing.
+  may_release_from: CallId = no_call,
+}
 
 // A living thread that's in a chain. `joined` is the first call that it made or ran there. Ids grow
 // toward the top of a chain, so unlike a position, that still holds after the chain is cut.
@@ -20,8 +30,6 @@ pub type Chain {
   // These are in the order they joined. Since every later call into a member's process goes to that
   // member, there's at most one for each process, however deep the chain gets.
   pub readonly members: List<Member> = [],
-  // This spares most chains the search in `next_to_fail`.
-  has_seen_death: Bool = false,
 }
   claim every j in 0..@calls.size {
     every i in 0..j { @calls[i].id < @calls[j].id }
@@ -38,12 +46,11 @@ pub type Chain {
   // Each thread that's running a call is a member.
   claim every call in @calls {
     match call.server {
-      :queued => true
+      :queued | :dead => true
       :pooled(member) =>
         @members.has(member) and member.joined == call.id and call.caller != member.thread
       :called_back(member) =>
         @members.has(member) and member.joined <= call.id and call.caller is not none
-      :dead => @has_seen_death
     }
   }
   claim every j in 0..@members.size {
@@ -57,6 +64,16 @@ pub type Chain {
   claim every member in @members { has_joined(member, @calls) }
   claim every member in @members {
     @calls.size > 0 and if @calls[0].caller == member.thread { @calls[0].id == member.joined }
+  }
+  // An error that a callback can't release is held by a callback below it.
+  claim every top, callback in @calls {
+    every at in 0..top {
+      if callback.server is :called_back(_)
+          and @calls[at].server is :dead
+          and @calls[at].id < callback.may_release_from {
+        is_held_below(@calls, at, top)
+      }
+    }
   }
 
 internal fn Chain.new() -> Chain { Chain {} }
@@ -83,7 +100,8 @@ internal fn Chain.push(edit self, call: OpenCall) {
 
   proved require call.server is :queued
     or (call.server is :called_back(member) and @members.has(member))
-  claim if (old self).holds_errors() { @holds_errors() }
+  proved require @holds_errors()
+  claim @holds_errors()
 
   @calls.push(call)
 }
@@ -134,32 +152,42 @@ internal fn Chain.pop(edit self) -> OpenCall {
 
   call = @calls.pop() else panic("a chain in use has a call")
   if call.server is :pooled(_) { @members.pop() }
-  if @calls.is_empty() {
-    @members.clear()
-    @has_seen_death = false
-  }
-
+  if @calls.is_empty() { @members.clear() }
   call
 }
 
-// Removes a thread that has died, and marks every call that it was running.
-internal fn Chain.lose_member(edit self, thread: ThreadId) {
+// Removes a thread that has died, and marks every call that it was running. Returns the call that
+// it joined by, since those before it are left alone.
+internal fn Chain.lose_member(edit self, thread: ThreadId) -> CallId {
+  proved require @has_thread(thread)
   claim every member: Member {
     @members.has(member) == ((old @members).has(member) and member.thread != thread)
   }
 
   claim @calls.size == old @calls.size
   claim every at, call in old @calls {
-    @calls[at]
-      == if call.server.thread() == thread { OpenCall { ..call, server: :dead } } else { call }
+    @calls[at] == if call.id < result { call } else { call.after_death(thread, result) }
   }
 
-  @members.retain(member => member.thread != thread)
-  for edit call in @calls {
-    if call.server.thread() == thread { call.server = :dead }
+  claim every call in old @calls {
+    if call.server.thread() == thread { call.id >= result }
   }
 
-  @has_seen_death = true
+  claim if (old self).holds_errors() { @holds_errors_before(result) }
+
+  position = @members.find_where(member => member.thread == thread)
+    else panic("a thread is a member of its chain")
+  joined = @members.remove(position).joined
+  first = @calls.partition_point(call => call.id < joined)
+  for edit call in @calls[first..] { call = call.after_death(thread, joined) }
+  joined
+}
+
+// What becomes of a call when a thread that had joined the chain by then dies.
+fn OpenCall.after_death(self, thread: ThreadId, joined: CallId) -> OpenCall {
+  if @server.thread() == thread { return OpenCall { ..self, server: :dead } }
+  if @server is not :called_back(_) { return self }
+  OpenCall { ..self, may_release_from: min(@may_release_from, joined) }
 }
 
 // Marks the top call, which was queued for a process that has died.
@@ -167,7 +195,6 @@ internal fn Chain.lose_queued_server(edit self) {
   proved require @calls.last()?.server is some(:queued)
 
   @calls[@calls.size - 1].server = :dead
-  @has_seen_death = true
 }
 
 // Returns the position of the highest call whose server is dead and whose error can be given now.
@@ -182,16 +209,14 @@ internal fn Chain.next_to_fail(self, since: CallId) -> Size? {
   claim if result is some(at) { @is_next_to_fail(at, since) }
   claim if result is none and @holds_errors_before(since) { @holds_errors() }
 
-  if not @has_seen_death { return none }
-
   // A call from this one on is held back by a callback that has been passed.
-  var held_from = CallId(Int.max_value())
+  var held_from = no_call
   for at, call in reverse @calls {
     invariant every above in at..@calls.size {
       if @calls[above].server is :called_back(member) { held_from <= member.joined }
     }
 
-    invariant held_from == CallId(Int.max_value()) or any above in at..@calls.size {
+    invariant held_from == no_call or any above in at..@calls.size {
       @calls[above].server is :called_back(member) and member.joined == held_from
     }
 
@@ -220,11 +245,7 @@ internal fn Chain.cut_above(edit self, at: Size, since: ProofOnly<CallId>) -> Ch
 
   last_kept = @calls[at].id
   kept_members = @members.partition_point(member => member.joined <= last_kept)
-  Chain {
-    calls: @calls.split_off(at + 1),
-    members: @members.split_off(kept_members),
-    has_seen_death: true,
-  }
+  Chain { calls: @calls.split_off(at + 1), members: @members.split_off(kept_members) }
 }
 
 internal fn Server.thread(self) -> ThreadId? {
@@ -271,8 +292,12 @@ internal spec fn Chain.top_thread(self) -> ThreadId? {
 
 // Whether a thread that was in the chain by this call is running a callback above it.
 internal spec fn Chain.is_held(self, at: Int) -> Bool {
-  0 <= at < @calls.size and any above in at + 1..@calls.size {
-    @calls[above].server is :called_back(member) and member.joined <= @calls[at].id
+  0 <= at < @calls.size and is_held_below(@calls, at, @calls.size)
+}
+
+spec fn is_held_below(calls: [OpenCall], at: Int, end: Int) -> Bool {
+  any above in at + 1..end {
+    calls[above].server is :called_back(member) and member.joined <= calls[at].id
   }
 }
 

@@ -124,20 +124,21 @@ fn Core.kill_thread(edit self, thread: ThreadId) {
   claim keeps_queued_calls(old self, self, none) and kills_all(old self, self, [thread])
   claim only_gives_errors(old self, self)
 
-  chain = @mark_dead(thread) else return
+  (chain, joined) = @mark_dead(thread) else return
 
   // A queued call is withdrawn. Its place in the pool's backlog stays, and is skipped in its turn.
   top = @chains[chain].top()
   if top.caller == thread and top.server is :queued { @end_call(chain, none) }
-  @unwind(chain)
+  @unwind(chain, joined)
 }
 
-// Marks a thread and the calls that it was running as dead, and returns the chain that it was in.
-fn Core.mark_dead(edit self, thread: ThreadId) -> ChainId? {
+// Marks a thread and the calls that it was running as dead. Returns the chain that it was in, and
+// the call that it joined by.
+fn Core.mark_dead(edit self, thread: ThreadId) -> (ChainId, CallId)? {
   proved require @is_unwound() and @is_doomed(thread)
   claim @is_consistent()
-  claim if result is some(chain) {
-    errors_are_held_except(@chains, chain, 0) and @top_call(chain) is not none
+  claim if result is some((chain, joined)) {
+    errors_are_held_except(@chains, chain, joined) and @top_call(chain) is not none
   } else {
     errors_are_held(@chains)
   }
@@ -147,10 +148,10 @@ fn Core.mark_dead(edit self, thread: ThreadId) -> ChainId? {
 
   @thread(thread).state = :dead
   chain = try @thread(thread).chain.take()
-  @chains[chain].lose_member(thread)
+  joined = @chains[chain].lose_member(thread)
 
   prove members_are_waiting(@threads, @chains)
-  chain
+  (chain, joined)
 }
 
 fn Core.fail_queued(edit self, work: Work, process: ProofOnly<ProcessId>) {
@@ -168,7 +169,7 @@ fn Core.fail_queued(edit self, work: Work, process: ProofOnly<ProcessId>) {
   @thread(caller).state = :waiting
   chain = @chain_of(caller)
   @chains[chain].lose_queued_server()
-  @unwind(chain)
+  @unwind(chain, @chains[chain].top().id)
 }
 
 fn Core.kill_object(edit self, object: ObjectId) {
@@ -209,7 +210,7 @@ fn Core.take_notice(edit self, thread: ThreadId) -> ObjectId? {
 }
 
 // Gives every error that's due in a chain, for the calls from `since` on.
-fn Core.unwind(edit self, chain: ChainId, since: CallId = 0) {
+fn Core.unwind(edit self, chain: ChainId, since: CallId) {
   proved require 0 <= Int(chain) < @chains.size
   proved require @is_consistent() and errors_are_held_except(@chains, chain, since)
   claim @is_unwound()
