@@ -78,8 +78,9 @@ These hold after any operations, in any order. The claims are on `Kernel` and it
 
 **The rest**
 - A call, reply or error that a thread has been given stays there until the thread receives it or dies. `next_event` returns none only if no thread has one.
-- A pool never has more threads than its limit, and grows only when it records none as idle. It has queued work only when it's at its limit with none idle.
-- A running thread's `call` or `send` to a living process that has a pool is accepted. `reply`, `finish`, `receive`, `watch` and `kill` are refused only when they can't be done. A refused operation changes nothing.
+- `spawn`, `add_thread` and `publish` each give a new id. A new thread is running outside any call, and an object always belongs to the process that published it.
+- A pool never has more threads than the limit that `spawn` was given, and grows only when it records none as idle. It has queued work only when it's at its limit with none idle.
+- A running thread's `call` or `send` to a living process that has a pool is accepted. `add_thread`, `publish`, `reply`, `finish`, `receive`, `watch` and `kill` are refused only when they can't be done. A refused operation changes nothing.
 - A dead process keeps no queued or held call, a thread is in the queue of wakeups at most once, and every empty chain is listed for reuse.
 - Each operation that changes the kernel ends, and doesn't panic unless it runs out of memory or ids (2^63 calls, or 2^32 chains at once).
 

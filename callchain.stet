@@ -53,6 +53,10 @@ pub unique type Kernel { core: Core = Core {} }
   claim every pub method except [call, reply] { ends_calls_once(old @core, @core, none) }
   claim every pub method { @core.next_call >= old @core.next_call }
   claim every pub method except [kill] { keeps_lives(old @core, @core, none) }
+  // A process keeps the pool limit that it was started with, and an object keeps its owner.
+  claim every pub method {
+    keeps_limits(old @core, @core) and keeps_owners(old @core, @core)
+  }
   // Only an object's oldest unfinished one-way call is running or queued for a thread.
   claim @core.one_way_calls_take_turns()
   claim @core.dead_objects_hold_nothing()
@@ -124,6 +128,11 @@ pub fn Kernel.new() -> Kernel { Kernel {} }
 pub fn Kernel.spawn(edit self, name: Str, pool_limit: Size) -> ProcessId {
   claim never panics
   claim terminates
+  claim Int(result) == old @core.processes.size
+  claim @core.processes.get(Int(result)) is some(started)
+    and started.is_alive
+    and started.pool.limit == pool_limit
+    and @core.is_free_in(started.main_thread, result)
 
   process = ProcessId(@core.processes.size)
   main_thread = ThreadId(@core.threads.size)
@@ -142,6 +151,10 @@ pub fn Kernel.add_thread(edit self, process: ProcessId) -> ThreadId fails Refusa
   claim never panics
   claim terminates
   claim if fails { identical(self, old self) }
+  claim succeeds == (old @core).is_alive(process)
+  claim if succeeds {
+    Int(result) == old @core.threads.size and @core.is_free_in(result, process)
+  }
 
   @core.check_alive(process)
   thread = ThreadId(@core.threads.size)
@@ -155,6 +168,10 @@ pub fn Kernel.publish(edit self, owner: ProcessId, name: Str) -> ObjectId fails 
   claim never panics
   claim terminates
   claim if fails { identical(self, old self) }
+  claim succeeds == (old @core).is_alive(owner)
+  claim if succeeds {
+    Int(result) == old @core.objects.size and is_owned_by(result, Int(owner), @core.objects)
+  }
 
   @core.check_alive(owner)
   object = ObjectId(@core.objects.size)

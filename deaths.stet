@@ -11,9 +11,7 @@ pub fn Kernel.watch(edit self, watcher: ProcessId, object: ObjectId) fails Refus
   claim never panics
   claim terminates
   claim if fails { identical(self, old self) }
-  claim succeeds
-    == ((old @core).processes.get(Int(watcher))?.is_alive == true
-      and 0 <= Int(object) < @core.objects.size)
+  claim succeeds == ((old @core).is_alive(watcher) and 0 <= Int(object) < @core.objects.size)
 
   @core.check_alive(watcher)
   @core.check_object(object)
@@ -32,7 +30,7 @@ pub fn Kernel.kill(edit self, process: ProcessId) fails Refusal {
   claim never panics except [Core.new_chain]
   claim terminates
   claim if fails { identical(self, old self) }
-  claim succeeds == ((old @core).processes.get(Int(process))?.is_alive == true)
+  claim succeeds == (old @core).is_alive(process)
   claim keeps_lives(old @core, @core, process)
   claim if succeeds { @core.processes[Int(process)].is_alive == false }
 
@@ -64,6 +62,7 @@ fn Core.stop(edit self, process: ProcessId) -> List<ObjectId> {
   claim keeps_events(old self, self, none)
     and ends_calls_once(old self, self, none)
     and keeps_lives(old self, self, process)
+    and keeps_limits(old self, self)
     and @processes.get(Int(process))?.is_alive == false
   claim result == (old @processes)[Int(process)].objects
 

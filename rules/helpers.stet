@@ -91,6 +91,27 @@ spec fn Core.is_living(self, id: ThreadId) -> Bool {
   @threads.get(Int(id)) is some(thread) and thread.state is not :dead
 }
 
+spec fn Core.is_alive(self, id: ProcessId) -> Bool { @processes.get(Int(id))?.is_alive == true }
+
+// Whether a thread of this process is running, outside any call.
+spec fn Core.is_free_in(self, id: ThreadId, process: ProcessId) -> Bool {
+  @threads.get(Int(id)) is some(thread)
+    and thread.process == process
+    and thread.state is :running
+    and thread.chain is none
+}
+
+spec fn keeps_limits(before: Core, after: Core) -> Bool {
+  every number, process in before.processes {
+    after.processes.get(number) is some(now)
+      and (not now.is_alive or now.pool.limit == process.pool.limit)
+  }
+}
+
+spec fn keeps_owners(before: Core, after: Core) -> Bool {
+  every number, object in before.objects { after.objects.get(number)?.owner == object.owner }
+}
+
 // No thread has died, come back to life or lost an event.
 spec fn keeps_threads(before: Core, after: Core) -> Bool {
   keeps_events(before, after, none)
