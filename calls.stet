@@ -13,7 +13,7 @@ pub fn Kernel.call(
   code: u32,
   payload: [u8],
 ) -> CallId fails Refusal {
-  claim never panics except [Core.new_chain, Core.new_request]
+  claim never panics except [Core.new_chain, Core.new_call_id]
   claim terminates
   claim if fails { identical(self, old self) }
 
@@ -84,7 +84,7 @@ pub fn Kernel.send(
   code: u32,
   payload: [u8],
 ) -> ignorable CallId fails Refusal {
-  claim never panics except [Core.new_chain, Core.new_request]
+  claim never panics except [Core.new_chain, Core.new_call_id]
   claim terminates
   claim if fails { identical(self, old self) }
   claim succeeds

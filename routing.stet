@@ -20,7 +20,6 @@ fn Core.as_member(self, thread: ThreadId, joined: CallId) -> Member {
 }
 
 // This is a request's one copy of its payload. From here to the receiver, it's only moved.
-// It panics if the ids run out, after 2^63 calls.
 fn Core.new_request(
   edit self,
   thread: ThreadId,
@@ -28,9 +27,14 @@ fn Core.new_request(
   code: u32,
   payload: [u8],
 ) -> Request {
+  Request { id: @new_call_id(), sender: @thread(thread).process, object, code, payload }
+}
+
+// This panics if the ids run out, after 2^63 calls.
+fn Core.new_call_id(edit self) -> CallId {
   id = @next_call
   @next_call += 1
-  Request { id, sender: @thread(thread).process, object, code, payload }
+  id
 }
 
 inline fn Core.chain_of(self, caller: ThreadId) -> ChainId {
