@@ -68,17 +68,19 @@ fn nested_callbacks(depth: Size) {
   reply_down(edit kernel, call_around(edit kernel, apps, depth), depth)
 }
 
-// A chain that has seen a death looks for held errors at each reply. If that search went down the
-// whole chain, this would take many minutes.
+// Half of the callbacks are open when a caller below them dies, so their replies look for held
+// errors. If that search went down the whole chain, this would take many minutes.
 fn orphaned_callbacks(depth: Size) {
   var kernel = Kernel.new()
   (client, first, second) = (start(edit kernel, 0), start(edit kernel, 1), start(edit kernel, 1))
   doomed = start(edit kernel, 1)
   server = call_around(edit kernel, [client, doomed, first], 2)
+  pair = [App { ..first, main: server }, second]
+  _ = call_around(edit kernel, pair, depth / 2)
   kernel.kill(doomed.process)
   some((_, :server_died(_))) = kernel.next_event() else panic("no error")
 
-  var top = call_around(edit kernel, [App { ..first, main: server }, second], depth)
+  var top = call_around(edit kernel, pair, depth / 2)
   deadline = Clock.monotonic() + 30s
   for level in 0..depth {
     if level % 1000 == 0 and Clock.monotonic() > deadline { panic("replies slow down with depth") }
