@@ -52,6 +52,10 @@ fn Core.drop_watches(edit self, watcher: ProcessId) {
   for object in replace(edit @process(watcher).watching, Set()) {
     @object(object).watchers.swap_remove(watcher)
   }
+
+  prove @is_settled()
+  prove @only_the_oldest_is_queued()
+  prove @turns_are_exclusive()
 }
 
 // Kills a process's threads and fails the calls to it, and returns its objects.
@@ -149,7 +153,11 @@ fn Core.mark_dead(edit self, thread: ThreadId) -> (ChainId, CallId)? {
   chain = try @thread(thread).chain.take()
   joined = @chains[chain].lose_member(thread)
 
+  prove threads_are_recorded(@threads, @chains)
   prove members_are_waiting(@threads, @chains)
+  prove callers_are_in_their_chains(@threads, @chains)
+  prove calls_are_with_their_owners(@chains, @objects)
+  prove @dead_calls_have_dead_owners()
   (chain, joined)
 }
 
