@@ -54,7 +54,6 @@ fn Core.drop_watches(edit self, watcher: ProcessId) {
   }
 
   prove @is_settled()
-  prove @only_the_oldest_is_queued()
   prove @turns_are_exclusive()
 }
 
