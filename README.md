@@ -52,13 +52,13 @@ demo/main.stet is a fuller program, with one-way calls and a tuner that crashes 
 | `finish(thread)` | Ends the `:one_way` that the thread is running, so that the object's next one can start. |
 | `next_event()`, `receive(thread)` | Takes an event for any thread, or for one that you choose. An event owns its payload. |
 | `kill(process)` | Ends a process. |
-| `watch(process, object)` | Asks for a `:death_notice`, which goes to the main thread when that's outside any call. |
+| `watch(process, object)` | Asks for a `:death_notice`, which goes to the main thread when that's outside any call. If that thread makes one call after another, `receive` for it in between, or it will never hear. |
 | `chain_views()`, `describe_chains()` | Shows every chain, as data or as text. |
 | `pool_view(process)`, `process_of(thread)` | Counts a pool's threads and queued calls, and says whose a thread is. |
 
 An operation that can't be done fails at once with a `Refusal`. That includes a call to a process that's already dead, or to one with no pool unless it's a callback.
 
-Two separate chains can still deadlock, if each is queued for a full pool that the other is holding. The views show them as queued. NOTES.md has the finer rules.
+Two separate chains can still deadlock, if each is queued for a full pool that the other is holding. The views show them as queued. A death in the middle of a chain cuts it in two, so that can then happen within one request. NOTES.md has the finer rules.
 
 ## What's proved
 These hold after any operations, in any order. The claims are on `Kernel` and its methods, and rules/ defines their terms.
@@ -66,6 +66,7 @@ These hold after any operations, in any order. The claims are on `Kernel` and it
 **Callbacks**
 - If a running thread calls a living process that has a thread waiting in its chain, the call is accepted and goes to that thread with its payload. That thread had no event to lose, no pool changes, and no thread is made.
 - A call to the caller's own process goes to the caller in the same way, whether or not it's in a chain yet.
+- These are about the chain as it is now. Once a dead server's caller has its error, the calls that the server made are a separate chain, and can't call back to the threads below it.
 
 **Deaths and answers**
 - When a process dies, each call that a living thread has open to it ends in a `:server_died` for that thread. The error comes at once, unless a thread that was in the chain by that call is running a callback further up. Then it comes as soon as none is.
@@ -89,9 +90,10 @@ These hold after any operations, in any order. The claims are on `Kernel` and it
 - **A request's `sender`,** and an ordinary call's `code`.
 - **Death notices,** the views, and which `Refusal` is given.
 - **That a dead caller's queued call is withdrawn.**
-- **That a payload is copied once.** The tests count the bytes that are allocated on each route that a payload can take. They also find that a warmed-up kernel allocates nothing else, and that a dead process keeps no payloads.
+- **That a payload is copied once.** The tests count the bytes that are allocated on each route that a payload can take. They also find that a warmed-up kernel allocates nothing else, and that a death frees the process's watches and the payloads that were queued for it or by it. Its one-way calls still run.
+- **That the depth of a chain doesn't slow what happens at its top,** even after deaths.
 
-The tests compare the kernel with a plain model on random schedules, and separately look for deadlocks, lost answers and reordering. The views' indexes are checked at run time.
+The tests compare the kernel with a plain model on random schedules, and separately look for lost answers, lost or repeated notices and reordering, and for deadlocks in a request that sees no death. The views' indexes are checked at run time.
 
 ## Speed
 test/large_loads.stet gave these times on one core.
@@ -99,10 +101,11 @@ test/large_loads.stet gave these times on one core.
 | Load | Time for each |
 |-|-:|
 | A call and its reply, 32 bytes each way | 70 ns |
-| The same with 1 MiB each way, which is as long as two plain copies | 170 µs |
-| A million queued one-way calls | 110 ns |
-| A million nested callbacks in one chain, whether or not it has seen a death | 70 ns |
-| Half a million errors from one death | 130 to 320 ns |
-| A chain through 10,000 processes | 2.8 µs |
+| The same with 1 MiB each way, which is as long as two plain copies | 130 µs |
+| A million queued one-way calls | 100 ns |
+| A million nested callbacks in one chain | 75 ns |
+| The same, if a caller dies halfway | 100 ns |
+| Half a million errors from one death | 130 to 260 ns |
+| A chain through 10,000 processes | 2.3 µs |
 
-Routing a call takes time for each process in its chain, but not for the chain's depth.
+Routing a call takes time for each process in its chain, but not for the chain's depth. A death takes time for the calls above the one that brought the process into each chain.
