@@ -8,6 +8,18 @@ pub fn start(edit kernel: Kernel, name: Str, pool_limit: Size) -> App {
   App { process, main: kernel.main_thread(process), object: kernel.publish(process, "control") }
 }
 
+pub data Television { remote: App, menu: App, tuner: App, player: App }
+
+// The remote has no pool, and the others have pools of one.
+pub fn start_television(edit kernel: Kernel) -> Television {
+  Television {
+    remote: start(edit kernel, "remote", 0),
+    menu: start(edit kernel, "menu", 1),
+    tuner: start(edit kernel, "tuner", 1),
+    player: start(edit kernel, "player", 1),
+  }
+}
+
 pub data Served { call: CallId, thread: ThreadId }
 
 // Calls an app, and receives the call on whichever thread it was given to.
