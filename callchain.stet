@@ -49,7 +49,8 @@ pub unique type Kernel { core: Core = Core {} }
   claim @core.is_settled()
   // No thread is left waiting on a dead process, unless a callback further up is holding its error.
   claim @core.no_call_waits_on_the_dead()
-  // A call only ends in a reply, or else in exactly one error once its server has died.
+  // A call only ends in a reply, or else in exactly one error once its server has died. Either way,
+  // every call above it has ended first, so a chain is never split.
   claim every pub method except [call, reply] { ends_calls_once(old @core, @core, none) }
   claim every pub method { @core.next_call >= old @core.next_call }
   claim every pub method except [kill] { keeps_lives(old @core, @core, none) }
