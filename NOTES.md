@@ -1,21 +1,19 @@
 # Notes
 
 ## Open questions
-- **When does a caller hear that a server in the middle of a chain has died?** Say that the menu calls the tuner, which calls the player, and the tuner dies. Here the menu gets its error at once, so a stuck player can't hold it up. The player's call then goes on as a chain of its own, and if it calls the menu, that's an ordinary call and not a callback. The error is only held while the caller, or a thread that waits behind it in the chain, is running a callback further up.
-  - The cost is that a crash can deadlock a request that otherwise couldn't. Say that the remote called the menu, and that the menu and the player each have a pool of one. The menu hears of the crash and calls the player, the player calls the menu, and both are queued until one of them is killed. The player can't call the remote back either, though the remote is still waiting. If the remote has no pool, that call is refused.
-  - The other choice is to hold the error until the player replies. Then every callback still finds its thread, and the code is simpler, but the menu waits for as long as the player does.
 - **Should a death notice reach a process whose main thread is always in a call?** Here it doesn't. A notice comes after the main thread's answer, so a menu that makes its next call as soon as it has each reply never hears, unless it calls `receive` in between. The other choices are to send notices to the pool, which a menu may not have, or to a thread that's waiting, which then couldn't make calls about them.
 - **Should the kernel detect two requests that deadlock?** Say that one request holds the menu's only pool thread and another holds the tuner's. If each then calls the other process, both wait forever. Here the views show them as queued, and killing a process ends the wait. The other choice is to refuse the call that closes the cycle.
 - **Should queues have a limit?** The spec bounds only the pool, so queued calls and their payloads are limited only by memory. A sender that outruns an object for long enough will use it up: a million one-way calls of 32 bytes take about 90 MB.
 - **Should a dead process's ids be reused?** Here they never are, so a stale id is always refused, and each restart leaves about 500 bytes for as long as the kernel lasts. The other choice is to reuse the records, with a generation number in each id.
 
 ## Rules that must always hold
-1. A callback into a process that's waiting in the same chain runs on the thread that's waiting, and never needs a spare one.
+1. A callback into a process that's waiting in the same request runs on the thread that's waiting, and never needs a spare one, whichever processes have died. So a request that runs alone never deadlocks.
 2. One-way calls to an object run one at a time, in the order they were sent.
-3. A call gets one answer, and it goes to the thread that made it. If the server dies first, that answer is exactly one error.
+3. A call gets one answer, and it goes to the thread that made it. If the server dies first, that answer is exactly one error, which comes as soon as no call is open above it.
 4. A pool never grows past its limit or while it has an idle thread, and no call is queued while a thread could take it.
 5. A payload arrives as it was sent, and is copied once.
 6. A process that watches an object gets exactly one notice once the object's process has died, when its main thread is outside any call.
+7. The view shows every chain, whole. A death never splits one, even if a one-way call began it.
 
 ## Other rules
 - A reply that was made before its server died is still delivered, and there's no error as well.

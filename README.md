@@ -51,14 +51,19 @@ demo/main.stet is a fuller program, with one-way calls and a tuner that crashes 
 | `send(thread, object, code, payload)` | Sends a one-way call, which always runs on the pool. |
 | `finish(thread)` | Ends the `:one_way` that the thread is running, so that the object's next one can start. |
 | `next_event()`, `receive(thread)` | Takes an event for any thread, or for one that you choose. An event owns its payload. |
-| `kill(process)` | Ends a process. |
+| `kill(process)` | Ends a process. Each call that waits on it gets one `:server_died`. |
 | `watch(process, object)` | Asks for a `:death_notice`, which goes to the main thread when that's outside any call. If that thread makes one call after another, `receive` for it in between, or it will never hear. |
 | `chain_views()`, `describe_chains()` | Shows every chain, as data or as text. |
 | `pool_view(process)`, `process_of(thread)` | Counts a pool's threads and queued calls, and says whose a thread is. |
 
 An operation that can't be done fails at once with a `Refusal`. That includes a call to a process that's already dead, or to one with no pool unless it's a callback.
 
-Two separate chains can still deadlock, if each is queued for a full pool that the other is holding. The views show them as queued. A death in the middle of a chain cuts it in two, so that can then happen within one request. NOTES.md has the finer rules.
+Two separate chains can still deadlock, if each is queued for a full pool that the other is holding. The views show them as queued. NOTES.md has the finer rules.
+
+### When a server dies
+A death never splits a chain. A call to a dead server ends once every call above it has ended, and its caller then gets its error. With nothing above it, that's at once.
+
+Say that the menu calls the tuner, which calls the player, and the tuner crashes. The player carries on, and can still call the menu back. The menu gets its error when the player replies. So a stuck player holds up the menu, just as it would with no crash.
 
 ## What's proved
 These hold after any operations, in any order. The claims are on `Kernel` and its methods, and rules/ defines their terms.
@@ -66,10 +71,10 @@ These hold after any operations, in any order. The claims are on `Kernel` and it
 **Callbacks**
 - If a running thread calls a living process that has a thread waiting in its chain, the call is accepted and goes to that thread with its payload. That thread had no event to lose, no pool changes, and no thread is made.
 - A call to the caller's own process goes to the caller in the same way, whether or not it's in a chain yet.
-- These are about the chain as it is now. Once a dead server's caller has its error, the calls that the server made are a separate chain, and can't call back to the threads below it.
+- A chain is never split, whoever dies. A call keeps its place until it ends, and only ends once every call above it has. So callbacks reach the threads on both sides of a dead server.
 
 **Deaths and answers**
-- When a process dies, each call that a living thread has open to it ends in a `:server_died` for that thread. The error comes at once, unless a thread that was in the chain by that call is running a callback further up. Then it comes as soon as none is.
+- When a process dies, each call that a living thread has open to it ends in a `:server_died` for that thread. The error comes as soon as no call is open above it, and no sooner. A `reply` ends its call even if the caller has died.
 - A living thread's call ends in no other way, apart from a `reply` by the thread that's running it, which gives the caller that code and payload. A call that has ended is never open again, so it gets no second answer.
 - Only `kill` ends a process, and only the one that it's given.
 
@@ -93,7 +98,7 @@ These hold after any operations, in any order. The claims are on `Kernel` and it
 - **That a payload is copied once.** The tests count the bytes that are allocated on each route that a payload can take. They also find that a warmed-up kernel allocates nothing else, and that a death frees the process's watches and the payloads that were queued for it or by it. Its one-way calls still run.
 - **That the depth of a chain doesn't slow what happens at its top,** even after deaths.
 
-The tests compare the kernel with a plain model on random schedules, and separately look for lost answers, lost or repeated notices and reordering, and for deadlocks in a request that sees no death. The views' indexes are checked at run time.
+The tests compare the kernel with a plain model on random schedules, and separately look for lost answers, lost or repeated notices and reordering, and for deadlocks in a request that runs alone while processes die. The views' indexes are checked at run time.
 
 ## Speed
 test/large_loads.stet gave these times on one core.

@@ -47,7 +47,7 @@ Refusal is Shown {
 pub unique type Kernel { core: Core = Core {} }
   // The records agree, and every thread that's waiting is in its chain. rules/ defines these terms.
   claim @core.is_settled()
-  // No thread is left waiting on a dead process, unless a callback further up is holding its error.
+  // No thread is left waiting on a dead process, unless a call is still open above its own.
   claim @core.no_call_waits_on_the_dead()
   // A call only ends in a reply, or else in exactly one error once its server has died. Either way,
   // every call above it has ended first, so a chain is never split.
@@ -222,7 +222,7 @@ fn Core.take_event(edit self, id: ThreadId) -> Event? {
   proved require @records_agree() and ready_threads_are_marked(@threads, id)
   claim @is_consistent() and is_taken(old self, self, id, result)
   claim if result is none { keeps_states(old self, self) }
-  claim if errors_are_held(old @chains)
+  claim if no_error_is_due(old @chains, none)
       and threads_die_with_processes(old @threads, old @processes)
       and (old self).queued_calls_are_in_backlogs(none) {
     @is_settled()

@@ -117,7 +117,8 @@ pub fn Kernel.send(
   id
 }
 
-// Answers the call that the thread is running. If its caller has died, the reply is dropped.
+// Answers the call that the thread is running. If its caller has died, the reply is dropped, and
+// whoever is waiting on that caller gets an error.
 pub fn Kernel.reply(edit self, thread: ThreadId, code: u32, payload: [u8]) fails Refusal {
   claim never panics except [Core.new_chain]
   claim terminates
@@ -139,6 +140,11 @@ pub fn Kernel.reply(edit self, thread: ThreadId, code: u32, payload: [u8]) fails
       and not @core.waits_for(caller, answered.id)
   }
 
+  // It ends a dead caller's call too, or the errors below that would never come.
+  claim if succeeds and (old @core).threads[Int(thread)].chain is some(chain) {
+    every call in @core.chains[chain].calls { not is_same(call, running) }
+  }
+
   @core.check_running(thread)
   chain = @core.thread(thread).chain else fail Refusal.nothing_to_reply
   call = @core.chains[chain].top()
@@ -148,16 +154,10 @@ pub fn Kernel.reply(edit self, thread: ThreadId, code: u32, payload: [u8]) fails
     chain,
     if @core.is_dead(caller) { none } else { Event.reply(Reply { call: call.id, code, payload }) },
   )
-  proof turns_are_kept(old @core, @core)
   spec replied = @core
-  if call.server is :called_back(member) {
-    // This callback may have been holding an error back.
-    @core.unwind(chain, max(member.joined, call.may_release_from))
-    proof turns_are_kept(old @core, @core)
-  } else {
-    @core.return_to_pool(thread)
-  }
-
+  @core.unwind(chain)
+  proof turns_are_kept(old @core, @core)
+  if call.server is :pooled(_) { @core.return_to_pool(thread) }
   proof call_stays_ended(replied, @core, caller, call.id)
 }
 

@@ -13,7 +13,7 @@ pub type ServerView =
   | queued  // The pool is at its limit, and all its threads are busy.
   | pool_thread(ThreadId)
   | callback(ThreadId)
-  | dead  // The error is held until a callback further up the chain returns.
+  | dead  // The call ends once every call above it has.
 
 // `queued` counts the calls that wait for a thread, and `held` the one-way calls that wait for an
 // earlier one to the same object.

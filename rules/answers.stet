@@ -63,7 +63,7 @@ spec fn answers_end_calls(before: Core, after: Core, except: OpenCall?) -> Bool 
   }
 }
 
-// A call is the same one, whichever thread has it and whichever chain it's in.
+// A call is the same one, whichever thread has it.
 spec fn is_same(call: OpenCall, other: OpenCall?) -> Bool {
   other is some(found)
     and found.id == call.id
@@ -112,4 +112,5 @@ proof fn calls_still_end_once(first: Core, middle: Core, last: Core, except: Ope
 proof fn call_stays_ended(before: Core, after: Core, caller: ThreadId, id: CallId) {
   require ends_calls_once(before, after, none)
   claim if after.waits_for(caller, id) { before.waits_for(caller, id) }
+  claim keeps_chains_whole(before, after, none)
 }

@@ -15,6 +15,7 @@ fn main() {
   timed("the same, once a caller has died", 1_000_000, orphaned_callbacks)
   timed("the same, each reporting progress", 500_000, reported_callbacks)
   timed("errors from one death, in one chain", 500_000, deep_death)
+  timed("dead calls that one reply ends", 1_000_000, buried_deaths)
   timed("errors from one death, a chain each", 500_000, wide_death)
   timed("calls in one chain, a process each", 10_000, long_chain)
 }
@@ -68,8 +69,8 @@ fn nested_callbacks(depth: Size) {
   reply_down(edit kernel, call_around(edit kernel, apps, depth), depth)
 }
 
-// Half of the callbacks are open when a caller below them dies, so their replies look for held
-// errors. If that search went down the whole chain, this would take many minutes.
+// Half of the callbacks are open when a caller below them dies, and its error waits for them all.
+// If each reply searched the chain for that error, this would take many minutes.
 fn orphaned_callbacks(depth: Size) {
   var kernel = Kernel.new()
   (client, first, second) = (start(edit kernel, 0), start(edit kernel, 1), start(edit kernel, 1))
@@ -78,7 +79,7 @@ fn orphaned_callbacks(depth: Size) {
   pair = [App { ..first, main: server }, second]
   _ = call_around(edit kernel, pair, depth / 2)
   kernel.kill(doomed.process)
-  some((_, :server_died(_))) = kernel.next_event() else panic("no error")
+  if kernel.next_event() is not none { panic("the error came too soon") }
 
   var top = call_around(edit kernel, pair, depth / 2)
   deadline = Clock.monotonic() + 30s
@@ -90,6 +91,7 @@ fn orphaned_callbacks(depth: Size) {
   }
 
   kernel.reply(server, 0, small)
+  some((_, :server_died(_))) = kernel.next_event() else panic("no error")
   expect_quiet(edit kernel)
 }
 
@@ -125,6 +127,22 @@ fn deep_death(count: Size) {
     some((_, :server_died(_))) = kernel.next_event() else panic("no error")
   }
 
+  expect_quiet(edit kernel)
+}
+
+// Two servers that have called each other both die, below a call whose reply then ends all of
+// theirs.
+fn buried_deaths(depth: Size) {
+  var kernel = Kernel.new()
+  (client, first, second) = (start(edit kernel, 0), start(edit kernel, 1), start(edit kernel, 1))
+  server = call_from(edit kernel, client.main, first)
+  doomed = call_around(edit kernel, [App { ..first, main: server }, second], depth)
+  survivor = call_from(edit kernel, doomed, start(edit kernel, 1))
+  for app in [first, second] { kernel.kill(app.process) }
+  if kernel.next_event() is not none { panic("the error came too soon") }
+
+  kernel.reply(survivor, 0, small)
+  some((_, :server_died(_))) = kernel.next_event() else panic("no error")
   expect_quiet(edit kernel)
 }
 

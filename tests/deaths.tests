@@ -48,7 +48,7 @@ test "a reply that was made before the death is the call's only answer" {
   expect all_events(edit kernel) == [(menu.main, empty_reply(tune.call))]
 }
 
-test "an error doesn't wait for the calls that the dead server made" {
+test "an error waits for the calls that the dead server made" {
   var kernel = Kernel.new()
   menu = start(edit kernel, "menu", 0)
   tuner = start(edit kernel, "tuner", 1)
@@ -57,13 +57,10 @@ test "an error doesn't wait for the calls that the dead server made" {
   play = call_into(edit kernel, tune.thread, player)
 
   kernel.kill(tuner.process)
-  expect all_events(edit kernel) == [(menu.main, :server_died(tune.call))]
-
-  // They're separate chains now, so neither can call back into the other.
-  expect call_into(edit kernel, menu.main, player).thread != play.thread
-  expect kernel.call(play.thread, menu.object, 0, "") fails :no_pool
-  kernel.reply(play.thread, 0, "")
   expect kernel.next_event() is none
+  expect kernel.call(menu.main, player.object, 0, "") fails :not_running
+  kernel.reply(play.thread, 0, "")
+  expect all_events(edit kernel) == [(menu.main, :server_died(tune.call))]
 }
 
 test "a thread that's in a callback gets each error as it returns to that call" {
@@ -100,8 +97,9 @@ test "callbacks still cross a dead server while its error is held" {
   expect all_events(edit kernel) == [(remote.main, empty_reply(ask.call))]
 
   kernel.reply(remote.main, 0, "")
-  expect all_events(edit kernel)
-    == [(press.thread, :server_died(tune.call)), (play.thread, empty_reply(blink.call))]
+  expect all_events(edit kernel) == [(play.thread, empty_reply(blink.call))]
+  kernel.reply(play.thread, 0, "")
+  expect all_events(edit kernel) == [(press.thread, :server_died(tune.call))]
 }
 
 test "a dead caller's queued call is withdrawn, but its one-way call still runs" {

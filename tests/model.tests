@@ -130,8 +130,7 @@ pub fn Model.is_running(self, thread: ThreadId) -> Bool {
 pub fn Model.chain_views(self) -> List<List<CallView>> {
   var views = List<List<CallView>>()
   for call in @calls {
-    is_top = @calls.all(other => other.parent != call.request.id)
-    if is_top and (call.caller is not none or call.server is not :queued) {
+    if @is_top(call) and (call.caller is not none or call.server is not :queued) {
       views.push(@calls_through(call.request.id).map(view))
     }
   }
@@ -180,22 +179,15 @@ fn Model.settle(edit self) {
   }
 }
 
-// A dead server's call fails once no thread that waits behind it is running a call that it led to.
-fn Model.can_fail(self, call: ModelCall) -> Bool {
-  if call.server is not :dead { return false }
-  behind = @threads_through(call.request.id)
-  not @calls.any(other => {
-    follows = @calls_through(other.parent).any(earlier => earlier.request.id == call.request.id)
-    follows and serving_thread(other) is some(thread) and behind.has(thread)
-  })
+// A call to a dead server ends once every call above it has.
+fn Model.can_fail(self, call: ModelCall) -> Bool { call.server is :dead and @is_top(call) }
+
+fn Model.is_top(self, call: ModelCall) -> Bool {
+  @calls.all(other => other.parent != call.request.id)
 }
 
 fn Model.close(edit self, call: ModelCall) {
   @calls.retain(other => other.request.id != call.request.id)
-  for edit other in @calls {
-    if other.parent == call.request.id { other.parent = none }
-  }
-
   if call.server is :pool_thread(thread) { @idle.push(thread) }
 }
 
