@@ -1,10 +1,7 @@
 # Notes
 
 ## Open questions
-- **Should a death notice reach a process whose main thread is always in a call?** Here it doesn't. A notice comes after the main thread's answer, so a menu that makes its next call as soon as it has each reply never hears, unless it calls `receive` in between. The other choices are to send notices to the pool, which a menu may not have, or to a thread that's waiting, which then couldn't make calls about them.
-- **Should the kernel detect two requests that deadlock?** Say that one request holds the menu's only pool thread and another holds the tuner's. If each then calls the other process, both wait forever. Here the views show them as queued, and killing a process ends the wait. The other choice is to refuse the call that closes the cycle.
-- **Should queues have a limit?** The spec bounds only the pool, so queued calls and their payloads are limited only by memory. A sender that outruns an object for long enough will use it up: a million one-way calls of 32 bytes take about 90 MB.
-- **Should a dead process's ids be reused?** Here they never are, so a stale id is always refused, and each restart leaves about 500 bytes for as long as the kernel lasts. The other choice is to reuse the records, with a generation number in each id.
+None. README.md gives the kernel's limits.
 
 ## Rules that must always hold
 1. A callback into a process that's waiting in the same request runs on the thread that's waiting, and never needs a spare one, whichever processes have died. So a request that runs alone never deadlocks.
@@ -12,7 +9,7 @@
 3. A call gets one answer, and it goes to the thread that made it. If the server dies first, that answer is exactly one error, which comes as soon as no call is open above it.
 4. A pool never grows past its limit or while it has an idle thread, and no call is queued while a thread could take it.
 5. A payload arrives as it was sent, and is copied once.
-6. A process that watches an object gets exactly one notice once the object's process has died, when its main thread is outside any call.
+6. A process that watches an object gets exactly one notice once the object's process has died, however often it changes the thread that it has chosen for notices. The notice goes to that thread alone, when it's outside any call and after any answer of its own.
 7. The view shows every chain, whole. A death never splits one, even if a one-way call began it.
 
 ## Other rules
@@ -24,4 +21,5 @@
 - A pool never shrinks, and a thread only ends with its process.
 - Any process that has an object's id may call it or watch it. Ids can be guessed, so a server that cares checks the request's `sender`.
 - A watch can't be canceled. It lasts until its notice is received, and until then, watching the same object again does nothing.
-- A dead process leaves a small record for itself and each of its threads and objects, for as long as the kernel lasts.
+- The thread for notices is the main thread to begin with. It may be changed at any time to that or one from `add_thread`, whatever the thread is doing. The choice covers every notice that hasn't been received, and keeps their order.
+- Choosing an unknown thread is refused with `unknown_id`, any thread of a dead process with `dead_process`, and a living pool's thread with `pool_thread`.

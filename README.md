@@ -56,14 +56,17 @@ demo/main.stet is a fuller program, with one-way calls and a tuner that crashes 
 | `chain_views()`, `describe_chains()` | Shows every chain, as data or as text. |
 | `pool_view(process)`, `process_of(thread)` | Counts a pool's threads and queued calls, and says whose a thread is. |
 
-An operation that can't be done fails at once with a `Refusal`. That includes a call to a process that's already dead, or to one with no pool unless it's a callback.
-
-Two separate chains can still deadlock, if each is queued for a full pool that the other is holding. The views show them as queued. NOTES.md has the finer rules.
+An operation that can't be done fails at once with a `Refusal`. That includes a call to a process that's already dead, or to one with no pool unless it's a callback. NOTES.md has the finer rules.
 
 ### When a server dies
 A death never splits a chain. A call to a dead server ends once every call above it has ended, and its caller then gets its error. With nothing above it, that's at once.
 
 Say that the menu calls the tuner, which calls the player, and the tuner crashes. The player carries on, and can still call the menu back. The menu gets its error when the player replies. So a stuck player holds up the menu, just as it would with no crash.
+
+## Limits
+- **Two separate requests can deadlock,** if each is queued for a full pool that the other is holding. A one-way call begins a request of its own. The kernel doesn't detect this. The views show both as queued, and killing one of the processes ends the wait.
+- **Queues have no limit.** A sender that outruns an object for long enough will use up memory. A million one-way calls of 32 bytes take about 90 MB.
+- **Ids are never reused,** so a stale id is always refused. A dead process leaves a small record for itself and each of its threads and objects, which is about 500 bytes for each restart, for as long as the kernel lasts.
 
 ## What's proved
 These hold after any operations, in any order. The claims are on `Kernel` and its methods, and rules/ defines their terms.
