@@ -52,7 +52,8 @@ demo/main.stet is a fuller program, with one-way calls and a tuner that crashes 
 | `finish(thread)` | Ends the `:one_way` that the thread is running, so that the object's next one can start. |
 | `next_event()`, `receive(thread)` | Takes an event for any thread, or for one that you choose. An event owns its payload. |
 | `kill(process)` | Ends a process. Each call that waits on it gets one `:server_died`. |
-| `watch(process, object)` | Asks for a `:death_notice`, which goes to the main thread when that's outside any call. If that thread makes one call after another, `receive` for it in between, or it will never hear. |
+| `watch(process, object)` | Asks for a `:death_notice`. It goes to the process's notice thread when that's outside any call, after any answer of its own. |
+| `set_notice_thread(thread)` | Chooses its process's notice thread. That may be the main thread, which it is to begin with, or one from `add_thread`. |
 | `chain_views()`, `describe_chains()` | Shows every chain, as data or as text. |
 | `pool_view(process)`, `process_of(thread)` | Counts a pool's threads and queued calls, and says whose a thread is. |
 
@@ -62,6 +63,20 @@ An operation that can't be done fails at once with a `Refusal`. That includes a 
 A death never splits a chain. A call to a dead server ends once every call above it has ended, and its caller then gets its error. With nothing above it, that's at once.
 
 Say that the menu calls the tuner, which calls the player, and the tuner crashes. The player carries on, and can still call the menu back. The menu gets its error when the player replies. So a stuck player holds up the menu, just as it would with no crash.
+
+### Keeping a thread for notices
+A thread that's stuck in a call, or that calls again on each reply, doesn't hear its notices. To hear at once, add a thread, choose it and leave it free:
+
+```stet
+listener = kernel.add_thread(menu)
+kernel.set_notice_thread(listener)
+kernel.watch(menu, control)
+
+// Whatever the menu's main thread is doing, the notice is ready as soon as the tuner dies.
+kernel.kill(tuner)
+if kernel.receive(listener) is some(:death_notice(_)) { Console.print("the tuner has died") }
+```
+`next_event` finds the notice too. The listener can make calls about a notice, and its other notices wait until it has its answer. You can choose again at any time, whatever the threads are doing, and the notices that haven't been received go to the new thread in the same order.
 
 ## Limits
 - **Two separate requests can deadlock,** if each is queued for a full pool that the other is holding. A one-way call begins a request of its own. The kernel doesn't detect this. The views show both as queued, and killing one of the processes ends the wait.

@@ -38,6 +38,7 @@ pub table Refusal   | message: Str {
   no_pool           | "the object's process has no pool to run the call"
   nothing_to_reply  | "the thread isn't running a call that needs a reply"
   nothing_to_finish | "the thread isn't running a one-way call"
+  pool_thread       | "the thread belongs to a pool, so it can't get death notices"
 }
 
 Refusal is Shown {
@@ -91,6 +92,7 @@ type Process {
   // An object is watched until its notice is received, which may be long after it has died.
   watching: Set<ObjectId> = Set(),
   death_notices: Deque<ObjectId> = Deque(),
+  notice_thread: ThreadId,
   is_alive: Bool = true,
 }
 
@@ -138,7 +140,13 @@ pub fn Kernel.spawn(edit self, name: Str, pool_limit: Size) -> ProcessId {
   process = ProcessId(@core.processes.size)
   main_thread = ThreadId(@core.threads.size)
   @core.threads.push(Thread { process, state: :running })
-  @core.processes.push(Process { name, main_thread, pool: Pool.new(pool_limit) })
+  @core.processes.push(Process {
+    name,
+    main_thread,
+    notice_thread: main_thread,
+    pool: Pool.new(pool_limit),
+  })
+
   process
 }
 
@@ -207,6 +215,7 @@ pub fn Kernel.next_event(edit self) -> (ThreadId, Event)? {
     invariant @core.is_valid()
       and keeps_states(old @core, @core)
       and keeps_lives(old @core, @core, none)
+    decreases @core.wakeups.size
 
     spec before = @core
     @core.thread(thread).is_in_wakeups = false
@@ -221,7 +230,7 @@ pub fn Kernel.next_event(edit self) -> (ThreadId, Event)? {
 fn Core.take_event(edit self, id: ThreadId) -> Event? {
   proved require @records_agree() and ready_threads_are_marked(@threads, id)
   claim @is_consistent() and is_taken(old self, self, id, result)
-  claim if result is none { keeps_states(old self, self) }
+  claim if result is none { identical(self, old self) }
   claim if no_error_is_due(old @chains, none)
       and threads_die_with_processes(old @threads, old @processes)
       and (old self).queued_calls_are_in_backlogs(none) {
@@ -239,7 +248,7 @@ fn Core.take_event(edit self, id: ThreadId) -> Event? {
     Event.death_notice(try @take_notice(id))
   }
 
-  if @has_notice(id) { @wake(id) }
+  @offer_notice(id)
   event
 }
 

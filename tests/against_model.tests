@@ -13,6 +13,7 @@ type Step =
   | receive(u8)
   | next_event
   | watch(u8, u8)
+  | set_notice_thread(Actor)
   | restart(u8, PoolLimit)
 
 // Picking from all the threads mostly gives refusals, so the first two make the chains grow.
@@ -35,7 +36,7 @@ fn busy_step(edit rng: random.Rng) -> Step {
   first = u8(rng.below(256))
   second = u8(rng.below(256))
   actor = if rng.chance(0.7) { Actor.last_woken } else { :running(first) }
-  match rng.below(100) {
+  match rng.below(104) {
     0..=25 => :call(actor, second)
     26..=29 => :send(actor, second)
     30..=49 => :reply(actor)
@@ -43,6 +44,7 @@ fn busy_step(edit rng: random.Rng) -> Step {
     55..=57 => :receive(first)
     58..=59 => :watch(first, second)
     60..=61 => :restart(first, rng.below(4))
+    62..=65 => :set_notice_thread(if rng.chance(0.5) { actor } else { :anyone(first) })
     else => :next_event
   }
 }
@@ -122,6 +124,18 @@ fn Pair.take_step(edit self, step: Step, code: u32) {
       (process, object) = (picked(@alive, watcher), @object(pick))
       @kernel.watch(process, object)
       @model.watch(process, object)
+    }
+    :set_notice_thread(actor) => {
+      thread = @thread(actor)
+      real = outcome(() => {
+        @kernel.set_notice_thread(thread)
+        :done
+      })
+
+      expect real == outcome(() => {
+        @model.set_notice_thread(thread)
+        :done
+      })
     }
     :restart(pick, limit) => {
       process = @alive.remove(Int(pick) % @alive.size)

@@ -7,7 +7,7 @@ import callchain {
 
 pub data ModelProcess {
   limit: Size,
-  main: ThreadId,
+  chosen: ThreadId,  // It gets the notices.
   is_alive: Bool = true,
   notices: List<ObjectId> = [],
 }
@@ -28,7 +28,7 @@ pub data Model {
 
 pub fn Model.spawn(edit self, limit: Size) -> ProcessId {
   process = ProcessId(@processes.size)
-  @processes.push(ModelProcess { limit, main: @add_thread(process, false) })
+  @processes.push(ModelProcess { limit, chosen: @add_thread(process, false) })
   process
 }
 
@@ -95,6 +95,12 @@ pub fn Model.watch(edit self, watcher: ProcessId, object: ObjectId) {
   @settle()
 }
 
+pub fn Model.set_notice_thread(edit self, thread: ThreadId) {
+  if not @is_alive(thread) { fail Refusal.dead_process }
+  if @threads[Int(thread)].is_pooled { fail Refusal.pool_thread }
+  @process(@process_of(thread)).chosen = thread
+}
+
 pub fn Model.kill(edit self, process: ProcessId) {
   @process(process).is_alive = false
   for at in 0..@calls.size {
@@ -110,7 +116,7 @@ pub fn Model.kill(edit self, process: ProcessId) {
 
 pub fn Model.has_event(self, thread: ThreadId) -> Bool {
   process = @process(@process_of(thread))
-  has_notice = thread == process.main and @innermost(thread) is none and process.notices.size > 0
+  has_notice = thread == process.chosen and @innermost(thread) is none and process.notices.size > 0
   @is_alive(thread) and (has_notice or @threads[Int(thread)].events.size > 0)
 }
 

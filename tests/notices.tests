@@ -1,5 +1,5 @@
 import callchain { Kernel }
-import ./helpers { all_events, call_into, empty_reply, start }
+import ./helpers { Television, all_events, call_into, empty_reply, start, start_television }
 
 test "each watcher gets one notice for each object, and nobody else gets any" {
   var kernel = Kernel.new()
@@ -69,4 +69,86 @@ test "a watcher that has died gets nothing" {
   for app in each([menu, tuner], [tuner, menu]) { kernel.kill(app.process) }
   expect kernel.next_event() is none
   expect kernel.watch(menu.process, tuner.object) fails :dead_process
+}
+
+test "a thread that's chosen after the death hears at once, though the main thread is in a call" {
+  var kernel = Kernel.new()
+  Television { menu, tuner, player, .. } = start_television(edit kernel)
+  kernel.watch(menu.process, tuner.object)
+  play = call_into(edit kernel, menu.main, player)
+  kernel.kill(tuner.process)
+  expect kernel.next_event() is none
+
+  listener = kernel.add_thread(menu.process)
+  kernel.set_notice_thread(listener)
+  expect all_events(edit kernel) == [(listener, :death_notice(tuner.object))]
+  _ = call_into(edit kernel, listener, start(edit kernel, "new tuner", 1))
+
+  kernel.reply(play.thread, 0, "")
+  expect all_events(edit kernel) == [(menu.main, empty_reply(play.call))]
+}
+
+test "a refused choice changes nothing, and the main thread can be chosen again" {
+  var kernel = Kernel.new()
+  Television { menu, tuner, player, .. } = start_television(edit kernel)
+  listener = kernel.add_thread(menu.process)
+  kernel.set_notice_thread(listener)
+  kernel.watch(menu.process, tuner.object)
+  play = call_into(edit kernel, listener, player)
+  kernel.kill(tuner.process)
+  expect kernel.next_event() is none
+
+  expect kernel.set_notice_thread(play.thread) fails :pool_thread
+  expect kernel.set_notice_thread(tuner.main) fails :dead_process
+  expect kernel.set_notice_thread(99) fails :unknown_id
+  expect kernel.next_event() is none and kernel.receive(menu.main) is none
+
+  kernel.set_notice_thread(menu.main)
+  expect all_events(edit kernel) == [(menu.main, :death_notice(tuner.object))]
+  kernel.reply(play.thread, 0, "")
+  expect all_events(edit kernel) == [(listener, empty_reply(play.call))]
+}
+
+test "an idle pool thread is refused as that, until its process has died" {
+  var kernel = Kernel.new()
+  Television { menu, tuner, .. } = start_television(edit kernel)
+  server = call_into(edit kernel, menu.main, tuner).thread
+  kernel.reply(server, 0, "")
+  expect kernel.set_notice_thread(server) fails :pool_thread
+  kernel.kill(tuner.process)
+  expect kernel.set_notice_thread(server) fails :dead_process
+}
+
+test "waiting notices follow each new choice, in their order" {
+  var kernel = Kernel.new()
+  Television { remote, menu, tuner, player } = start_television(edit kernel)
+  listener = kernel.add_thread(menu.process)
+  for app in [remote, tuner, player] { kernel.watch(menu.process, app.object) }
+  for app in [player, remote, tuner] { kernel.kill(app.process) }
+
+  kernel.set_notice_thread(listener)
+  expect kernel.receive(menu.main) is none
+  expect kernel.receive(listener) == :death_notice(player.object)
+  kernel.set_notice_thread(menu.main)
+  expect kernel.next_event() == (menu.main, :death_notice(remote.object))
+  for _ in 0..2 { kernel.set_notice_thread(listener) }
+  expect all_events(edit kernel) == [(listener, :death_notice(tuner.object))]
+}
+
+test "a thread that's chosen in a call gets its answer first, and no notice in a callback" {
+  var kernel = Kernel.new()
+  Television { menu, tuner, player, .. } = start_television(edit kernel)
+  listener = kernel.add_thread(menu.process)
+  kernel.watch(menu.process, tuner.object)
+  play = call_into(edit kernel, listener, player)
+  kernel.kill(tuner.process)
+  kernel.set_notice_thread(listener)
+
+  show = call_into(edit kernel, play.thread, menu)
+  expect kernel.receive(listener) is none
+  kernel.reply(listener, 0, "")
+  expect all_events(edit kernel) == [(play.thread, empty_reply(show.call))]
+  kernel.reply(play.thread, 0, "")
+  expect all_events(edit kernel)
+    == [(listener, empty_reply(play.call)), (listener, :death_notice(tuner.object))]
 }

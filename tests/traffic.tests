@@ -1,6 +1,6 @@
 // Many threads call, send, watch and die in a random order. Unlike the model, this knows nothing of
 // how calls are routed or unwound. It only keeps what each thread saw, and looks for harm.
-import callchain { CallId, Event, Kernel, ObjectId, ThreadId }
+import callchain { CallId, Event, Kernel, ObjectId, ProcessId, ThreadId }
 import random
 import ./helpers { App, start }
 
@@ -18,8 +18,11 @@ type Traffic {
   // The app that each unanswered call went to.
   callees: Map<CallId, App> = Map(),
   published: List<ObjectId> = [],
-  // For each app's main thread, the objects that it watches and hasn't heard are dead.
-  watched: Set<(ThreadId, ObjectId)> = Set(),
+  // For each process, the objects that it watches and hasn't heard are dead.
+  watched: Set<(ProcessId, ObjectId)> = Set(),
+  // The threads that aren't in a pool, and the one that each process last chose for its notices.
+  own_threads: List<ThreadId> = [],
+  chosen: Map<ProcessId, ThreadId> = Map(),
 }
 
 test "one request never deadlocks on pools of one thread, however it calls back" (seed: u64) {
@@ -43,10 +46,14 @@ test "whoever dies, every call is answered once, and one-way calls keep their or
   expect traffic.kernel.chain_views().is_empty()
 }
 
-test "however often a process watches an object, it hears once that it has died" (seed: u64) {
+test "however often a process watches an object, it hears once that it has died" (
+  seed: u64,
+  changes_threads: Bool,
+) {
   var traffic = Traffic.with_large_pools(seed)
   for _ in 0..600 {
     if traffic.rng.chance(0.2) { traffic.watch() }
+    if changes_threads and traffic.rng.chance(0.2) { traffic.choose_notice_thread() }
     traffic.take_step()
   }
 
@@ -84,6 +91,8 @@ fn Traffic.add_app(edit self, pool_limit: Size) {
   @apps.push(app)
   @published.push(app.object)
   @running.push(app.main)
+  @own_threads.push(app.main)
+  @chosen[app.process] = app.main
 }
 
 fn Traffic.restart_app(edit self) {
@@ -91,8 +100,9 @@ fn Traffic.restart_app(edit self) {
   @kernel.kill(app.process)
   @stacks.retain((thread, _) => @kernel.process_of(thread) != app.process)
   @running.retain(thread => @kernel.process_of(thread) != app.process)
+  @own_threads.retain(thread => @kernel.process_of(thread) != app.process)
   _ = @unfinished.swap_remove(app.object)
-  @watched.retain(((thread, _)) => thread != app.main)
+  @watched.retain(((process, _)) => process != app.process)
   @add_app(1000)
 }
 
@@ -102,7 +112,20 @@ fn Traffic.watch(edit self) {
   watcher = @apps[@rng.below(@apps.size)]
   object = @published[@rng.below(@published.size)]
   @kernel.watch(watcher.process, object)
-  @watched.add((watcher.main, object))
+  @watched.add((watcher.process, object))
+}
+
+fn Traffic.choose_notice_thread(edit self) {
+  var thread = @own_threads[@rng.below(@own_threads.size)]
+  process = @kernel.process_of(thread)
+  if @rng.chance(0.2) {
+    thread = @kernel.add_thread(process)
+    @own_threads.push(thread)
+    @running.push(thread)
+  }
+
+  @kernel.set_notice_thread(thread)
+  @chosen[process] = thread
 }
 
 // The thread that woke last is favored, so that chains get deep.
@@ -157,7 +180,9 @@ fn Traffic.take_event(edit self) -> Bool {
     :reply(reply) => expect stack.pop() == :made(reply.call)
     :server_died(call) => expect stack.pop() == :made(call) and not @apps.has(@callees[call])
     :death_notice(object) => {
-      was_watched = @watched.swap_remove((thread, object))
+      process = @kernel.process_of(thread)
+      expect thread == @chosen[process]
+      was_watched = @watched.swap_remove((process, object))
       expect was_watched and stack.is_empty() and not @is_alive(object)
     }
   }
