@@ -1,4 +1,4 @@
-import callchain { Kernel }
+import callchain { Event, Kernel }
 import ./helpers { Television, all_events, call_into, empty_reply, start, start_television }
 
 test "each watcher gets one notice for each object, and nobody else gets any" {
@@ -151,4 +151,19 @@ test "a thread that's chosen in a call gets its answer first, and no notice in a
   kernel.reply(play.thread, 0, "")
   expect all_events(edit kernel)
     == [(listener, empty_reply(play.call)), (listener, :death_notice(tuner.object))]
+}
+
+test "no notice is lost among many objects and many watchers" {
+  var kernel = Kernel.new()
+  menu = start(edit kernel, "menu", 0)
+  tuner = kernel.spawn("tuner", 1)
+  objects = List.filled_by(200, _ => kernel.publish(tuner, "channel"))
+  others = List.filled_by(200, _ => start(edit kernel, "other", 0))
+  for object in objects { kernel.watch(menu.process, object) }
+  for other in others { kernel.watch(other.process, objects[0]) }
+
+  kernel.kill(tuner)
+  expect all_events(edit kernel)
+    == objects.map(object => (menu.main, Event.death_notice(object)))
+      + others.map(other => (other.main, Event.death_notice(objects[0])))
 }

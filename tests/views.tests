@@ -1,5 +1,5 @@
 import callchain { CallView, Kernel, PoolView }
-import ./helpers { call_into, start }
+import ./helpers { call_into, receiver_of, start }
 
 test "the view has every open call, until it's answered" {
   var kernel = Kernel.new()
@@ -30,6 +30,30 @@ test "the view has every open call, until it's answered" {
   _ = kernel.receive(tune.thread)
   kernel.reply(tune.thread, 0, "")
   expect kernel.chain_views().is_empty()
+}
+
+test "the view has every one of many chains, and all of a deep one" {
+  var kernel = Kernel.new()
+  menu = start(edit kernel, "menu", 0)
+  tuner = start(edit kernel, "tuner", 1)
+  var chains = List<List<CallView>>()
+  for _ in 0..200 {
+    caller = kernel.add_thread(menu.process)
+    id = kernel.call(caller, tuner.object, 0, "")
+    chains.push([CallView { id, object: tuner.object, caller, server: :queued }])
+  }
+
+  server = receiver_of(edit kernel, chains[0][0].id)
+  chains[0][0].server = :pool_thread(server)
+  for _ in 0..999 {
+    id = call_into(edit kernel, server, tuner).call
+    chains[0].push(CallView { id, object: tuner.object, caller: server, server: :callback(server) })
+  }
+
+  expect kernel.chain_views() == chains
+
+  // There's a line for each chain's first caller, and one for each call.
+  expect kernel.describe_chains().lines().size == 200 + 1000 + 199
 }
 
 test "the description shows callbacks, queues, one-way calls and deaths" {
