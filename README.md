@@ -100,6 +100,9 @@ These hold after any operations, in any order. The claims are on `Kernel` and it
 - `send` puts a call after its object's unfinished ones, and `finish` ends the oldest. Nothing else adds, drops or reorders one while the object's process lives.
 - An object's oldest unfinished call is running on one thread or is queued for one, and no other call of that object's is. Its event has the code and payload that were sent.
 
+**The view**
+- `chain_views` has every chain once, oldest first, with all of its calls in order and the thread that has each.
+
 **The rest**
 - A call, reply or error that a thread has been given stays there until the thread receives it or dies. `next_event` returns none only if no thread has one.
 - `spawn`, `add_thread` and `publish` each give a new id. A new thread is running outside any call, and an object always belongs to the process that published it.
@@ -111,7 +114,7 @@ These hold after any operations, in any order. The claims are on `Kernel` and it
 ## What's only tested
 - **Pools.** That a thread which ends its call is recorded as idle or takes the oldest queued work, so that a queued call gets its turn. That a pool thread is given each call once, and an ordinary call's payload with it.
 - **A request's `sender`,** and an ordinary call's `code`.
-- **Death notices,** the views, and which `Refusal` is given.
+- **Death notices,** `describe_chains`, `pool_view`, and which `Refusal` is given.
 - **That a dead caller's queued call is withdrawn.**
 - **That a payload is copied once.** The tests count the bytes that are allocated on each route that a payload can take. They also find that a warmed-up kernel allocates nothing else, and that a death frees the process's watches and the payloads that were queued for it or by it. Its one-way calls still run.
 - **That the depth of a chain doesn't slow what happens at its top,** even after deaths.

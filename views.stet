@@ -22,6 +22,19 @@ pub data PoolView { limit: Size, threads: Size, idle: Size, queued: Size, held: 
 // Returns every chain, oldest first, with its calls from the outermost to the innermost. A one-way
 // call has no chain until it's given to a thread.
 pub fn Kernel.chain_views(self) -> List<List<CallView>> {
+  claim result.size == @core.chains.count(chain => chain.calls.size > 0)
+  claim every chain in @core.chains {
+    chain.calls.size == 0 or any view in result { shows(view, chain) }
+  }
+
+  claim every view in result {
+    view.size > 0 and any chain in @core.chains { shows(view, chain) }
+  }
+
+  claim every j in 0..result.size {
+    every i in 0..j { result[i][0].id <= result[j][0].id }
+  }
+
   var views = List<List<CallView>>()
   for chain in @core.chains {
     if not chain.calls.is_empty() { views.push(chain.calls.map(call_view)) }
@@ -91,5 +104,20 @@ fn Core.server_label(self, server: ServerView) -> Text {
     :pool_thread(thread) => "on {@thread_label(thread)}"
     :callback(thread) => "back on {@thread_label(thread)}"
     :dead => "server died"
+  }
+}
+
+// Whether a view has all of a chain's calls, in order, and says who has each.
+spec fn shows(view: [CallView], chain: Chain) -> Bool {
+  view.size == chain.calls.size and every at, call in chain.calls {
+    view[at].id == call.id
+      and view[at].object == call.object
+      and view[at].caller == call.caller
+      and match view[at].server {
+        :queued => call.server is :queued
+        :pool_thread(thread) => call.server is :pooled(member) and member.thread == thread
+        :callback(thread) => call.server is :called_back(member) and member.thread == thread
+        :dead => call.server is :dead
+      }
   }
 }
