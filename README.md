@@ -96,6 +96,11 @@ These hold after any operations, in any order. The claims are on `Kernel` and it
 - A living thread's call ends in no other way, apart from a `reply` by the thread that's running it, which gives the caller that code and payload. A call that has ended is never open again, so it gets no second answer.
 - Only `kill` ends a process, and only the one that it's given.
 
+**Death notices**
+- Once a watched object has died, each living watcher has exactly one notice for it, until that's received. No process gets a notice that it didn't ask for, or one for a living object.
+- A process's notices go to its notice thread and no other, oldest first. `receive` gives one whenever that thread is running outside any call, and `next_event` never returns none while it is.
+- Only `set_notice_thread` changes that thread, and it adds, drops and reorders no notice. It accepts every living thread that isn't in a pool, and no other.
+
 **One-way calls**
 - `send` puts a call after its object's unfinished ones, and `finish` ends the oldest. Nothing else adds, drops or reorders one while the object's process lives.
 - An object's oldest unfinished call is running on one thread or is queued for one, and no other call of that object's is. Its event has the code and payload that were sent.
@@ -114,7 +119,7 @@ These hold after any operations, in any order. The claims are on `Kernel` and it
 ## What's only tested
 - **Pools.** That a thread which ends its call is recorded as idle or takes the oldest queued work, so that a queued call gets its turn. That a pool thread is given each call once, and an ordinary call's payload with it.
 - **A request's `sender`,** and an ordinary call's `code`.
-- **Death notices,** `describe_chains`, `pool_view`, and which `Refusal` is given.
+- **`describe_chains`, `pool_view`,** and which `Refusal` is given.
 - **That a dead caller's queued call is withdrawn.**
 - **That a payload is copied once.** The tests count the bytes that are allocated on each route that a payload can take. They also find that a warmed-up kernel allocates nothing else, and that a death frees the process's watches and the payloads that were queued for it or by it. Its one-way calls still run.
 - **That the depth of a chain doesn't slow what happens at its top,** even after deaths.

@@ -6,7 +6,8 @@
 pub module
 
 part calls, routing, deaths, views
-part rules/answers, rules/consistency, rules/deaths, rules/events, rules/helpers, rules/turns
+part rules/answers, rules/consistency, rules/deaths, rules/events, rules/helpers, rules/notices
+part rules/turns
 
 import ./chain { Chain, Member, OpenCall }
 import ./one_way { OneWayQueue }
@@ -65,6 +66,12 @@ pub unique type Kernel { core: Core = Core {} }
   claim every pub method except [send, finish] { keeps_unfinished(old @core, @core, none) }
   // No event is overwritten or dropped while its thread lives.
   claim every pub method except [receive, next_event] { keeps_events(old @core, @core, none) }
+  // A watch becomes exactly one notice when its object dies, and only ends when that's received.
+  claim @core.watches_become_notices()
+  claim every pub method except [watch, receive, next_event] {
+    keeps_watches(old @core, @core, none)
+  }
+  claim every pub method except [set_notice_thread] { keeps_notice_threads(old @core, @core, none) }
 
 // A type's claims have to hold whenever it's passed to a function, so the helpers that each do part
 // of an operation are methods of this record instead.
@@ -135,6 +142,8 @@ pub fn Kernel.spawn(edit self, name: Str, pool_limit: Size) -> ProcessId {
   claim @core.processes.get(Int(result)) is some(started)
     and started.is_alive
     and started.pool.limit == pool_limit
+    and started.watching.is_empty()
+    and started.notice_thread == started.main_thread
     and @core.is_free_in(started.main_thread, result)
 
   process = ProcessId(@core.processes.size)
@@ -195,6 +204,7 @@ pub fn Kernel.receive(edit self, thread: ThreadId) -> Event? fails Refusal {
   claim terminates
   claim if fails { identical(self, old self) }
   claim if succeeds { is_taken(old @core, @core, thread, result) }
+  claim if succeeds { takes_due_notice(old @core, @core, thread, result) }
   claim succeeds == (0 <= Int(thread) < @core.threads.size)
 
   @core.check_thread(thread)
@@ -207,14 +217,18 @@ pub fn Kernel.next_event(edit self) -> (ThreadId, Event)? {
   claim never panics
   claim terminates
   claim if result is some((thread, event)) { is_taken(old @core, @core, thread, event) }
+  claim if result is some((thread, event)) { takes_due_notice(old @core, @core, thread, event) }
   claim if result is none {
-    every thread: ThreadId { (old @core).event_of(thread) is none }
+    keeps_watches(old @core, @core, none) and every thread: ThreadId {
+      (old @core).event_of(thread) is none and (old @core).notice_due_to(thread) is none
+    }
   }
 
   while @core.wakeups.pop_front() is some(thread) {
     invariant @core.is_valid()
       and keeps_states(old @core, @core)
       and keeps_lives(old @core, @core, none)
+    invariant @core.watches_become_notices() and identical(@core.processes, old @core.processes)
     decreases @core.wakeups.size
 
     spec before = @core
@@ -229,6 +243,7 @@ pub fn Kernel.next_event(edit self) -> (ThreadId, Event)? {
 
 fn Core.take_event(edit self, id: ThreadId) -> Event? {
   proved require @records_agree() and ready_threads_are_marked(@threads, id)
+  proved require notices_are_offered(@processes, @threads, id)
   claim @is_consistent() and is_taken(old self, self, id, result)
   claim if result is none { identical(self, old self) }
   claim if no_error_is_due(old @chains, none)
@@ -239,6 +254,8 @@ fn Core.take_event(edit self, id: ThreadId) -> Event? {
 
   claim ends_calls_once(old self, self, none) and keeps_lives(old self, self, none)
   claim if (old self).one_way_calls_take_turns() { @one_way_calls_take_turns() }
+  claim if (old self).watches_become_notices() { @watches_become_notices() }
+  claim takes_due_notice(old self, self, id, result)
 
   edit thread = @thread(id)
   event = if thread.state is :ready(_) {
