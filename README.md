@@ -131,12 +131,13 @@ test/large_loads.stet gave these times on one core.
 
 | Load | Time for each |
 |-|-:|
-| A call and its reply, 32 bytes each way | 70 ns |
-| The same with 1 MiB each way, which is as long as two plain copies | 130 µs |
-| A million queued one-way calls | 100 ns |
-| A million nested callbacks in one chain | 75 ns |
-| The same, if a caller dies halfway | 100 ns |
-| Half a million errors from one death | 130 to 260 ns |
-| A chain through 10,000 processes | 2.3 µs |
+| A call and its reply, 32 bytes each way | 55 ns |
+| The same with 1 MiB each way, which is as long as two plain copies | 46 µs |
+| A million queued one-way calls | 55 ns |
+| A million nested callbacks in one chain, whether or not a caller dies halfway | 50 ns |
+| Half a million errors from one death | 70 to 250 ns |
+| A million calls to dead servers, which one reply ends | 30 ns |
+| A chain through 10,000 processes | 1.8 µs |
+| Half a million notices, with a new choice of thread for each | 140 ns |
 
-Routing a call takes time for each process in its chain, but not for the chain's depth. A death takes time for the calls above the one that brought the process into each chain.
+Routing a call takes time for each process in its chain, but not for the chain's depth. A death takes time for the calls above the one that brought the process into each chain. Choosing a notice thread takes time for each thread in its process's pool.

@@ -18,6 +18,8 @@ fn main() {
   timed("dead calls that one reply ends", 1_000_000, buried_deaths)
   timed("errors from one death, a chain each", 500_000, wide_death)
   timed("calls in one chain, a process each", 10_000, long_chain)
+  timed("notices, each to a new choice", 500_000, moving_notices)
+  timed("chains in one view", 500_000, wide_view)
 }
 
 fn timed(name: Str, count: Size, load: fn(Size) fails callchain.Refusal) {
@@ -165,6 +167,33 @@ fn long_chain(count: Size) {
   var kernel = Kernel.new()
   apps = List.filled_by(count + 1, _ => start(edit kernel, 1))
   reply_down(edit kernel, call_around(edit kernel, apps, count), count)
+}
+
+// Every notice is waiting before the first is taken, and two threads are chosen in turn.
+fn moving_notices(count: Size) {
+  var kernel = Kernel.new()
+  (client, server) = (start(edit kernel, 0), start(edit kernel, 0))
+  threads = [kernel.add_thread(client.process), client.main]
+  objects = List.filled_by(count, _ => kernel.publish(server.process, ""))
+  for object in objects { kernel.watch(client.process, object) }
+
+  kernel.kill(server.process)
+  for at, object in objects {
+    kernel.set_notice_thread(threads[at % 2])
+    if kernel.next_event() != (threads[at % 2], :death_notice(object)) { panic("the wrong notice") }
+  }
+
+  expect_quiet(edit kernel)
+}
+
+fn wide_view(count: Size) {
+  var kernel = Kernel.new()
+  (client, server) = (start(edit kernel, 0), start(edit kernel, 1))
+  for _ in 0..count {
+    _ = kernel.call(kernel.add_thread(client.process), server.object, 0, small)
+  }
+
+  if kernel.chain_views().size != count { panic("a chain is missing") }
 }
 
 fn start(edit kernel: Kernel, pool_limit: Size) -> App {
