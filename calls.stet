@@ -150,15 +150,17 @@ pub fn Kernel.reply(edit self, thread: ThreadId, code: u32, payload: [u8]) fails
   call = @core.chains[chain].top()
   caller = call.caller else fail Refusal.nothing_to_reply
 
+  is_dropped = @core.is_dead(caller)
   @core.end_call(
     chain,
-    if @core.is_dead(caller) { none } else { Event.reply(Reply { call: call.id, code, payload }) },
+    if is_dropped { none } else { Event.reply(Reply { call: call.id, code, payload }) },
   )
   spec replied = @core
-  @core.unwind(chain)
+  if is_dropped { @core.unwind(chain) }
   proof turns_are_kept(old @core, @core)
   if call.server is :pooled(_) { @core.return_to_pool(thread) }
   proof call_stays_ended(replied, @core, caller, call.id)
+  proof settling_leaves_no_call_waiting(@core)
 }
 
 // Ends the one-way call that the thread is running, so that its object's next one can start.
