@@ -21,5 +21,4 @@ None. README.md gives the kernel's limits.
 - A pool never shrinks, and a thread only ends with its process.
 - Any process that has an object's id may call it or watch it. Ids can be guessed, so a server that cares checks the request's `sender`.
 - A watch can't be canceled. It lasts until its notice is received, and until then, watching the same object again does nothing.
-- The thread for notices is the main thread to begin with. It may be changed at any time to that or one from `add_thread`, whatever the thread is doing. The choice covers every notice that hasn't been received, and keeps their order.
-- Choosing an unknown thread is refused with `unknown_id`, any thread of a dead process with `dead_process`, and a living pool's thread with `pool_thread`.
+- Choosing an unknown thread for notices is refused with `unknown_id`, any thread of a dead process with `dead_process`, and a living pool's thread with `pool_thread`.

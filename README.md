@@ -98,7 +98,7 @@ These hold after any operations, in any order. The claims are on `Kernel` and it
 
 **Death notices**
 - Once a watched object has died, each living watcher has exactly one notice for it, until that's received. No process gets a notice that it didn't ask for, or one for a living object.
-- A process's notices go to its notice thread and no other, oldest first. `receive` gives one whenever that thread is running outside any call, and `next_event` never returns none while it is.
+- A process's notices go to its notice thread and no other, oldest first. If one is waiting and that thread is running outside any call, `receive` gives it, and `next_event` doesn't return none.
 - Only `set_notice_thread` changes that thread, and it adds, drops and reorders no notice. It accepts every living thread that isn't in a pool, and no other.
 
 **One-way calls**
@@ -118,13 +118,14 @@ These hold after any operations, in any order. The claims are on `Kernel` and it
 
 ## What's only tested
 - **Pools.** That a thread which ends its call is recorded as idle or takes the oldest queued work, so that a queued call gets its turn. That a pool thread is given each call once, and an ordinary call's payload with it.
+- **That a request which runs alone never deadlocks,** whoever dies. Its callbacks are proved, but its other calls rely on the pools.
 - **A request's `sender`,** and an ordinary call's `code`.
 - **`describe_chains`, `pool_view`,** and which `Refusal` is given.
 - **That a dead caller's queued call is withdrawn.**
 - **That a payload is copied once.** The tests count the bytes that are allocated on each route that a payload can take. They also find that a warmed-up kernel allocates nothing else, and that a death frees the process's watches and the payloads that were queued for it or by it. Its one-way calls still run.
 - **That the depth of a chain doesn't slow what happens at its top,** even after deaths.
 
-The tests compare the kernel with a plain model on random schedules, and separately look for lost answers, lost or repeated notices and reordering, and for deadlocks in a request that runs alone while processes die. The views' indexes are checked at run time.
+The tests compare the kernel with a plain model on random schedules, and separately look for lost answers, lost or repeated notices and reordering. The views' indexes are checked at run time.
 
 ## Speed
 test/large_loads.stet gave these times on one core.
