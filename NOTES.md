@@ -4,13 +4,15 @@
 None. README.md gives the kernel's limits.
 
 ## Rules that must always hold
-1. A callback into a process that's waiting in the same request runs on the thread that's waiting, and never needs a spare one, whichever processes have died. So a request that runs alone never deadlocks.
+1. A callback into a process that's waiting in the same request runs on the thread that's waiting, and never needs a spare one, whichever processes have died. So a request that runs alone never waits for a thread.
 2. One-way calls to an object run one at a time, in the order they were sent.
 3. A call gets one answer, and it goes to the thread that made it. If the server dies first, that answer is exactly one error, which comes as soon as no call is open above it.
 4. A pool never grows past its limit or while it has an idle thread, and no call is queued while a thread could take it.
 5. A payload arrives as it was sent, and is copied once.
 6. A process that watches an object gets exactly one notice once the object's process has died, however often it changes the thread that it has chosen for notices. The notice goes to that thread alone, when it's outside any call and after any answer of its own.
 7. The view shows every chain, whole. A death never splits one, even if a one-way call began it.
+8. No request ever deadlocks. Every waiting thread is held up by some thread that can act, whoever dies.
+9. A call is refused as a deadlock only if it could never have been given a thread, short of a death.
 
 ## Other rules
 - A reply that was made before its server died is still delivered, and there's no error as well.
@@ -22,3 +24,7 @@ None. README.md gives the kernel's limits.
 - Any process that has an object's id may call it or watch it. Ids can be guessed, so a server that cares checks the request's `sender`.
 - A watch can't be canceled. It lasts until its notice is received, and until then, watching the same object again does nothing.
 - Choosing an unknown thread for notices is refused with `unknown_id`, any thread of a dead process with `dead_process`, and a living pool's thread with `pool_thread`.
+- A request holds each pool thread that's in its chain, on either side of a dead server. A one-way call holds nothing until it has a thread, and is then a request like any other.
+- A call is queued if even one other request that it would wait for has a thread that can act, even where the waits form a ring. A call that has been queued is never failed or moved to avoid a deadlock.
+- Every other refusal comes before `would_deadlock`, which uses no call id.
+- Asking why a call would deadlock gets any other refusal that the call would get. Asking what holds up an unknown thread is refused with `unknown_id`, and a dead process's thread with `dead_process`.
