@@ -5,7 +5,7 @@
 
 pub module
 
-part calls, routing, deaths, views
+part calls, routing, waits, deaths, views
 part rules/answers, rules/consistency, rules/deaths, rules/events, rules/helpers, rules/notices
 part rules/turns
 
@@ -40,13 +40,19 @@ pub table Refusal   | message: Str {
   nothing_to_reply  | "the thread isn't running a call that needs a reply"
   nothing_to_finish | "the thread isn't running a one-way call"
   pool_thread       | "the thread belongs to a pool, so it can't get death notices"
+  would_deadlock    | "the call would deadlock, since every request that it would wait for is stuck"
 }
 
 Refusal is Shown {
   fn text(self) -> Text { @message }
 }
 
-pub unique type Kernel { core: Core = Core {} }
+pub unique type Kernel {
+  core: Core = Core {},
+  // This is kept for its memory, so that looking for a deadlock allocates nothing.
+  searched_pools: Set<ProcessId> = Set(),
+}
+  claim @searched_pools.is_empty()
   // The records agree, and every thread that's waiting is in its chain. rules/ defines these terms.
   claim @core.is_settled()
   // No thread is left waiting on a dead process, unless a call is still open above its own.

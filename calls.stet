@@ -5,7 +5,8 @@ part of callchain
 // Calls an object, and leaves the thread waiting for its answer.
 //
 // If a thread of the object's process is waiting in the same chain, it gets the call. That includes
-// the caller itself, if the object is in its own process. Otherwise the call goes to the pool.
+// the caller itself, if the object is in its own process. Otherwise the call goes to the pool,
+// unless it could never be given a thread there, and is refused with `would_deadlock`.
 pub fn Kernel.call(
   edit self,
   thread: ThreadId,
@@ -42,14 +43,18 @@ pub fn Kernel.call(
       and ends_calls_once(old @core, @core, made_call(thread, result, object))
   }
 
-  // Any other call to a living object is accepted if its process has a pool.
+  // Any other call to a living object is accepted if its process has a pool that isn't full.
   spec is_possible = (old @core).is_running_and_alive(thread, object)
 
   claim if succeeds {
     is_possible and result == old @core.next_call and result < @core.next_call
   }
 
-  claim if is_possible and (old @core).owner_of(object)?.pool.limit != 0 { succeeds }
+  claim if is_possible
+      and (old @core).owner_of(object) is some(owner)
+      and not owner.pool.is_full() {
+    succeeds
+  }
 
   @core.check_running(thread)
   owner = @core.live_owner(object)
@@ -61,7 +66,12 @@ pub fn Kernel.call(
     }
   }
 
-  if waiting is none and @core.process(owner).pool.limit == 0 { fail Refusal.no_pool }
+  if waiting is none {
+    if @core.process(owner).pool.limit == 0 { fail Refusal.no_pool }
+    is_deadlock = @core.would_deadlock(thread, owner, edit @searched_pools)
+    @searched_pools.clear()
+    if is_deadlock { fail Refusal.would_deadlock }
+  }
 
   request = @core.new_request(thread, object, code, payload)
   id = request.id

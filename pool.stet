@@ -14,6 +14,9 @@ pub type Pool<Work: Owned> {
 
 pub fn Pool.new(limit: Size) -> Pool<Work> { Pool { limit } }
 
+// Whether new work would have to be queued.
+pub fn Pool.is_full(self) -> Bool { @idle.is_empty() and @threads.size == @limit }
+
 // Picks the thread for new work, or returns none if they're all busy and the pool is at its limit.
 // If the pool has to grow, the new thread is `unused`.
 pub fn Pool.reserve_thread(edit self, unused: ThreadId) -> ThreadId? {
@@ -29,7 +32,7 @@ pub fn Pool.reserve_thread(edit self, unused: ThreadId) -> ThreadId? {
 }
 
 pub fn Pool.enqueue(edit self, take work: Work) {
-  require @idle.is_empty() and @threads.size == @limit
+  require @is_full()
 
   @backlog.push_back(work)
 }

@@ -169,3 +169,41 @@ test "a client that keeps crashing leaves no payloads in a stuck server's queue"
     expect kernel.pool_view(tuner.process).queued == 0
   })
 }
+
+test "once it has warmed up, looking for a deadlock allocates nothing, and copies no payload" {
+  var kernel = Kernel.new()
+  tuner = start(edit kernel, "tuner", 1)
+  player = start(edit kernel, "player", 1)
+  tuning = receiver_of(edit kernel, kernel.send(tuner.main, tuner.object, 0, ""))
+  playing = receiver_of(edit kernel, kernel.send(player.main, player.object, 0, ""))
+  payload = large_payload()
+
+  crossed_rounds(edit kernel, tuner, player, tuning, playing, payload, 10)
+  expect sim.bytes_allocated(
+    () => crossed_rounds(edit kernel, tuner, player, tuning, playing, payload, 1000)
+  ) == 0
+}
+
+// Both threads are running one-way calls. In each round one's call is queued, and the other's is
+// refused.
+fn crossed_rounds(
+  edit kernel: Kernel,
+  tuner: App,
+  player: App,
+  tuning: ThreadId,
+  playing: ThreadId,
+  refused_payload: [u8],
+  count: Size,
+) {
+  for _ in 0..count {
+    _ = kernel.call(tuning, player.object, 0, "")
+
+    // `expect … fails` would allocate. If the call were accepted, the `send` would be refused.
+    _ = kernel.call(playing, tuner.object, 0, refused_payload) catch :would_deadlock {}
+    kernel.send(playing, player.object, 0, "")
+    kernel.finish(playing)
+    take_event(edit kernel, playing, :by_receive)
+    kernel.reply(playing, 0, "")
+    for thread in [tuning, playing] { take_event(edit kernel, thread, :by_receive) }
+  }
+}

@@ -44,12 +44,10 @@ pub fn Model.call(
   code: u32,
   payload: [u8],
 ) -> CallId {
-  @check_can_reach(thread, object)
-  parent = @innermost(thread)?.request.id
-  waiting = @threads_through(parent) + [thread]
-  callback = waiting.first_where(other => @process_of(other) == @owner(object))
-  if callback is none and @process(@owner(object)).limit == 0 { fail Refusal.no_pool }
+  callback = @callback_thread(thread, object)
+  if callback is none and @would_deadlock(thread, object) { fail Refusal.would_deadlock }
 
+  parent = @innermost(thread)?.request.id
   request = @new_request(thread, object, code, payload)
   server = if callback is some(other) { ServerView.callback(other) } else { :queued }
   @calls.push(ModelCall { request, caller: thread, parent, server })
@@ -154,6 +152,39 @@ pub fn Model.pool_view(self, process: ProcessId) -> PoolView {
   }
 }
 
+// Returns the waiting thread that would get a call, or none if it would go to a pool.
+fn Model.callback_thread(self, thread: ThreadId, object: ObjectId) -> ThreadId? {
+  @check_can_reach(thread, object)
+  waiting = @threads_through(@innermost(thread)?.request.id) + [thread]
+  callback = waiting.first_where(other => @process_of(other) == @owner(object))
+  if callback is none and @process(@owner(object)).limit == 0 { fail Refusal.no_pool }
+  callback
+}
+
+fn Model.would_deadlock(self, thread: ThreadId, object: ObjectId) -> Bool {
+  pool = @pool_view(@owner(object))
+  if pool.idle > 0 or pool.threads < pool.limit { return false }
+  @awaited_requests(object).all(calls => is_in(thread, calls) or top(calls).server is :queued)
+}
+
+// Returns the requests that a call to an object waits for if it's queued, oldest first.
+fn Model.awaited_requests(self, object: ObjectId) -> List<List<CallView>> {
+  requests = @chain_views()
+  var awaited = requests.filter(calls => @holds_thread_for(calls, object))
+  loop {
+    queued = awaited.map(calls => top(calls)).filter(call => call.server is :queued)
+    wider = requests.filter(
+      calls => awaited.has(calls) or queued.any(call => @holds_thread_for(calls, call.object))
+    )
+    if wider == awaited { return awaited }
+    awaited = wider
+  }
+}
+
+fn Model.holds_thread_for(self, calls: [CallView], object: ObjectId) -> Bool {
+  calls.any(call => call.server is :pool_thread(thread) and @process_of(thread) == @owner(object))
+}
+
 // Does everything that has become possible.
 fn Model.settle(edit self) {
   while @calls.first_where(call => @can_fail(call)) is some(found) {
@@ -253,6 +284,12 @@ fn serving_thread(call: ModelCall) -> ThreadId? {
     :pool_thread(thread) | :callback(thread) => thread
     :queued | :dead => none
   }
+}
+
+fn top(calls: [CallView]) -> CallView { calls[calls.size - 1] }
+
+fn is_in(thread: ThreadId, calls: [CallView]) -> Bool {
+  calls.any(call => call.caller == thread or call.server == :pool_thread(thread))
 }
 
 fn view(call: ModelCall) -> CallView {

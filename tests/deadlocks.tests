@@ -1,0 +1,147 @@
+// Requests cross on full pools.
+import callchain { CallId, Kernel, ThreadId }
+import ./helpers { App, all_events, call_into, empty_reply, receiver_of, start }
+
+// The menu has no pool, and `a` to `d` are its threads.
+type Scene {
+  menu: App,
+  tuner: App,
+  player: App,
+  mixer: App,
+  clock: App,
+  a: ThreadId,
+  b: ThreadId,
+  c: ThreadId,
+  d: ThreadId,
+}
+
+fn set_scene(edit kernel: Kernel, tuner_pool: Size = 1) -> Scene {
+  menu = start(edit kernel, "menu", 0)
+  Scene {
+    menu,
+    tuner: start(edit kernel, "tuner", tuner_pool),
+    player: start(edit kernel, "player", 1),
+    mixer: start(edit kernel, "mixer", 1),
+    clock: start(edit kernel, "clock", 1),
+    a: menu.main,
+    b: kernel.add_thread(menu.process),
+    c: kernel.add_thread(menu.process),
+    d: kernel.add_thread(menu.process),
+  }
+}
+
+// Makes a call that has to be queued.
+fn queue_call(edit kernel: Kernel, caller: ThreadId, app: App) -> ignorable CallId {
+  id = kernel.call(caller, app.object, 0, "")
+  expect kernel.chain_views()
+    .flat_map(calls => calls)
+    .any(call => call.id == id and call.server is :queued)
+  id
+}
+
+// Makes a call that has to be refused as a deadlock, and to change nothing.
+fn expect_deadlock(edit kernel: Kernel, caller: ThreadId, app: App) {
+  (chains, pool) = (kernel.chain_views(), kernel.pool_view(app.process))
+  expect kernel.call(caller, app.object, 0, "") fails :would_deadlock
+  expect kernel.chain_views() == chains and kernel.pool_view(app.process) == pool
+  expect kernel.next_event() is none
+}
+
+test "the second of two calls that cross is refused, and both requests then end" {
+  var kernel = Kernel.new()
+  Scene { menu, tuner, player, a, b, .. } = set_scene(edit kernel)
+  tune = call_into(edit kernel, a, tuner)
+  play = call_into(edit kernel, b, player)
+  crossing = queue_call(edit kernel, tune.thread, player)
+  for _ in 0..2 { expect_deadlock(edit kernel, play.thread, tuner) }
+
+  show = call_into(edit kernel, play.thread, menu)
+  expect show.call == 3 and show.thread == b
+  kernel.reply(b, 0, "")
+  expect all_events(edit kernel) == [(play.thread, empty_reply(show.call))]
+
+  kernel.reply(play.thread, 0, "")
+  expect kernel.next_event() == (b, empty_reply(play.call))
+  expect receiver_of(edit kernel, crossing) == play.thread
+  kernel.reply(play.thread, 0, "")
+  expect all_events(edit kernel) == [(tune.thread, empty_reply(crossing))]
+  kernel.reply(tune.thread, 0, "")
+  expect all_events(edit kernel) == [(a, empty_reply(tune.call))]
+  expect kernel.chain_views().is_empty()
+}
+
+test "a ring of waits is queued while one request that it waits for can act" {
+  var kernel = Kernel.new()
+  Scene { tuner, player, a, b, c, .. } = set_scene(edit kernel, tuner_pool: 2)
+  play = call_into(edit kernel, b, player)
+  first = call_into(edit kernel, a, tuner)
+  second = call_into(edit kernel, c, tuner)
+  queue_call(edit kernel, first.thread, player)
+  crossing = queue_call(edit kernel, play.thread, tuner)
+
+  expect_deadlock(edit kernel, second.thread, player)
+  kernel.reply(second.thread, 0, "")
+  expect kernel.next_event() == (c, empty_reply(second.call))
+  expect receiver_of(edit kernel, crossing) == second.thread
+}
+
+test "a deadlock through several pools is refused, and a call to a free pool isn't" {
+  var kernel = Kernel.new()
+  Scene { tuner, player, mixer, clock, a, b, c, d, .. } = set_scene(edit kernel)
+  tune = call_into(edit kernel, a, tuner)
+  play = call_into(edit kernel, b, player)
+  mix = call_into(edit kernel, c, mixer)
+  queue_call(edit kernel, tune.thread, player)
+  queue_call(edit kernel, play.thread, mixer)
+  queue_call(edit kernel, d, tuner)
+
+  expect_deadlock(edit kernel, mix.thread, tuner)
+  expect_deadlock(edit kernel, mix.thread, player)
+  expect kernel.process_of(call_into(edit kernel, mix.thread, clock).thread) == clock.process
+}
+
+test "a one-way call that has a thread is a request, and sending one is never refused" {
+  var kernel = Kernel.new()
+  Scene { tuner, player, a, .. } = set_scene(edit kernel)
+  tune = call_into(edit kernel, a, tuner)
+  playing = receiver_of(edit kernel, kernel.send(tune.thread, player.object, 0, ""))
+  crossing = queue_call(edit kernel, playing, tuner)
+
+  expect_deadlock(edit kernel, tune.thread, player)
+  kernel.send(tune.thread, player.object, 0, "")
+  kernel.reply(tune.thread, 0, "")
+  expect kernel.next_event() == (a, empty_reply(tune.call))
+  expect receiver_of(edit kernel, crossing) == tune.thread
+}
+
+test "a request holds its threads on both sides of a dead server" {
+  var kernel = Kernel.new()
+  Scene { tuner, player, mixer, clock, a, b, .. } = set_scene(edit kernel)
+  tune = call_into(edit kernel, a, tuner)
+  mix = call_into(edit kernel, tune.thread, mixer)
+  tick = call_into(edit kernel, mix.thread, clock)
+  play = call_into(edit kernel, b, player)
+  kernel.kill(mixer.process)
+  queue_call(edit kernel, tick.thread, player)
+  expect_deadlock(edit kernel, play.thread, tuner)
+
+  // The tuner's thread can act as soon as it has its error.
+  kernel.kill(clock.process)
+  queue_call(edit kernel, play.thread, tuner)
+  expect all_events(edit kernel) == [(tune.thread, :server_died(mix.call))]
+}
+
+test "a call to a pool that has a thread for it isn't refused, though its busy ones are stuck" {
+  var kernel = Kernel.new()
+  Scene { tuner, player, a, b, c, .. } = set_scene(edit kernel, tuner_pool: 2)
+  tune = call_into(edit kernel, a, tuner)
+  has_idle_thread = each(false, true)
+  if has_idle_thread {
+    kernel.reply(call_into(edit kernel, c, tuner).thread, 0, "")
+    _ = kernel.receive(c)
+  }
+
+  play = call_into(edit kernel, b, player)
+  queue_call(edit kernel, tune.thread, player)
+  expect kernel.process_of(call_into(edit kernel, play.thread, tuner).thread) == tuner.process
+}

@@ -1,0 +1,49 @@
+// Following what a request waits for, from one full pool to the next.
+
+part of callchain
+
+// Whether a running thread's call to a process's pool could never be given a thread. If so, `pools`
+// is left with all those that the call would wait for. It has to start empty.
+fn Core.would_deadlock(
+  self,
+  caller: ThreadId,
+  owner: ProcessId,
+  edit pools: Set<ProcessId>,
+) -> Bool {
+  // A caller that's in no chain holds no thread, so nothing can be waiting for it.
+  own = @thread(caller).chain else return false
+  @process(owner).pool.is_full()
+    and not @search_pools(owner, edit pools, thread => @thread(thread).chain != own)
+}
+
+// Adds to `pools` the ones that a call queued for `first` waits for, starting with that one. Their
+// threads whose requests aren't queued are tried with `stops_at`, and it returns whether one
+// passed.
+fn Core.search_pools(
+  self,
+  first: ProcessId,
+  edit pools: Set<ProcessId>,
+  stops_at: pure fn(ThreadId) -> Bool,
+) -> Bool {
+  pools.add(first)
+  var next = 0
+  while next < pools.size {
+    for thread in @process(pools.key_at(next)).pool.threads {
+      if @awaited_pool(thread) is some(pool) {
+        pools.add(pool)
+      } else if stops_at(thread) {
+        return true
+      }
+    }
+
+    next += 1
+  }
+
+  false
+}
+
+// The process whose pool a thread's request is queued for.
+fn Core.awaited_pool(self, thread: ThreadId) -> ProcessId? {
+  top = @chains[try @thread(thread).chain].top()
+  if top.server is :queued { @object(top.object).owner } else { none }
+}
