@@ -44,6 +44,25 @@ pub fn Kernel.chain_views(self) -> List<List<CallView>> {
   views
 }
 
+// Says why a call would be refused with `would_deadlock`. It returns the requests that the call
+// would wait for, as `chain_views` shows them, or no chains if the call would be accepted. It fails
+// with any other refusal that the call would get.
+pub fn Kernel.deadlock_views(self, thread: ThreadId, object: ObjectId) -> List<List<CallView>>
+    fails Refusal {
+  @core.check_running(thread)
+  owner = @core.live_owner(object)
+  if @core.waiting_member(thread, owner) is not none { return [] }
+  if @core.process(owner).pool.limit == 0 { fail Refusal.no_pool }
+
+  var pools = Set<ProcessId>()
+  if not @core.would_deadlock(thread, owner, edit pools) { return [] }
+
+  var views = List<List<CallView>>()
+  for chain in @core.chains_holding(pools) { views.push(@core.chains[chain].calls.map(call_view)) }
+  views.sort_by_int(calls => Int(calls[0].id))
+  views
+}
+
 pub fn Kernel.pool_view(self, process: ProcessId) -> PoolView fails Refusal {
   @core.check_alive(process)
   pool = @core.process(process).pool

@@ -42,6 +42,18 @@ fn Core.search_pools(
   false
 }
 
+// The requests that hold these pools' threads.
+fn Core.chains_holding(self, pools: Set<ProcessId>) -> Set<ChainId> {
+  var chains = Set<ChainId>()
+  for pool in pools {
+    for thread in @process(pool).pool.threads {
+      if @thread(thread).chain is some(chain) { chains.add(chain) }
+    }
+  }
+
+  chains
+}
+
 // The process whose pool a thread's request is queued for.
 fn Core.awaited_pool(self, thread: ThreadId) -> ProcessId? {
   top = @chains[try @thread(thread).chain].top()

@@ -1,4 +1,4 @@
-import callchain { CallId, Kernel, ObjectId, ProcessId, Refusal, ThreadId }
+import callchain { CallId, CallView, Kernel, ObjectId, ProcessId, Refusal, ThreadId }
 import random
 import ./model { Model }
 
@@ -19,7 +19,7 @@ type Step =
 // Picking from all the threads mostly gives refusals, so the first two make the chains grow.
 type Actor = last_woken | running(u8) | anyone(u8)
 
-type Outcome = started(CallId) | done | refused(Refusal)
+type Outcome = started(CallId) | done | chains(List<List<CallView>>) | refused(Refusal)
 
 type Pair { kernel: Kernel, model: Model, alive: List<ProcessId> = [], last_woken: ThreadId = 0 }
 
@@ -78,6 +78,9 @@ fn Pair.take_step(edit self, step: Step, code: u32) {
   match step {
     :call(actor, pick) => {
       (thread, object) = (@thread(actor), @object(pick))
+      expect outcome(() => :chains(@kernel.deadlock_views(thread, object)))
+        == outcome(() => :chains(@model.deadlock_views(thread, object)))
+
       real = outcome(() => :started(@kernel.call(thread, object, code, payload)))
       expect real == outcome(() => :started(@model.call(thread, object, code, payload)))
     }

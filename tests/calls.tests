@@ -77,6 +77,7 @@ test "an id that the kernel didn't give out is refused" {
   expect kernel.call(menu.main, object, 0, "") fails :unknown_id
   expect kernel.send(menu.main, object, 0, "") fails :unknown_id
   expect kernel.watch(menu.process, object) fails :unknown_id
+  expect kernel.deadlock_views(menu.main, object) fails :unknown_id
 
   thread = ThreadId(number)
   expect kernel.call(thread, menu.object, 0, "") fails :unknown_id
@@ -85,6 +86,7 @@ test "an id that the kernel didn't give out is refused" {
   expect kernel.finish(thread) fails :unknown_id
   expect kernel.receive(thread) fails :unknown_id
   expect kernel.process_of(thread) fails :unknown_id
+  expect kernel.deadlock_views(thread, menu.object) fails :unknown_id
 
   process = ProcessId(number)
   expect kernel.main_thread(process) fails :unknown_id

@@ -1,5 +1,5 @@
 // Requests cross on full pools.
-import callchain { CallId, Kernel, ThreadId }
+import callchain { CallId, Kernel, ObjectId, ThreadId }
 import ./helpers { App, all_events, call_into, empty_reply, receiver_of, start }
 
 // The menu has no pool, and `a` to `d` are its threads.
@@ -32,6 +32,7 @@ fn set_scene(edit kernel: Kernel, tuner_pool: Size = 1) -> Scene {
 
 // Makes a call that has to be queued.
 fn queue_call(edit kernel: Kernel, caller: ThreadId, app: App) -> ignorable CallId {
+  expect kernel.deadlock_views(caller, app.object).is_empty()
   id = kernel.call(caller, app.object, 0, "")
   expect kernel.chain_views()
     .flat_map(calls => calls)
@@ -39,9 +40,14 @@ fn queue_call(edit kernel: Kernel, caller: ThreadId, app: App) -> ignorable Call
   id
 }
 
-// Makes a call that has to be refused as a deadlock, and to change nothing.
-fn expect_deadlock(edit kernel: Kernel, caller: ThreadId, app: App) {
+// Makes a call that has to be refused as a deadlock, and to change nothing. `clashing` has the
+// calls of each chain that it would wait for.
+fn expect_deadlock(edit kernel: Kernel, caller: ThreadId, app: App, clashing: [List<CallId>]) {
   (chains, pool) = (kernel.chain_views(), kernel.pool_view(app.process))
+  reason = kernel.deadlock_views(caller, app.object)
+  expect reason.map(calls => calls.map(call => call.id)) == clashing
+  expect reason.all(calls => chains.has(calls))
+
   expect kernel.call(caller, app.object, 0, "") fails :would_deadlock
   expect kernel.chain_views() == chains and kernel.pool_view(app.process) == pool
   expect kernel.next_event() is none
@@ -53,7 +59,9 @@ test "the second of two calls that cross is refused, and both requests then end"
   tune = call_into(edit kernel, a, tuner)
   play = call_into(edit kernel, b, player)
   crossing = queue_call(edit kernel, tune.thread, player)
-  for _ in 0..2 { expect_deadlock(edit kernel, play.thread, tuner) }
+  for _ in 0..2 {
+    expect_deadlock(edit kernel, play.thread, tuner, [[tune.call, crossing], [play.call]])
+  }
 
   show = call_into(edit kernel, play.thread, menu)
   expect show.call == 3 and show.thread == b
@@ -76,10 +84,14 @@ test "a ring of waits is queued while one request that it waits for can act" {
   play = call_into(edit kernel, b, player)
   first = call_into(edit kernel, a, tuner)
   second = call_into(edit kernel, c, tuner)
-  queue_call(edit kernel, first.thread, player)
+  waiting = queue_call(edit kernel, first.thread, player)
   crossing = queue_call(edit kernel, play.thread, tuner)
 
-  expect_deadlock(edit kernel, second.thread, player)
+  expect_deadlock(edit kernel, second.thread, player, [
+    [play.call, crossing],
+    [first.call, waiting],
+    [second.call],
+  ])
   kernel.reply(second.thread, 0, "")
   expect kernel.next_event() == (c, empty_reply(second.call))
   expect receiver_of(edit kernel, crossing) == second.thread
@@ -91,12 +103,12 @@ test "a deadlock through several pools is refused, and a call to a free pool isn
   tune = call_into(edit kernel, a, tuner)
   play = call_into(edit kernel, b, player)
   mix = call_into(edit kernel, c, mixer)
-  queue_call(edit kernel, tune.thread, player)
-  queue_call(edit kernel, play.thread, mixer)
+  of_a: List<CallId> = [tune.call, queue_call(edit kernel, tune.thread, player)]
+  of_b: List<CallId> = [play.call, queue_call(edit kernel, play.thread, mixer)]
   queue_call(edit kernel, d, tuner)
 
-  expect_deadlock(edit kernel, mix.thread, tuner)
-  expect_deadlock(edit kernel, mix.thread, player)
+  expect_deadlock(edit kernel, mix.thread, tuner, [of_a, of_b, [mix.call]])
+  expect_deadlock(edit kernel, mix.thread, player, [of_b, [mix.call]])
   expect kernel.process_of(call_into(edit kernel, mix.thread, clock).thread) == clock.process
 }
 
@@ -104,10 +116,11 @@ test "a one-way call that has a thread is a request, and sending one is never re
   var kernel = Kernel.new()
   Scene { tuner, player, a, .. } = set_scene(edit kernel)
   tune = call_into(edit kernel, a, tuner)
-  playing = receiver_of(edit kernel, kernel.send(tune.thread, player.object, 0, ""))
+  sent = kernel.send(tune.thread, player.object, 0, "")
+  playing = receiver_of(edit kernel, sent)
   crossing = queue_call(edit kernel, playing, tuner)
 
-  expect_deadlock(edit kernel, tune.thread, player)
+  expect_deadlock(edit kernel, tune.thread, player, [[tune.call], [sent, crossing]])
   kernel.send(tune.thread, player.object, 0, "")
   kernel.reply(tune.thread, 0, "")
   expect kernel.next_event() == (a, empty_reply(tune.call))
@@ -122,8 +135,11 @@ test "a request holds its threads on both sides of a dead server" {
   tick = call_into(edit kernel, mix.thread, clock)
   play = call_into(edit kernel, b, player)
   kernel.kill(mixer.process)
-  queue_call(edit kernel, tick.thread, player)
-  expect_deadlock(edit kernel, play.thread, tuner)
+  crossing = queue_call(edit kernel, tick.thread, player)
+  expect_deadlock(edit kernel, play.thread, tuner, [
+    [tune.call, mix.call, tick.call, crossing],
+    [play.call],
+  ])
 
   // The tuner's thread can act as soon as it has its error.
   kernel.kill(clock.process)
@@ -144,4 +160,23 @@ test "a call to a pool that has a thread for it isn't refused, though its busy o
   play = call_into(edit kernel, b, player)
   queue_call(edit kernel, tune.thread, player)
   expect kernel.process_of(call_into(edit kernel, play.thread, tuner).thread) == tuner.process
+}
+
+test "asking why gives no chains for a call that would be accepted, and gets any other refusal" {
+  var kernel = Kernel.new()
+  Scene { menu, tuner, player, clock, a, b, c, d, .. } = set_scene(edit kernel, tuner_pool: 2)
+  servers = [call_into(edit kernel, a, tuner).thread, call_into(edit kernel, b, tuner).thread]
+  queue_call(edit kernel, c, tuner)
+  playing = call_into(edit kernel, servers[0], player).thread
+  queue_call(edit kernel, servers[1], player)
+  expect kernel.deadlock_views(d, tuner.object).is_empty()
+
+  // These would be callbacks, though one process has a full pool and the other has none.
+  for app in [tuner, menu] { expect kernel.deadlock_views(playing, app.object).is_empty() }
+
+  kernel.kill(clock.process)
+  expect kernel.deadlock_views(a, tuner.object) fails :not_running
+  expect kernel.deadlock_views(d, ObjectId(99)) fails :unknown_id
+  expect kernel.deadlock_views(d, clock.object) fails :dead_process
+  expect kernel.deadlock_views(tuner.main, menu.object) fails :no_pool
 }

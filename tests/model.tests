@@ -142,6 +142,11 @@ pub fn Model.chain_views(self) -> List<List<CallView>> {
   views.sorted_by(calls => calls[0].id)
 }
 
+pub fn Model.deadlock_views(self, thread: ThreadId, object: ObjectId) -> List<List<CallView>> {
+  is_refused = @callback_thread(thread, object) is none and @would_deadlock(thread, object)
+  if is_refused { @awaited_requests(object) } else { [] }
+}
+
 pub fn Model.pool_view(self, process: ProcessId) -> PoolView {
   PoolView {
     limit: @process(process).limit,
