@@ -63,6 +63,18 @@ pub fn Kernel.deadlock_views(self, thread: ThreadId, object: ObjectId) -> List<L
   views
 }
 
+// Returns the threads that can act and that a thread is waiting for, lowest id first. That's the
+// one that has its request's top call, or if that call is queued, those of the requests that it
+// waits for. There are none for a thread that's idle or can act itself.
+pub fn Kernel.held_up_by(self, thread: ThreadId) -> List<ThreadId> fails Refusal {
+  @core.check_thread(thread)
+  @core.check_alive(@core.thread(thread).process)
+  if @core.awaited_pool(thread) is some(first) { return @core.acting_threads_behind(first) }
+
+  chain = @core.thread(thread).chain else return []
+  if @core.acting_thread(chain) is some(acting) and acting != thread { [acting] } else { [] }
+}
+
 pub fn Kernel.pool_view(self, process: ProcessId) -> PoolView fails Refusal {
   @core.check_alive(process)
   pool = @core.process(process).pool

@@ -42,6 +42,15 @@ fn Core.search_pools(
   false
 }
 
+// The threads that can act in the requests that a call queued for `first` waits for, in order.
+fn Core.acting_threads_behind(self, first: ProcessId) -> List<ThreadId> {
+  var pools = Set<ProcessId>()
+  _ = @search_pools(first, edit pools, _ => false)
+  var threads = @chains_holding(pools).filter_map(chain => @acting_thread(chain))
+  threads.sort_by_int(thread => Int(thread))
+  threads
+}
+
 // The requests that hold these pools' threads.
 fn Core.chains_holding(self, pools: Set<ProcessId>) -> Set<ChainId> {
   var chains = Set<ChainId>()
@@ -59,3 +68,6 @@ fn Core.awaited_pool(self, thread: ThreadId) -> ProcessId? {
   top = @chains[try @thread(thread).chain].top()
   if top.server is :queued { @object(top.object).owner } else { none }
 }
+
+// The one thread of a chain that can act, unless its top call is queued.
+fn Core.acting_thread(self, chain: ChainId) -> ThreadId? { @chains[chain].top().server.thread() }

@@ -19,7 +19,12 @@ type Step =
 // Picking from all the threads mostly gives refusals, so the first two make the chains grow.
 type Actor = last_woken | running(u8) | anyone(u8)
 
-type Outcome = started(CallId) | done | chains(List<List<CallView>>) | refused(Refusal)
+type Outcome =
+  | started(CallId)
+  | done
+  | chains(List<List<CallView>>)
+  | threads(List<ThreadId>)
+  | refused(Refusal)
 
 type Pair { kernel: Kernel, model: Model, alive: List<ProcessId> = [], last_woken: ThreadId = 0 }
 
@@ -58,6 +63,11 @@ fn compare(steps: [Step]) {
     for process in pair.alive {
       expect pair.kernel.pool_view(process) == pair.model.pool_view(process)
     }
+
+    // The model is slow to answer this, so the threads take turns.
+    thread = ThreadId(at % pair.model.threads.size)
+    expect outcome(() => :threads(pair.kernel.held_up_by(thread)))
+      == outcome(() => :threads(pair.model.held_up_by(thread)))
   }
 }
 
@@ -83,6 +93,9 @@ fn Pair.take_step(edit self, step: Step, code: u32) {
 
       real = outcome(() => :started(@kernel.call(thread, object, code, payload)))
       expect real == outcome(() => :started(@model.call(thread, object, code, payload)))
+      if real is :started(_) {
+        expect @kernel.held_up_by(thread) == @model.held_up_by(thread)
+      }
     }
     :send(actor, pick) => {
       (thread, object) = (@thread(actor), @object(pick))

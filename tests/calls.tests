@@ -86,6 +86,7 @@ test "an id that the kernel didn't give out is refused" {
   expect kernel.finish(thread) fails :unknown_id
   expect kernel.receive(thread) fails :unknown_id
   expect kernel.process_of(thread) fails :unknown_id
+  expect kernel.held_up_by(thread) fails :unknown_id
   expect kernel.deadlock_views(thread, menu.object) fails :unknown_id
 
   process = ProcessId(number)

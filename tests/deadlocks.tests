@@ -86,6 +86,7 @@ test "a ring of waits is queued while one request that it waits for can act" {
   second = call_into(edit kernel, c, tuner)
   waiting = queue_call(edit kernel, first.thread, player)
   crossing = queue_call(edit kernel, play.thread, tuner)
+  for thread in [a, b] { expect kernel.held_up_by(thread) == [second.thread] }
 
   expect_deadlock(edit kernel, second.thread, player, [
     [play.call, crossing],
@@ -106,6 +107,7 @@ test "a deadlock through several pools is refused, and a call to a free pool isn
   of_a: List<CallId> = [tune.call, queue_call(edit kernel, tune.thread, player)]
   of_b: List<CallId> = [play.call, queue_call(edit kernel, play.thread, mixer)]
   queue_call(edit kernel, d, tuner)
+  for thread in [a, b, c, d] { expect kernel.held_up_by(thread) == [mix.thread] }
 
   expect_deadlock(edit kernel, mix.thread, tuner, [of_a, of_b, [mix.call]])
   expect_deadlock(edit kernel, mix.thread, player, [of_b, [mix.call]])
@@ -144,6 +146,7 @@ test "a request holds its threads on both sides of a dead server" {
   // The tuner's thread can act as soon as it has its error.
   kernel.kill(clock.process)
   queue_call(edit kernel, play.thread, tuner)
+  expect kernel.held_up_by(b) == [tune.thread] and kernel.held_up_by(tune.thread).is_empty()
   expect all_events(edit kernel) == [(tune.thread, :server_died(mix.call))]
 }
 
@@ -179,4 +182,36 @@ test "asking why gives no chains for a call that would be accepted, and gets any
   expect kernel.deadlock_views(d, ObjectId(99)) fails :unknown_id
   expect kernel.deadlock_views(d, clock.object) fails :dead_process
   expect kernel.deadlock_views(tuner.main, menu.object) fails :no_pool
+}
+
+test "a queued call is held up by each thread that can act in the requests that it waits for" {
+  var kernel = Kernel.new()
+  Scene { tuner, player, clock, a, b, c, d, .. } = set_scene(edit kernel, tuner_pool: 2)
+  first = call_into(edit kernel, a, tuner).thread
+  second = call_into(edit kernel, b, tuner).thread
+  queue_call(edit kernel, c, tuner)
+  expect kernel.held_up_by(c) == [first, second]
+
+  playing = call_into(edit kernel, first, player).thread
+  expect kernel.held_up_by(c) == [second, playing]
+  queue_call(edit kernel, second, player)
+  expect kernel.held_up_by(c) == [playing]
+  for thread in [d, playing] { expect kernel.held_up_by(thread).is_empty() }
+
+  kernel.kill(clock.process)
+  expect kernel.held_up_by(ThreadId(99)) fails :unknown_id
+  expect kernel.held_up_by(clock.main) fails :dead_process
+}
+
+test "a callback's thread holds up the rest of its chain, and nothing holds up an idle thread" {
+  var kernel = Kernel.new()
+  Scene { menu, tuner, a, .. } = set_scene(edit kernel)
+  tuning = call_into(edit kernel, a, tuner).thread
+  _ = call_into(edit kernel, tuning, menu)
+  expect kernel.held_up_by(tuning) == [a] and kernel.held_up_by(a).is_empty()
+
+  kernel.reply(a, 0, "")
+  _ = kernel.receive(tuning)
+  kernel.reply(tuning, 0, "")
+  expect kernel.held_up_by(tuning).is_empty()
 }

@@ -147,6 +147,17 @@ pub fn Model.deadlock_views(self, thread: ThreadId, object: ObjectId) -> List<Li
   if is_refused { @awaited_requests(object) } else { [] }
 }
 
+pub fn Model.held_up_by(self, thread: ThreadId) -> List<ThreadId> {
+  if not @is_alive(thread) { fail Refusal.dead_process }
+  if @can_act(thread) { return [] }
+  own = @chain_views().first_where(calls => is_in(thread, calls)) else return []
+  requests = if top(own).server is :queued { @awaited_requests(top(own).object) } else { [own] }
+  threads = List.filled_by(@threads.size, at => ThreadId(at))
+  threads.filter(other => requests.any(calls => is_in(other, calls)) and @can_act(other))
+}
+
+fn Model.can_act(self, thread: ThreadId) -> Bool { @is_running(thread) or @has_event(thread) }
+
 pub fn Model.pool_view(self, process: ProcessId) -> PoolView {
   PoolView {
     limit: @process(process).limit,
