@@ -37,10 +37,17 @@ test "the kernel agrees with the model on long, busy runs" (seed: u64) {
   compare(List.filled_by(400, _ => busy_step(edit rng)))
 }
 
-fn busy_step(edit rng: random.Rng) -> Step {
+// Following one thread makes a deep chain, and moving between them makes requests that cross.
+test "the kernel agrees with the model when many requests compete for the pools" (seed: u64) {
+  set_time_limit(120s)
+  var rng = random.new(seed)
+  compare(List.filled_by(400, _ => busy_step(edit rng, follow_chance: 0.1)))
+}
+
+fn busy_step(edit rng: random.Rng, follow_chance: F64 = 0.7) -> Step {
   first = u8(rng.below(256))
   second = u8(rng.below(256))
-  actor = if rng.chance(0.7) { Actor.last_woken } else { :running(first) }
+  actor = if rng.chance(follow_chance) { Actor.last_woken } else { :running(first) }
   match rng.below(104) {
     0..=25 => :call(actor, second)
     26..=29 => :send(actor, second)

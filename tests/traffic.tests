@@ -10,6 +10,7 @@ type Frame = made(CallId) | serving | serving_one_way(ObjectId)
 type Traffic {
   kernel: Kernel = Kernel.new(),
   rng: random.Rng,
+  restarted_pool_limit: Size = 1000,
   apps: List<App> = [],
   stacks: Map<ThreadId, List<Frame>> = Map(),
   running: List<ThreadId> = [],
@@ -23,6 +24,8 @@ type Traffic {
   // The threads that aren't in a pool, and the one that each process last chose for its notices.
   own_threads: List<ThreadId> = [],
   chosen: Map<ProcessId, ThreadId> = Map(),
+  // The latest call that was refused as a deadlock.
+  refused: (ThreadId, App)? = none,
 }
 
 test "one request never deadlocks on pools of one thread, however it calls back" (seed: u64) {
@@ -34,6 +37,8 @@ test "one request never deadlocks on pools of one thread, however it calls back"
     if traffic.rng.chance(0.6) { traffic.call(thread) } else { traffic.end_call(thread) }
     while traffic.take_event() {}
   }
+
+  expect traffic.refused is none
 }
 
 test "whoever dies, every call is answered once, and one-way calls keep their order" (seed: u64) {
@@ -41,6 +46,7 @@ test "whoever dies, every call is answered once, and one-way calls keep their or
   for _ in 0..600 { traffic.take_step() }
   traffic.drain()
 
+  expect traffic.refused is none
   expect traffic.stacks.all((_, stack) => stack.is_empty())
   expect traffic.unfinished.all((_, calls) => calls.is_empty())
   expect traffic.kernel.chain_views().is_empty()
@@ -61,11 +67,62 @@ test "however often a process watches an object, it hears once that it has died"
   expect traffic.watched.all(((_, object)) => traffic.is_alive(object))
 }
 
-// Requests that cross can fill each other's pools, so these have more threads than there are calls.
+test "on small pools, whoever dies, every waiting thread is held up by one that can act" (
+  seed: u64,
+) {
+  var traffic = Traffic.with_small_pools(seed)
+  for _ in 0..600 {
+    traffic.take_step()
+    if traffic.rng.chance(0.3) { traffic.check_waits() }
+  }
+
+  traffic.drain()
+  expect traffic.stacks.all((_, stack) => stack.is_empty())
+  expect traffic.unfinished.all((_, calls) => calls.is_empty())
+  expect traffic.kernel.chain_views().is_empty()
+}
+
+test "a refused call's pool gets no free thread, whatever the other requests go on to do" (
+  seed: u64,
+) {
+  var traffic = Traffic.with_small_pools(seed)
+  while traffic.refused is none { traffic.take_step() }
+  (thread, app) = try traffic.refused
+  queued = traffic.queued_calls(app)
+
+  // The thread does nothing, just as if its call had been queued.
+  traffic.running.retain(other => other != thread)
+  traffic.drain()
+  expect traffic.queued_calls(app) == queued
+  expect traffic.kernel.call(thread, app.object, 0, "") fails :would_deadlock
+}
+
+// These have more threads than there are calls, so nothing is queued or refused.
 fn Traffic.with_large_pools(seed: u64) -> Traffic {
   var traffic = Traffic { rng: random.new(seed) }
   for _ in 0..5 { traffic.add_app(1000) }
   traffic
+}
+
+fn Traffic.with_small_pools(seed: u64) -> Traffic {
+  var traffic = Traffic { rng: random.new(seed), restarted_pool_limit: 1 }
+  for limit in [1, 1, 2, 2, 3] { traffic.add_app(limit) }
+  traffic
+}
+
+// Once every event is taken, the threads that can act are the running ones.
+fn Traffic.check_waits(edit self) {
+  while @take_event() {}
+  for thread, stack in @stacks {
+    holders = @kernel.held_up_by(thread)
+    expect holders.is_empty() == (stack.last() is not some(:made(_)))
+    expect holders.all(holder => @running.has(holder))
+  }
+}
+
+fn Traffic.queued_calls(self, app: App) -> List<CallId> {
+  calls = @kernel.chain_views().flat_map(calls => calls)
+  calls.filter(call => call.object == app.object and call.server is :queued).map(call => call.id)
 }
 
 fn Traffic.take_step(edit self) {
@@ -103,7 +160,7 @@ fn Traffic.restart_app(edit self) {
   @own_threads.retain(thread => @kernel.process_of(thread) != app.process)
   _ = @unfinished.swap_remove(app.object)
   @watched.retain(((process, _)) => process != app.process)
-  @add_app(1000)
+  @add_app(@restarted_pool_limit)
 }
 
 fn Traffic.is_alive(self, object: ObjectId) -> Bool { @apps.any(app => app.object == object) }
@@ -136,7 +193,12 @@ fn Traffic.pick_running(edit self) -> ThreadId? {
 
 fn Traffic.call(edit self, thread: ThreadId) {
   app = @apps[@rng.below(@apps.size)]
-  call = @kernel.call(thread, app.object, 0, "")
+  call = @kernel.call(thread, app.object, 0, "") catch :would_deadlock {
+    @refused = (thread, app)
+    @running.push(thread)
+    return
+  }
+
   @callees[call] = app
   @stacks.get_or_insert(thread, []).push(:made(call))
 }
