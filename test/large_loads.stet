@@ -20,6 +20,9 @@ fn main() {
   timed("calls in one chain, a process each", 10_000, long_chain)
   timed("notices, each to a new choice", 500_000, moving_notices)
   timed("chains in one view", 500_000, wide_view)
+  timed("refusals, past deep chains and queues", 500_000, deep_refusals)
+  timed("calls queued for a large, busy pool", 250_000, wide_waits)
+  timed("servers in a ring that's refused", 100_000, long_ring)
 }
 
 fn timed(name: Str, count: Size, load: fn(Size) fails callchain.Refusal) {
@@ -27,7 +30,7 @@ fn timed(name: Str, count: Size, load: fn(Size) fails callchain.Refusal) {
   load(count)
   nanoseconds = (Clock.monotonic() - started).micros() * 1000 / count
   Console.print(
-    "{name.pad_end(36)}{count.with_commas().pad_start(10)} at {nanoseconds.with_commas()} ns each"
+    "{name.pad_end(38)}{count.with_commas().pad_start(10)} at {nanoseconds.with_commas()} ns each"
   )
 }
 
@@ -194,6 +197,73 @@ fn wide_view(count: Size) {
   }
 
   if kernel.chain_views().size != count { panic("a chain is missing") }
+}
+
+// Two requests cross, each with `count` callbacks in its chain and as many calls queued for its
+// pool. If deciding took time for either, this would take many minutes.
+fn deep_refusals(count: Size) {
+  var kernel = Kernel.new()
+  (client, tuner, player) = (start(edit kernel, 0), start(edit kernel, 1), start(edit kernel, 1))
+  tuning = hold_pool(edit kernel, client, tuner, count)
+  playing = hold_pool(edit kernel, client, player, count)
+  _ = kernel.call(tuning, player.object, 0, small)
+
+  deadline = Clock.monotonic() + 30s
+  for round in 0..count {
+    if round % 1000 == 0 and Clock.monotonic() > deadline { panic("refusals slow down") }
+    expect_deadlock(edit kernel, playing, tuner)
+    if kernel.held_up_by(tuning) != [playing] { panic("the wrong thread is holding it up") }
+  }
+}
+
+// Puts a server's only thread on top of a deep chain, with a long queue behind it, and returns it.
+fn hold_pool(edit kernel: Kernel, client: App, server: App, count: Size) -> ThreadId {
+  top = call_from(edit kernel, kernel.add_thread(client.process), server)
+  for _ in 0..count {
+    _ = call_from(edit kernel, top, server)
+    _ = kernel.call(kernel.add_thread(client.process), server.object, 0, small)
+  }
+
+  top
+}
+
+// Each caller holds a thread, and the search stops at the first of the busy pool's that can act.
+fn wide_waits(count: Size) {
+  var kernel = Kernel.new()
+  (client, front) = (start(edit kernel, 0), start(edit kernel, count))
+  back = start(edit kernel, count)
+  for _ in 0..count {
+    _ = call_from(edit kernel, kernel.add_thread(client.process), back)
+  }
+
+  deadline = Clock.monotonic() + 30s
+  for round in 0..count {
+    if round % 1000 == 0 and Clock.monotonic() > deadline { panic("a large pool slows calls down") }
+    server = call_from(edit kernel, kernel.add_thread(client.process), front)
+    _ = kernel.call(server, back.object, 0, small)
+    if round == 0 and kernel.held_up_by(server).size != count { panic("a thread is missing") }
+  }
+
+  if kernel.pool_view(back.process).queued != count { panic("a call wasn't queued") }
+}
+
+// Each server is queued for the next, and the last one's call would close the ring.
+fn long_ring(count: Size) {
+  var kernel = Kernel.new()
+  client = start(edit kernel, 0)
+  apps = List.filled_by(count, _ => start(edit kernel, 1))
+  threads = apps.map(app => call_from(edit kernel, kernel.add_thread(client.process), app))
+  for at in 1..count { _ = kernel.call(threads[at - 1], apps[at].object, 0, small) }
+
+  last = threads[count - 1]
+  expect_deadlock(edit kernel, last, apps[0])
+  if kernel.deadlock_views(last, apps[0].object).size != count { panic("a chain is missing") }
+  if kernel.held_up_by(threads[0]) != [last] { panic("the wrong thread is holding it up") }
+}
+
+fn expect_deadlock(edit kernel: Kernel, caller: ThreadId, app: App) {
+  _ = kernel.call(caller, app.object, 0, small) catch :would_deadlock { return }
+  panic("the call wasn't refused")
 }
 
 fn start(edit kernel: Kernel, pool_limit: Size) -> App {

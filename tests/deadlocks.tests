@@ -1,5 +1,5 @@
 // Requests cross on full pools.
-import callchain { CallId, Kernel, ObjectId, ThreadId }
+import callchain { CallId, Event, Kernel, ObjectId, ThreadId }
 import ./helpers { App, all_events, call_into, empty_reply, receiver_of, start }
 
 // The menu has no pool, and `a` to `d` are its threads.
@@ -214,4 +214,37 @@ test "a callback's thread holds up the rest of its chain, and nothing holds up a
   _ = kernel.receive(tuning)
   kernel.reply(tuning, 0, "")
   expect kernel.held_up_by(tuning).is_empty()
+}
+
+test "a ring of 10,000 servers is refused at its last call, and then every request ends" {
+  var kernel = Kernel.new()
+  menu = kernel.spawn("menu", 0)
+  servers = List.filled_by(10_000, _ => start(edit kernel, "server", 1))
+  clients = servers.map(_ => kernel.add_thread(menu))
+  served = List.filled_by(servers.size, at => call_into(edit kernel, clients[at], servers[at]))
+  for at in 1..servers.size {
+    _ = kernel.call(served[at - 1].thread, servers[at].object, 0, "")
+  }
+
+  expect kernel.next_event() is none
+
+  last = served[servers.size - 1].thread
+  expect kernel.held_up_by(clients[0]) == [last]
+  expect kernel.call(last, servers[0].object, 0, "") fails :would_deadlock
+  reason = kernel.deadlock_views(last, servers[0].object)
+  expect reason.size == 10_000 and reason == kernel.chain_views()
+
+  kernel.reply(last, 0, "")
+  var replies = List<(ThreadId, Event)>()
+  while kernel.next_event() is some((thread, event)) {
+    if kernel.process_of(thread) == menu {
+      replies.push((thread, event))
+    } else {
+      kernel.reply(thread, 0, "")
+    }
+  }
+
+  expect replies.sorted_by(((thread, _)) => thread)
+    == List.filled_by(servers.size, at => (clients[at], empty_reply(served[at].call)))
+  expect kernel.chain_views().is_empty()
 }
