@@ -7,7 +7,7 @@ pub module
 
 part calls, routing, waits, deaths, views
 part rules/answers, rules/consistency, rules/deaths, rules/events, rules/helpers, rules/notices
-part rules/turns
+part rules/turns, rules/waits
 
 import ./chain { Chain, Member, OpenCall }
 import ./one_way { OneWayQueue }
@@ -253,6 +253,7 @@ fn Core.take_event(edit self, id: ThreadId) -> Event? {
   claim @is_consistent() and is_taken(old self, self, id, result)
   claim if result is none { identical(self, old self) }
   claim if no_error_is_due(old @chains, none)
+      and no_call_is_abandoned(old @chains, none)
       and threads_die_with_processes(old @threads, old @processes)
       and (old self).queued_calls_are_in_backlogs(none) {
     @is_settled()

@@ -6,7 +6,9 @@ part of callchain
 spec fn Core.is_valid(self) -> Bool { @is_settled() and @one_way_calls_take_turns() }
 
 // What holds between the steps of a death.
-spec fn Core.is_unwound(self) -> Bool { @is_consistent() and no_error_is_due(@chains, none) }
+spec fn Core.is_unwound(self) -> Bool {
+  @is_consistent() and no_error_is_due(@chains, none) and no_call_is_abandoned(@chains, none)
+}
 
 spec fn only_gives_errors(before: Core, after: Core) -> Bool {
   ends_calls_once(before, after, none) and keeps_one_way_calls(before, after, none)
