@@ -7,7 +7,7 @@ pub module
 
 part calls, routing, waits, deaths, views
 part rules/answers, rules/consistency, rules/deaths, rules/events, rules/helpers, rules/notices
-part rules/turns, rules/waits
+part rules/pools, rules/turns, rules/waits
 
 import ./chain { Chain, Member, OpenCall }
 import ./one_way { OneWayQueue }
@@ -57,6 +57,8 @@ pub unique type Kernel {
   claim @core.is_settled()
   // No thread is left waiting on a dead process, unless a call is still open above its own.
   claim @core.no_call_waits_on_the_dead()
+  // A pool's thread is either idle and recorded as such, or held by a request.
+  claim @core.pool_threads_are_used(none)
   // A call only ends in a reply, or else in exactly one error once its server has died. Either way,
   // every call above it has ended first, so a chain is never split.
   claim every pub method except [call, reply] { ends_calls_once(old @core, @core, none) }
