@@ -59,6 +59,8 @@ pub unique type Kernel {
   claim @core.no_call_waits_on_the_dead()
   // A pool's thread is either idle and recorded as such, or held by a request.
   claim @core.pool_threads_are_used(none)
+  // No request is ever deadlocked, whoever dies.
+  claim @core.has_no_deadlock()
   // A call only ends in a reply, or else in exactly one error once its server has died. Either way,
   // every call above it has ended first, so a chain is never split.
   claim every pub method except [call, reply] { ends_calls_once(old @core, @core, none) }
@@ -264,7 +266,7 @@ fn Core.take_event(edit self, id: ThreadId) -> Event? {
   claim ends_calls_once(old self, self, none) and keeps_lives(old self, self, none)
   claim if (old self).one_way_calls_take_turns() { @one_way_calls_take_turns() }
   claim if (old self).watches_become_notices() { @watches_become_notices() }
-  claim takes_due_notice(old self, self, id, result)
+  claim takes_due_notice(old self, self, id, result) and adds_no_waits(old self, self)
 
   edit thread = @thread(id)
   event = if thread.state is :ready(_) {

@@ -52,7 +52,7 @@ pub fn Kernel.call(
   }
 
   claim if is_possible and (old @core).owner_of(object)?.pool.limit != 0 {
-    succeeds or (old @core).could_never_start(thread, (old @core).objects[Int(object)].owner)
+    fails == (old @core).is_deadlocking(thread, object)
   }
 
   @core.check_running(thread)
@@ -67,9 +67,7 @@ pub fn Kernel.call(
 
   if waiting is none {
     if @core.process(owner).pool.limit == 0 { fail Refusal.no_pool }
-    is_deadlock = @core.would_deadlock(thread, owner, edit @searched_pools)
-    @searched_pools.clear()
-    if is_deadlock { fail Refusal.would_deadlock }
+    if @core.would_deadlock(thread, owner, edit @searched_pools) { fail Refusal.would_deadlock }
   }
 
   request = @core.new_request(thread, object, code, payload)

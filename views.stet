@@ -58,7 +58,7 @@ pub fn Kernel.deadlock_views(self, thread: ThreadId, object: ObjectId) -> List<L
   if not @core.would_deadlock(thread, owner, edit pools) { return [] }
 
   var views = List<List<CallView>>()
-  for chain in @core.chains_holding(pools) { views.push(@core.chains[chain].calls.map(call_view)) }
+  for chain in @core.awaited_chains(owner) { views.push(@core.chains[chain].calls.map(call_view)) }
   views.sort_by_int(calls => Int(calls[0].id))
   views
 }
@@ -69,7 +69,11 @@ pub fn Kernel.deadlock_views(self, thread: ThreadId, object: ObjectId) -> List<L
 pub fn Kernel.held_up_by(self, thread: ThreadId) -> List<ThreadId> fails Refusal {
   @core.check_thread(thread)
   @core.check_alive(@core.thread(thread).process)
-  if @core.awaited_pool(thread) is some(first) { return @core.acting_threads_behind(first) }
+  if @core.awaited_pool(thread) is some(pool) {
+    var threads = @core.awaited_chains(pool).filter_map(chain => @core.acting_thread(chain))
+    threads.sort_by_int(acting => Int(acting))
+    return threads
+  }
 
   chain = @core.thread(thread).chain else return []
   if @core.acting_thread(chain) is some(acting) and acting != thread { [acting] } else { [] }
