@@ -35,6 +35,31 @@ spec fn Core.is_knot(self, pools: Set<ProcessId>, caller: ThreadId?) -> Bool {
   }
 }
 
+// Whether a thread that can act is in a waiting thread's request, or in one that it waits for.
+spec fn Core.holds_up(self, holder: ThreadId, thread: ThreadId) -> Bool {
+  chain = @chain_with(holder) else return false
+  @can_act(holder) and @is_waiting(thread) and match @queued_for(thread) {
+    some(first) => @is_awaited(chain, first)
+    none => @chain_with(thread) == chain
+  }
+}
+
+spec fn Core.can_act(self, thread: ThreadId) -> Bool {
+  @threads.get(Int(thread))?.state is some(:running | :ready(_))
+}
+
+spec fn Core.is_waiting(self, thread: ThreadId) -> Bool {
+  @threads.get(Int(thread))?.state is some(:waiting | :queued(_))
+}
+
+// Whether a call that's queued for `first` waits for a request.
+spec fn Core.is_awaited(self, chain: ChainId, first: ProcessId) -> Bool {
+  any pool: ProcessId {
+    @waits_lead_to(first, pool)
+      and any thread in @pool_threads(pool) { @chain_with(thread) == chain }
+  }
+}
+
 // Whether a call that's queued for `first` waits for a pool. That's so if following the waits from
 // `first` can't end without it.
 spec fn Core.waits_lead_to(self, first: ProcessId, pool: ProcessId) -> Bool {
@@ -153,5 +178,20 @@ proof fn accepted_call_does_not_deadlock(
 
   prove every pools: Set<ProcessId> {
     if after.is_knot(pools, none) { before.is_knot(pools, none) }
+  }
+}
+
+// If a search found only queued requests, it has found a knot.
+proof fn search_finds_a_way_out(core: Core, pools: Set<ProcessId>) {
+  require core.is_settled() and core.waits_stay_in(pools)
+  require every pool in pools { core.is_alive(pool) and core.is_full(pool) }
+  claim if core.pool_threads_are_used(none) and not core.is_knot(pools, none) {
+    any pool in pools {
+      any thread in core.pool_threads(pool) {
+        core.chain_with(thread) is some(chain)
+          and core.chains.get(Int(chain)) is some(found)
+          and found.top_thread() is not none
+      }
+    }
   }
 }
