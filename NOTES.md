@@ -24,7 +24,7 @@ None. README.md gives the kernel's limits.
 - Any process that has an object's id may call it or watch it. Ids can be guessed, so a server that cares checks the request's `sender`.
 - A watch can't be canceled. It lasts until its notice is received, and until then, watching the same object again does nothing.
 - Choosing an unknown thread for notices is refused with `unknown_id`, any thread of a dead process with `dead_process`, and a living pool's thread with `pool_thread`.
-- A request holds each pool thread that's in its chain, on either side of a dead server. A one-way call holds nothing until it has a thread, and is then a request like any other.
+- A request holds its pool threads on both sides of a dead server. A one-way call holds nothing until it has a thread, and is then a request like any other.
 - A call is queued if even one other request that it would wait for has a thread that can act, even where the waits form a ring. A call that has been queued is never failed or moved to avoid a deadlock.
 - Every other refusal comes before `would_deadlock`, which uses no call id.
 - Asking why a call would deadlock gets any other refusal that the call would get. Asking what holds up an unknown thread is refused with `unknown_id`, and a dead process's thread with `dead_process`.

@@ -1,5 +1,5 @@
 # callchain
-A kernel package for calls between objects in simulated processes. It delivers a callback to the thread that's already waiting in that process, gives other calls to a bounded pool that grows on demand, queues one-way calls for each object, and unwinds when a process dies.
+A kernel package for calls between objects in simulated processes. It delivers a callback to the thread that's already waiting in that process, gives other calls to a bounded pool that grows on demand, queues one-way calls for each object, refuses a call that would deadlock, and unwinds when a process dies.
 
 Nothing in it blocks or runs your code. Your program plays each thread: it takes an event, and then calls or replies on that thread's behalf. So you choose the schedule, and a run always repeats.
 
@@ -55,9 +55,59 @@ demo/main.stet is a fuller program, with one-way calls and a tuner that crashes 
 | `watch(process, object)` | Asks for a `:death_notice`. It goes to the process's notice thread when that's outside any call, after any answer of its own. |
 | `set_notice_thread(thread)` | Chooses its process's notice thread. That may be the main thread, which it is to begin with, or one from `add_thread`. |
 | `chain_views()`, `describe_chains()` | Shows every chain, as data or as text. |
+| `deadlock_views(thread, object)` | Says why a call would be refused as a deadlock, by showing the chains that it would wait for. |
+| `held_up_by(thread)` | Gives the threads that can act and that this one is waiting for. |
 | `pool_view(process)`, `process_of(thread)` | Counts a pool's threads and queued calls, and says whose a thread is. |
 
 An operation that can't be done fails at once with a `Refusal`. That includes a call to a process that's already dead, or to one with no pool unless it's a callback. NOTES.md has the finer rules.
+
+### When requests cross
+A request is a chain, and holds each pool thread that's in it. A call that's queued for a full pool waits for the requests that hold that pool's threads. If one of those has its top call queued, it also waits for the requests that hold the threads of that pool, and so on.
+
+If every request that a call would wait for is the caller's own or has its top call queued, `call` fails with `would_deadlock`. A callback or a one-way call never does. The thread keeps running, and should reply with a failure, so that the other requests can go on and its client can try again:
+
+```stet
+import tv/callchain { Kernel }
+
+const ok: u32 = 0
+const busy: u32 = 1
+
+fn main() {
+  var kernel = Kernel.new()
+  menu = kernel.spawn("menu", pool_limit: 0)
+  tuner = kernel.publish(kernel.spawn("tuner", pool_limit: 1), "control")
+  player = kernel.publish(kernel.spawn("player", pool_limit: 1), "control")
+  for object in [tuner, player] { _ = kernel.call(kernel.add_thread(menu), object, 0, "") }
+
+  // To serve the menu, each server calls the other.
+  while kernel.next_event() is some((thread, event)) {
+    match event {
+      :call(request) if request.sender == menu => {
+        other = if request.object == tuner { player } else { tuner }
+        _ = kernel.call(thread, other, 0, "") catch :would_deadlock {
+          Console.print("{kernel.deadlock_views(thread, other).size} requests clash")
+          kernel.reply(thread, busy, "")  // This frees the thread that the other request needs.
+        }
+      }
+      :call(_) => kernel.reply(thread, ok, "")
+      :reply(reply) if kernel.process_of(thread) == menu =>
+        Console.print("call #{reply.call}: {if reply.code == ok { "done" } else { "try again" }}")
+      :reply(reply) => kernel.reply(thread, reply.code, reply.payload)
+      :one_way(_) | :server_died(_) | :death_notice(_) => panic("nothing here sends or dies")
+    }
+  }
+}
+```
+```text
+2 requests clash
+call #1: try again
+call #0: done
+```
+The thread may make the call again instead, but the requests that clash stay stuck for as long as it holds on to its own.
+
+Two questions help to find the cause, and neither changes anything:
+- `deadlock_views(thread, object)` gives the requests that a refused call would wait for, whole and oldest first, as `chain_views` does. The caller's own is among them, without the new call. There are none if the call would be accepted.
+- `held_up_by(thread)` tells a watchdog which server is stuck. A thread can act if it's running or has an event to receive. The answer is the thread that has the request's top call, or if that call is queued, the threads that can act in all the requests that it waits for, lowest id first. There are none for a thread that's idle or can act itself.
 
 ### When a server dies
 A death never splits a chain. A call to a dead server ends once every call above it has ended, and its caller then gets its error. With nothing above it, that's at once.
@@ -79,7 +129,6 @@ if kernel.receive(listener) is some(:death_notice(_)) { Console.print("the tuner
 `next_event` finds the notice too. The listener can make calls about a notice, and its other notices wait until it has its answer. You can choose again at any time, whatever the threads are doing, and the notices that haven't been received go to the new thread in the same order.
 
 ## Limits
-- **Two separate requests can deadlock,** if each is queued for a full pool that the other is holding. A one-way call begins a request of its own. The kernel doesn't detect this. The views show both as queued, and killing one of the processes ends the wait.
 - **Queues have no limit.** A sender that outruns an object for long enough will use up memory. A million one-way calls of 32 bytes take about 90 MB.
 - **Ids are never reused,** so a stale id is always refused. A dead process leaves a small record for itself and each of its threads and objects, which is about 500 bytes for each restart, for as long as the kernel lasts.
 
@@ -90,6 +139,12 @@ These hold after any operations, in any order. The claims are on `Kernel` and it
 - If a running thread calls a living process that has a thread waiting in its chain, the call is accepted and goes to that thread with its payload. That thread had no event to lose, no pool changes, and no thread is made.
 - A call to the caller's own process goes to the caller in the same way, whether or not it's in a chain yet.
 - A chain is never split, whoever dies. A call keeps its place until it ends, and only ends once every call above it has. So callbacks reach the threads on both sides of a dead server.
+
+**Deadlock**
+- No request ever deadlocks, whoever dies. None is queued for a pool in a *knot*, which is a group of pools whose every thread is in a request that's queued for one of them.
+- A running thread's `call` to a living process that has a pool is refused exactly when it isn't a callback, that pool is full, and queuing the call would put the pool in a knot.
+- Every waiting thread is held up by some thread that can act. `held_up_by` gives exactly those that it's waiting for, each once and lowest id first, and none for a thread that isn't waiting. It answers for every living thread, and no other.
+- `deadlock_views` gives chains exactly when the call would be refused as a deadlock, and is refused exactly when the call would be for another reason. The chains are those that the call would wait for and no others, whole and oldest first.
 
 **Deaths and answers**
 - When a process dies, each call that a living thread has open to it ends in a `:server_died` for that thread. The error comes as soon as no call is open above it, and no sooner. A `reply` ends its call even if the caller has died.
@@ -111,19 +166,21 @@ These hold after any operations, in any order. The claims are on `Kernel` and it
 **The rest**
 - A call, reply or error that a thread has been given stays there until the thread receives it or dies. `next_event` returns none only if no thread has one.
 - `spawn`, `add_thread` and `publish` each give a new id. A new thread is running outside any call, and an object always belongs to the process that published it.
-- A pool never has more threads than the limit that `spawn` was given, and grows only when it records none as idle. It has queued work only when it's at its limit with none idle.
-- A running thread's `call` or `send` to a living process that has a pool is accepted. `add_thread`, `publish`, `reply`, `finish`, `receive`, `watch` and `kill` are refused only when they can't be done. A refused operation changes nothing.
-- A dead process keeps no queued or held call, a thread is in the queue of wakeups at most once, and every empty chain is listed for reuse.
+- A pool never has more threads than the limit that `spawn` was given, and grows only when it records none as idle. It has queued work only when it's at its limit with none idle. Each of its threads is either recorded as idle or held by a request.
+- A running thread's `send` to a living process that has a pool is accepted. `add_thread`, `publish`, `reply`, `finish`, `receive`, `watch` and `kill` are refused only when they can't be done. A refused operation changes nothing.
+- A dead process keeps no queued or held call, no chain has a dead caller's queued call, a thread is in the queue of wakeups at most once, and every empty chain is listed for reuse.
 - Each operation that changes the kernel ends, and doesn't panic unless it runs out of memory or ids (2^63 calls, or 2^32 chains at once).
 
 ## What's only tested
-- **Pools.** That a thread which ends its call is recorded as idle or takes the oldest queued work, so that a queued call gets its turn. That a pool thread is given each call once, and an ordinary call's payload with it.
-- **That a request which runs alone never deadlocks,** whoever dies. Its callbacks are proved, but its other calls rely on the pools.
+- **Pools.** That a thread which ends its call takes the oldest queued work, so that a queued call gets its turn. That a pool thread is given each call once, and an ordinary call's payload with it.
+- **That a request which runs alone is never queued or refused as a deadlock,** whoever dies.
+- **That a knot lasts until a death,** so that a refused call could never have had a thread. The tests let every other request run on, and find the call still refused.
+- **That `deadlock_views` has the caller's own chain,** and has no chain twice.
+- **That requests which cross all succeed in the end,** if each that fails is made again.
 - **A request's `sender`,** and an ordinary call's `code`.
 - **`describe_chains`, `pool_view`,** and which `Refusal` is given.
-- **That a dead caller's queued call is withdrawn.**
 - **That a payload is copied once.** The tests count the bytes that are allocated on each route that a payload can take. They also find that a warmed-up kernel allocates nothing else, and that a death frees the process's watches and the payloads that were queued for it or by it. Its one-way calls still run.
-- **That the depth of a chain doesn't slow what happens at its top,** even after deaths.
+- **That the depth of a chain doesn't slow what happens at its top,** even after deaths, and that neither depth nor a long queue slows a refusal.
 
 The tests compare the kernel with a plain model on random schedules, and separately look for lost answers, lost or repeated notices and reordering. The views' indexes are checked at run time.
 
@@ -140,5 +197,7 @@ test/large_loads.stet gave these times on one core.
 | A million calls to dead servers, which one reply ends | 30 ns |
 | A chain through 10,000 processes | 1.8 µs |
 | Half a million notices, with a new choice of thread for each | 140 ns |
+| Half a million refusals, with the time to build chains and queues of that size | 570 ns |
+| A ring of 100,000 servers, with its one refusal and both questions | 1.1 µs |
 
-Routing a call takes time for each process in its chain, but not for the chain's depth. A death takes time for the calls above the one that brought the process into each chain. Choosing a notice thread takes time for each thread in its process's pool.
+Routing a call takes time for each process in its chain, but not for the chain's depth. A call to a full pool also takes time for the pool threads that it would wait for, until it meets another request that can act. A death takes time for the calls above the one that brought the process into each chain. Choosing a notice thread takes time for each thread in its process's pool.
