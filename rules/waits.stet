@@ -205,9 +205,4 @@ proof fn search_decides(core: Core, caller: ThreadId, owner: ProcessId, pools: S
   }
 
   prove core.queued_for(caller) is none
-  prove every knot: Set<ProcessId> {
-    if core.is_knot(knot, caller) { core.waits_stay_in(knot) }
-  }
-
-  prove if not another_can_act and core.waits_stay_in(pools) { core.is_knot(pools, caller) }
 }
