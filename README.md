@@ -103,7 +103,7 @@ fn main() {
 call #1: try again
 call #0: done
 ```
-The thread may make the call again instead, but the requests that clash stay stuck for as long as it holds on to its own.
+The thread may try the call again, but until it replies or a process dies, the other requests stay stuck and the answer is the same.
 
 Two questions help to find the cause, and neither changes anything:
 - `deadlock_views(thread, object)` gives the requests that a refused call would wait for, whole and oldest first, as `chain_views` does. The caller's own is among them, without the new call. There are none if the call would be accepted.
