@@ -1,4 +1,5 @@
 // A process's bounded pool of server threads, and the work that's queued for them.
+import ./backlog { Backlog }
 import ./callchain { ThreadId }
 
 pub type Pool<Work: Owned> {
@@ -6,11 +7,11 @@ pub type Pool<Work: Owned> {
   pub readonly threads: List<ThreadId> = [],
   // The thread that finished last is used first, since its memory is the likeliest to be cached.
   pub readonly idle: List<ThreadId> = [],
-  pub readonly backlog: Deque<Work> = Deque(),
+  pub readonly backlog: Backlog<Work> = Backlog.new(),
 }
   claim @threads.size <= @limit
   // Work is never left in the queue while a thread could take it.
-  claim @backlog.size == 0 or (@idle.size == 0 and @threads.size == @limit)
+  claim @backlog.is_empty() or (@idle.size == 0 and @threads.size == @limit)
 
 pub fn Pool.new(limit: Size) -> Pool<Work> { Pool { limit } }
 
@@ -31,15 +32,15 @@ pub fn Pool.reserve_thread(edit self, unused: ThreadId) -> ThreadId? {
   unused
 }
 
-pub fn Pool.enqueue(edit self, take work: Work) {
+pub fn Pool.enqueue(edit self, take work: Work, is_urgent: Bool) {
   require @is_full()
 
-  @backlog.push_back(work)
+  @backlog.push(work, is_urgent)
 }
 
-// Returns the oldest queued work for a thread that has finished. If there's none, it becomes idle.
+// Returns the next queued work for a thread that has finished. If there's none, it becomes idle.
 pub fn Pool.next_work(edit self, thread: ThreadId) -> Work? {
-  work = @backlog.pop_front()
+  work = @backlog.pop()
   if work is none { @idle.push(thread) }
   work
 }

@@ -88,7 +88,7 @@ spec fn Core.is_dying(self, id: ProcessId) -> Bool {
   @processes.get(Int(id)) is some(process)
     and not process.is_alive
     and process.pool.idle.size == 0
-    and process.pool.backlog.size == 0
+    and process.pool.backlog.is_empty()
 }
 
 spec fn Core.top_call(self, chain: ChainId) -> OpenCall? {

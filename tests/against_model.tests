@@ -4,9 +4,9 @@ import ./model { Model }
 
 type PoolLimit = Int where 0 <= it <= 3
 
-// Each u8 picks one of the things that exist at that step.
+// Each u8 picks one of the things that exist at that step, and each Bool marks a call as urgent.
 type Step =
-  | call(Actor, u8)
+  | call(Actor, u8, Bool)
   | send(Actor, u8)
   | reply(Actor)
   | finish(Actor)
@@ -44,12 +44,18 @@ test "the kernel agrees with the model when many requests compete for the pools"
   compare(List.filled_by(400, _ => busy_step(edit rng, follow_chance: 0.1)))
 }
 
-fn busy_step(edit rng: random.Rng, follow_chance: F64 = 0.7) -> Step {
+test "the kernel agrees with the model when some of the competing calls are urgent" (seed: u64) {
+  set_time_limit(120s)
+  var rng = random.new(seed)
+  compare(List.filled_by(400, _ => busy_step(edit rng, follow_chance: 0.1, urgent_chance: 0.4)))
+}
+
+fn busy_step(edit rng: random.Rng, follow_chance: F64 = 0.7, urgent_chance: F64 = 0.0) -> Step {
   first = u8(rng.below(256))
   second = u8(rng.below(256))
   actor = if rng.chance(follow_chance) { Actor.last_woken } else { :running(first) }
   match rng.below(104) {
-    0..=25 => :call(actor, second)
+    0..=25 => :call(actor, second, rng.chance(urgent_chance))
     26..=29 => :send(actor, second)
     30..=49 => :reply(actor)
     50..=54 => :finish(actor)
@@ -93,13 +99,13 @@ fn Pair.spawn(edit self, limit: Size) {
 fn Pair.take_step(edit self, step: Step, code: u32) {
   payload = code.le_bytes()
   match step {
-    :call(actor, pick) => {
+    :call(actor, pick, is_urgent) => {
       (thread, object) = (@thread(actor), @object(pick))
       expect outcome(() => :chains(@kernel.deadlock_views(thread, object)))
         == outcome(() => :chains(@model.deadlock_views(thread, object)))
 
-      real = outcome(() => :started(@kernel.call(thread, object, code, payload)))
-      expect real == outcome(() => :started(@model.call(thread, object, code, payload)))
+      real = outcome(() => :started(@kernel.call(thread, object, code, payload, is_urgent)))
+      expect real == outcome(() => :started(@model.call(thread, object, code, payload, is_urgent)))
       if real is :started(_) {
         expect @kernel.held_up_by(thread) == @model.held_up_by(thread)
       }

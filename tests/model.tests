@@ -13,7 +13,14 @@ pub data ModelProcess {
 }
 
 pub data ModelThread { process: ProcessId, is_pooled: Bool, events: List<Event> = [] }
-pub data ModelCall { request: Request, caller: ThreadId?, parent: CallId?, server: ServerView }
+
+pub data ModelCall {
+  request: Request,
+  caller: ThreadId?,
+  parent: CallId?,
+  server: ServerView,
+  is_urgent: Bool = false,
+}
 
 pub data Model {
   processes: List<ModelProcess> = [],
@@ -43,6 +50,7 @@ pub fn Model.call(
   object: ObjectId,
   code: u32,
   payload: [u8],
+  is_urgent: Bool,
 ) -> CallId {
   callback = @callback_thread(thread, object)
   if callback is none and @would_deadlock(thread, object) { fail Refusal.would_deadlock }
@@ -50,7 +58,7 @@ pub fn Model.call(
   parent = @innermost(thread)?.request.id
   request = @new_request(thread, object, code, payload)
   server = if callback is some(other) { ServerView.callback(other) } else { :queued }
-  @calls.push(ModelCall { request, caller: thread, parent, server })
+  @calls.push(ModelCall { request, caller: thread, parent, server, is_urgent })
   if callback is some(other) { @tell(other, :call(request)) }
   @settle()
   request.id
@@ -217,7 +225,8 @@ fn Model.settle(edit self) {
     }
   }
 
-  for at in 0..@calls.size {
+  // The sort is stable, so the urgent calls keep their order, and so do the rest.
+  for at in List.filled_by(@calls.size, at => at).sorted_by(at => not @calls[at].is_urgent) {
     call = copy @calls[at]
     if call.server is not :queued { continue }
     thread = @spare_thread(@owner(call.request.object)) else continue

@@ -1,0 +1,144 @@
+// Urgent calls go ahead of the queue.
+import callchain { CallId, Kernel, ObjectId, PoolView, ProcessId, ThreadId }
+import ./helpers { App, all_events, empty_reply, receiver_of, start }
+
+// The menu has no pool, and `a` to `d` are its threads. The player has the three objects.
+type Scene {
+  menu: App,
+  tuner: App,
+  player: ProcessId,
+  video: ObjectId,
+  audio: ObjectId,
+  guide: ObjectId,
+  a: ThreadId,
+  b: ThreadId,
+  c: ThreadId,
+  d: ThreadId,
+}
+
+fn set_scene(edit kernel: Kernel, player_pool: Size = 1) -> Scene {
+  menu = start(edit kernel, "menu", 0)
+  tuner = start(edit kernel, "tuner", 1)
+  player = kernel.spawn("player", player_pool)
+  Scene {
+    menu,
+    tuner,
+    player,
+    video: kernel.publish(player, "video"),
+    audio: kernel.publish(player, "audio"),
+    guide: kernel.publish(player, "guide"),
+    a: menu.main,
+    b: kernel.add_thread(menu.process),
+    c: kernel.add_thread(menu.process),
+    d: kernel.add_thread(menu.process),
+  }
+}
+
+// Makes a call that has to run at once, and returns the thread that got it.
+fn run(
+  edit kernel: Kernel,
+  caller: ThreadId,
+  object: ObjectId,
+  is_urgent: Bool = false,
+) -> ThreadId {
+  receiver_of(edit kernel, kernel.call(caller, object, 0, "", is_urgent))
+}
+
+// Makes a call that has to wait.
+fn queue(
+  edit kernel: Kernel,
+  caller: ThreadId,
+  object: ObjectId,
+  is_urgent: Bool = false,
+) -> CallId {
+  call = kernel.call(caller, object, 0, "", is_urgent)
+  expect kernel.next_event() is none
+  call
+}
+
+// Has a server reply to `caller`, and returns the call that it's given next.
+fn next_after_reply(edit kernel: Kernel, server: ThreadId, caller: ThreadId) -> CallId? {
+  kernel.reply(server, 0, "")
+  expect kernel.receive(caller) is some(:reply(_))
+  taken_by(edit kernel, server)
+}
+
+// Receives a server's call, if it has one. No other thread may have an event.
+fn taken_by(edit kernel: Kernel, server: ThreadId) -> CallId? {
+  event = kernel.receive(server)
+  expect kernel.next_event() is none
+  match try event {
+    :call(request) | :one_way(request) => request.id
+    else => panic("expected a call")
+  }
+}
+
+test "an urgent call goes ahead of queued calls of both kinds" {
+  var kernel = Kernel.new()
+  Scene { player, video, guide, a, b, c, d, .. } = set_scene(edit kernel)
+  server = run(edit kernel, a, video)
+  from_b = queue(edit kernel, b, video)
+  from_c = kernel.send(c, guide, 0, "")
+  from_d = queue(edit kernel, d, video, is_urgent: true)
+  expect from_d == 3 and kernel.pool_view(player).queued == 3
+
+  expect next_after_reply(edit kernel, server, a) == from_d
+  expect next_after_reply(edit kernel, server, d) == from_b
+  expect next_after_reply(edit kernel, server, b) == from_c
+}
+
+test "the mark makes no difference to a callback or a call that finds a thread, and earns no thread" {
+  var kernel = Kernel.new()
+  Scene { menu, player, video, audio, a, b, c, d, .. } = set_scene(edit kernel, player_pool: 2)
+  first = run(edit kernel, a, video, is_urgent: true)
+  expect run(edit kernel, first, menu.object, is_urgent: true) == a
+  second = run(edit kernel, b, audio)
+  expect second != first
+
+  _ = queue(edit kernel, c, audio)
+  from_d = queue(edit kernel, d, audio, is_urgent: true)
+  expect kernel.pool_view(player) == PoolView { limit: 2, threads: 2, idle: 0, queued: 2, held: 0 }
+  expect next_after_reply(edit kernel, second, b) == from_d
+}
+
+test "a death withdraws or fails an urgent call like any other" {
+  var kernel = Kernel.new()
+  Scene { tuner, player, video, a, b, c, .. } = set_scene(edit kernel)
+  server = run(edit kernel, a, video)
+  from_b = queue(edit kernel, b, video)
+  _ = queue(edit kernel, tuner.main, video, is_urgent: true)
+  kernel.kill(tuner.process)
+  expect kernel.pool_view(player).queued == 1
+  expect next_after_reply(edit kernel, server, a) == from_b
+
+  from_c = queue(edit kernel, c, video, is_urgent: true)
+  kernel.kill(player)
+  expect all_events(edit kernel) == [(b, :server_died(from_b)), (c, :server_died(from_c))]
+  expect kernel.chain_views().is_empty()
+}
+
+test "a death fails the queued calls in the order that they would have started" {
+  var kernel = Kernel.new()
+  Scene { player, video, a, b, c, .. } = set_scene(edit kernel)
+  _ = run(edit kernel, a, video)
+  from_b = queue(edit kernel, b, video)
+  from_c = queue(edit kernel, c, video, is_urgent: true)
+  kernel.kill(player)
+  for (thread, call) in [(a, CallId(0)), (c, from_c), (b, from_b)] {
+    expect kernel.next_event() == (thread, :server_died(call))
+  }
+
+  expect kernel.next_event() is none and kernel.chain_views().is_empty()
+}
+
+test "a server that's running an urgent call doesn't pass the mark on" {
+  var kernel = Kernel.new()
+  Scene { tuner, video, a, b, c, .. } = set_scene(edit kernel)
+  server = run(edit kernel, a, video)
+  from_b = queue(edit kernel, b, video)
+  tuning = run(edit kernel, c, tuner.object, is_urgent: true)
+  from_tuner = queue(edit kernel, tuning, video)
+
+  expect next_after_reply(edit kernel, server, a) == from_b
+  expect next_after_reply(edit kernel, server, b) == from_tuner
+}
