@@ -116,9 +116,13 @@ type Process {
 type Object {
   name: Text,
   owner: ProcessId,
-  one_way: OneWayQueue<Request> = OneWayQueue.new(),
+  one_way: OneWayQueue<OneWayCall> = OneWayQueue.new(),
   watchers: Set<ProcessId> = Set(),
 }
+
+// The mark is kept beside the request, since it's needed when the call's turn comes and isn't shown
+// to the server.
+type OneWayCall { request: Request, is_urgent: Bool }
 
 type Thread {
   process: ProcessId,

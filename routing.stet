@@ -176,8 +176,8 @@ fn Core.pass_turn(edit self, object: ObjectId) {
   claim if (old self).pool_threads_are_used(none) { @pool_threads_are_used(none) }
   claim adds_no_waits(old self, self)
 
-  request = @object(object).one_way.pass_turn() else return
-  @submit(@object(object).owner, :one_way(request), is_urgent: false)
+  next = @object(object).one_way.pass_turn() else return
+  @submit(@object(object).owner, :one_way(next.request), next.is_urgent)
 }
 
 // Starts work on one of a process's pool threads, or queues it if none can be had.

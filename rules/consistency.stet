@@ -163,8 +163,8 @@ spec fn belongs_to(id: ThreadId, process: Int, threads: [Thread]) -> Bool {
 
 spec fn held_calls_belong(objects: [Object], next_call: CallId) -> Bool {
   every number, object in objects {
-    every request in object.one_way.held.items() {
-      Int(request.object) == number and 0 <= Int(request.id) < Int(next_call)
+    every call in object.one_way.held.items() {
+      Int(call.request.object) == number and 0 <= Int(call.request.id) < Int(next_call)
     }
   }
 }

@@ -86,7 +86,7 @@ spec fn Core.one_way_call_of(self, thread: ThreadId) -> OpenCall? {
 }
 
 spec fn Core.oldest_for(self, object: ObjectId) -> Request? {
-  (try @objects.get(Int(object))).one_way.turn_holder
+  (try @objects.get(Int(object))).one_way.turn_holder?.request
 }
 
 spec fn Core.is_running_for(self, object: ObjectId) -> Bool {
@@ -131,7 +131,7 @@ spec fn keeps_one_way_calls(before: Core, after: Core, ending: ThreadId?) -> Boo
 }
 
 // An object's one-way calls that have been sent and haven't finished, in sending order.
-spec fn Core.unfinished(self, object: ObjectId) -> [Request] {
+spec fn Core.unfinished(self, object: ObjectId) -> [OneWayCall] {
   if @objects.get(Int(object)) is some(found) { found.one_way.unfinished() } else { [] }
 }
 

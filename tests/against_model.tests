@@ -7,7 +7,7 @@ type PoolLimit = Int where 0 <= it <= 3
 // Each u8 picks one of the things that exist at that step, and each Bool marks a call as urgent.
 type Step =
   | call(Actor, u8, Bool)
-  | send(Actor, u8)
+  | send(Actor, u8, Bool)
   | reply(Actor)
   | finish(Actor)
   | receive(u8)
@@ -56,7 +56,7 @@ fn busy_step(edit rng: random.Rng, follow_chance: F64 = 0.7, urgent_chance: F64 
   actor = if rng.chance(follow_chance) { Actor.last_woken } else { :running(first) }
   match rng.below(104) {
     0..=25 => :call(actor, second, rng.chance(urgent_chance))
-    26..=29 => :send(actor, second)
+    26..=29 => :send(actor, second, rng.chance(urgent_chance))
     30..=49 => :reply(actor)
     50..=54 => :finish(actor)
     55..=57 => :receive(first)
@@ -110,10 +110,10 @@ fn Pair.take_step(edit self, step: Step, code: u32) {
         expect @kernel.held_up_by(thread) == @model.held_up_by(thread)
       }
     }
-    :send(actor, pick) => {
+    :send(actor, pick, is_urgent) => {
       (thread, object) = (@thread(actor), @object(pick))
-      real = outcome(() => :started(@kernel.send(thread, object, code, payload)))
-      expect real == outcome(() => :started(@model.send(thread, object, code, payload)))
+      real = outcome(() => :started(@kernel.send(thread, object, code, payload, is_urgent)))
+      expect real == outcome(() => :started(@model.send(thread, object, code, payload, is_urgent)))
     }
     :reply(actor) => {
       thread = @thread(actor)

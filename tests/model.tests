@@ -19,7 +19,7 @@ pub data ModelCall {
   caller: ThreadId?,
   parent: CallId?,
   server: ServerView,
-  is_urgent: Bool = false,
+  is_urgent: Bool,
 }
 
 pub data Model {
@@ -27,7 +27,7 @@ pub data Model {
   threads: List<ModelThread> = [],
   owners: List<ProcessId> = [],
   calls: List<ModelCall> = [],  // These are in the order they were made or let through.
-  held: List<Request> = [],
+  held: List<ModelCall> = [],
   idle: List<ThreadId> = [],
   watches: Set<(ProcessId, ObjectId)> = Set(),
   next_call: CallId = 0,
@@ -70,11 +70,12 @@ pub fn Model.send(
   object: ObjectId,
   code: u32,
   payload: [u8],
+  is_urgent: Bool,
 ) -> CallId {
   @check_can_reach(thread, object)
   if @process(@owner(object)).limit == 0 { fail Refusal.no_pool }
   request = @new_request(thread, object, code, payload)
-  @held.push(request)
+  @held.push(ModelCall { request, caller: none, parent: none, server: :queued, is_urgent })
   @settle()
   request.id
 }
@@ -113,7 +114,7 @@ pub fn Model.kill(edit self, process: ProcessId) {
     if @owner(@calls[at].request.object) == process { @calls[at].server = :dead }
   }
 
-  @held = @held.filter(request => @owner(request.object) != process)
+  @held = @held.filter(call => @owner(call.request.object) != process)
   @calls = @calls.filter(
     call => call.server is not :queued or call.caller is none or @is_alive(call.caller)
   )
@@ -172,7 +173,7 @@ pub fn Model.pool_view(self, process: ProcessId) -> PoolView {
     threads: @threads.count(thread => thread.process == process and thread.is_pooled),
     idle: @idle.count(thread => @process_of(thread) == process),
     queued: @calls.count(call => call.server is :queued and @owner(call.request.object) == process),
-    held: @held.count(request => @owner(request.object) == process),
+    held: @held.count(call => @owner(call.request.object) == process),
   }
 }
 
@@ -217,11 +218,11 @@ fn Model.settle(edit self) {
     @close(call)
   }
 
-  for request in @held.take() {
-    if @calls.any(call => call.caller is none and call.request.object == request.object) {
-      @held.push(request)
+  for sent in @held.take() {
+    if @calls.any(call => call.caller is none and call.request.object == sent.request.object) {
+      @held.push(sent)
     } else {
-      @calls.push(ModelCall { request, caller: none, parent: none, server: :queued })
+      @calls.push(sent)
     }
   }
 

@@ -1,6 +1,6 @@
 // Urgent calls go ahead of the queue.
-import callchain { CallId, Kernel, ObjectId, PoolView, ProcessId, ThreadId }
-import ./helpers { App, all_events, empty_reply, receiver_of, start }
+import callchain { CallId, Kernel, ObjectId, PoolView, ProcessId, Request, ThreadId }
+import ./helpers { App, all_events, receiver_of, start }
 
 // The menu has no pool, and `a` to `d` are its threads. The player has the three objects.
 type Scene {
@@ -60,6 +60,11 @@ fn queue(
 fn next_after_reply(edit kernel: Kernel, server: ThreadId, caller: ThreadId) -> CallId? {
   kernel.reply(server, 0, "")
   expect kernel.receive(caller) is some(:reply(_))
+  taken_by(edit kernel, server)
+}
+
+fn next_after_finish(edit kernel: Kernel, server: ThreadId) -> CallId? {
+  kernel.finish(server)
   taken_by(edit kernel, server)
 }
 
@@ -141,4 +146,87 @@ test "a server that's running an urgent call doesn't pass the mark on" {
 
   expect next_after_reply(edit kernel, server, a) == from_b
   expect next_after_reply(edit kernel, server, b) == from_tuner
+}
+
+test "urgent calls start in the order they were queued, whichever their kind" {
+  var kernel = Kernel.new()
+  Scene { video, audio, guide, a, b, c, d, .. } = set_scene(edit kernel)
+  server = run(edit kernel, a, video)
+  from_b = queue(edit kernel, b, video)
+  one_way = kernel.send(c, audio, 0, "", is_urgent: true)
+  from_d = queue(edit kernel, d, video, is_urgent: true)
+  expect next_after_reply(edit kernel, server, a) == one_way
+
+  from_c = queue(edit kernel, c, guide, is_urgent: true)
+  expect next_after_finish(edit kernel, server) == from_d
+  expect next_after_reply(edit kernel, server, d) == from_c
+  expect next_after_reply(edit kernel, server, c) == from_b
+}
+
+test "an urgent call gets the same refusals and ids as any other" {
+  var kernel = Kernel.new()
+  Scene { menu, tuner, video, a, b, c, .. } = set_scene(edit kernel)
+  tuning = run(edit kernel, a, tuner.object)
+  playing = run(edit kernel, b, video)
+  _ = queue(edit kernel, tuning, video, is_urgent: true)
+  expect kernel.call(playing, tuner.object, 0, "", is_urgent: true) fails :would_deadlock
+  expect kernel.send(c, menu.object, 0, "", is_urgent: true) fails :no_pool
+  expect queue(edit kernel, c, tuner.object, is_urgent: true) == 3
+}
+
+test "an urgent call of either kind arrives as it was sent" (code: u32, payload: [u8]) {
+  var kernel = Kernel.new()
+  Scene { menu, video, a, b, .. } = set_scene(edit kernel)
+  server = receiver_of(edit kernel, kernel.send(a, video, 0, ""))
+  request = Request { id: 1, sender: menu.process, object: video, code, payload }
+  kernel.send(a, video, code, payload, is_urgent: true)
+  kernel.finish(server)
+  expect kernel.receive(server) == :one_way(request)
+
+  _ = kernel.call(b, video, code, payload, is_urgent: true)
+  kernel.finish(server)
+  expect kernel.receive(server) == :call(Request { ..request, id: 2 })
+}
+
+test "an urgent one-way call neither overtakes nor hurries earlier ones to its object" {
+  var kernel = Kernel.new()
+  Scene { player, video, audio, a, b, c, d, .. } = set_scene(edit kernel)
+  server = run(edit kernel, a, video)
+  from_b = queue(edit kernel, b, video)
+  volume = kernel.send(c, audio, 0, "")
+  from_d = queue(edit kernel, d, video)
+  mute = kernel.send(c, audio, 0, "", is_urgent: true)
+  expect kernel.pool_view(player) == PoolView { limit: 1, threads: 1, idle: 0, queued: 3, held: 1 }
+
+  expect next_after_reply(edit kernel, server, a) == from_b
+  expect next_after_reply(edit kernel, server, b) == volume
+
+  // Its turn has come, so the thread that has just finished takes it before the older call.
+  expect next_after_finish(edit kernel, server) == mute
+  expect next_after_finish(edit kernel, server) == from_d
+}
+
+test "a held urgent call goes behind the urgent calls that were queued before its turn came" {
+  var kernel = Kernel.new()
+  Scene { video, audio, a, b, c, .. } = set_scene(edit kernel)
+  server = receiver_of(edit kernel, kernel.send(a, audio, 0, "", is_urgent: true))
+  from_b = queue(edit kernel, b, video)
+  held = kernel.send(a, audio, 0, "", is_urgent: true)
+  unmarked = kernel.send(a, audio, 0, "")
+  from_c = queue(edit kernel, c, video, is_urgent: true)
+
+  expect next_after_finish(edit kernel, server) == from_c
+  expect next_after_reply(edit kernel, server, c) == held
+  expect next_after_finish(edit kernel, server) == from_b
+  expect next_after_reply(edit kernel, server, b) == unmarked
+}
+
+test "a held urgent call earns no extra thread, and holds up no other work" {
+  var kernel = Kernel.new()
+  Scene { player, video, audio, a, b, .. } = set_scene(edit kernel, player_pool: 3)
+  server = receiver_of(edit kernel, kernel.send(a, audio, 0, ""))
+  held = kernel.send(a, audio, 0, "", is_urgent: true)
+  expect run(edit kernel, b, video) != server
+  expect next_after_finish(edit kernel, server) == held
+  expect kernel.pool_view(player).threads == 2
 }
