@@ -41,6 +41,12 @@ pub fn Pool.enqueue(edit self, take work: Work, is_urgent: Bool) {
 // Returns the next queued work for a thread that has finished. If there's none, it becomes idle.
 pub fn Pool.next_work(edit self, thread: ThreadId) -> Work? {
   work = @backlog.pop()
-  if work is none { @idle.push(thread) }
+  if work is none { @set_idle(thread) }
   work
+}
+
+pub fn Pool.set_idle(edit self, thread: ThreadId) {
+  proved require @backlog.is_empty()
+
+  @idle.push(thread)
 }
