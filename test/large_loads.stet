@@ -1,5 +1,5 @@
 // Times the kernel on large loads, and panics if one of them ends with the wrong events.
-import callchain { Kernel, ObjectId, ProcessId, ThreadId }
+import callchain { CallId, Kernel, ObjectId, ProcessId, ThreadId }
 
 const small = [u8(7); 32]
 
@@ -23,6 +23,8 @@ fn main() {
   timed("refusals, past deep chains and queues", 500_000, deep_refusals)
   timed("calls queued for a large, busy pool", 250_000, wide_waits)
   timed("servers in a ring that's refused", 100_000, long_ring)
+  timed("queued calls, every second one urgent", 200_000, urgent_calls)
+  timed("urgent one-way calls, past a queue", 500_000, urgent_one_way_calls)
 }
 
 fn timed(name: Str, count: Size, load: fn(Size) fails callchain.Refusal) {
@@ -259,6 +261,65 @@ fn long_ring(count: Size) {
   expect_deadlock(edit kernel, last, apps[0])
   if kernel.deadlock_views(last, apps[0].object).size != count { panic("a chain is missing") }
   if kernel.held_up_by(threads[0]) != [last] { panic("the wrong thread is holding it up") }
+}
+
+// The urgent calls start in the order they were made, and then the others do.
+fn urgent_calls(count: Size) {
+  var kernel = Kernel.new()
+  (client, player) = (start(edit kernel, 0), start(edit kernel, 1))
+  server = call_from(edit kernel, client.main, player)
+  var urgent = List<(ThreadId, CallId)>(), others = List<(ThreadId, CallId)>()
+  for number in 0..count {
+    (caller, is_urgent) = (kernel.add_thread(client.process), number % 2 == 1)
+    call = kernel.call(caller, player.object, 0, small, is_urgent)
+    if is_urgent { urgent.push((caller, call)) } else { others.push((caller, call)) }
+  }
+
+  answer(edit kernel, server, client.main, 0)
+  for (caller, call) in urgent + others {
+    some((_, :call(request))) = kernel.next_event() else panic("no call")
+    if request.id != call { panic("a call is out of order") }
+    answer(edit kernel, server, caller, call)
+  }
+
+  expect_quiet(edit kernel)
+}
+
+// Each urgent call passes a long queue to join a long one of its own, and half are held first. If
+// that took time for either queue, this would take many minutes.
+fn urgent_one_way_calls(count: Size) {
+  var kernel = Kernel.new()
+  (client, player) = (start(edit kernel, 0), start(edit kernel, 1))
+  server = call_from(edit kernel, client.main, player)
+  objects = List.filled_by(count, _ => kernel.publish(player.process, ""))
+  others = objects[..count / 2].map(object => kernel.send(player.main, object, 0, small))
+  urgent = List.filled_by(
+    count,
+    at => kernel.send(
+      player.main,
+      objects[count / 2 + at % (count / 2)],
+      0,
+      small,
+      is_urgent: true,
+    ),
+  )
+
+  answer(edit kernel, server, client.main, 0)
+  deadline = Clock.monotonic() + 30s
+  for round, call in urgent + others {
+    if round % 1000 == 0 and Clock.monotonic() > deadline { panic("a queue slows urgent calls") }
+    some((_, :one_way(request))) = kernel.next_event() else panic("no one-way call")
+    if request.id != call { panic("a one-way call is out of order") }
+    kernel.finish(server)
+  }
+
+  expect_quiet(edit kernel)
+}
+
+fn answer(edit kernel: Kernel, server: ThreadId, caller: ThreadId, call: CallId) {
+  kernel.reply(server, 0, small)
+  some(:reply(reply)) = kernel.receive(caller) else panic("no reply")
+  if reply.call != call { panic("the wrong reply") }
 }
 
 fn expect_deadlock(edit kernel: Kernel, caller: ThreadId, app: App) {

@@ -46,6 +46,7 @@ test "a call, a callback and their replies each copy their payload once" {
 }
 
 test "a call that has to queue is copied once, even if the queue is looked at" {
+  is_urgent = each(false, true)
   var kernel = Kernel.new()
   menu = start(edit kernel, "menu", 0)
   tuner = start(edit kernel, "tuner", 1)
@@ -53,7 +54,7 @@ test "a call that has to queue is copied once, even if the queue is looked at" {
   payload = large_payload()
 
   expect copies_made_by(() => {
-    _ = kernel.call(menu.main, tuner.object, 0, payload)
+    _ = kernel.call(menu.main, tuner.object, 0, payload, is_urgent)
     expect kernel.pool_view(tuner.process).queued == 1 and kernel.chain_views().size == 2
     kernel.reply(busy, 0, "")
     expect kernel.receive(busy) is some(:call(request)) and request.payload == payload
@@ -68,6 +69,22 @@ test "a one-way call is copied once, whether or not it's held" {
 
   expect copies_made_by(() => {
     for _ in 0..20 { kernel.send(menu.main, player.object, 0, payload) }
+    for _ in 0..20 { kernel.finish(take_large(edit kernel)) }
+  }) == 20
+}
+
+test "a one-way call is copied once if it's held and then queued" {
+  is_urgent = each(false, true)
+  var kernel = Kernel.new()
+  player = start(edit kernel, "player", 1)
+  objects = [player.object, kernel.publish(player.process, "audio")]
+  payload = large_payload()
+
+  expect copies_made_by(() => {
+    for at in 0..20 {
+      kernel.send(player.main, objects[at % 2], 0, payload, is_urgent)
+    }
+
     for _ in 0..20 { kernel.finish(take_large(edit kernel)) }
   }) == 20
 }
@@ -137,6 +154,8 @@ fn take_event(edit kernel: Kernel, thread: ThreadId, taking: Taking) {
 }
 
 test "a dead process keeps none of the payloads that were on their way to it" {
+  is_urgent = each(false, true)
+
   // Each of the payloads below would pass this limit several times over, if every round kept it.
   limits = tasks.Limits { memory: 50 * large_size }
   tasks.isolated(limits: limits, () => {
@@ -146,8 +165,8 @@ test "a dead process keeps none of the payloads that were on their way to it" {
     for _ in 0..250 {
       // The first is an event that's never received, the second is held, and the call is queued.
       player = start(edit kernel, "player", 1)
-      for _ in 0..2 { kernel.send(menu.main, player.object, 0, payload) }
-      call = kernel.call(menu.main, player.object, 0, payload)
+      for _ in 0..2 { kernel.send(menu.main, player.object, 0, payload, is_urgent) }
+      call = kernel.call(menu.main, player.object, 0, payload, is_urgent)
       kernel.kill(player.process)
       expect all_events(edit kernel) == [(menu.main, :server_died(call))]
     }

@@ -26,6 +26,8 @@ type Traffic {
   chosen: Map<ProcessId, ThreadId> = Map(),
   // The latest call that was refused as a deadlock.
   refused: (ThreadId, App)? = none,
+  urgent_chance: F64 = 0.0,
+  urgent: Set<CallId> = Set(),
 }
 
 test "one request never deadlocks on pools of one thread, however it calls back" (seed: u64) {
@@ -69,8 +71,10 @@ test "however often a process watches an object, it hears once that it has died"
 
 test "on small pools, whoever dies, every waiting thread is held up by one that can act" (
   seed: u64,
+  has_urgent_calls: Bool,
 ) {
   var traffic = Traffic.with_small_pools(seed)
+  if has_urgent_calls { traffic.urgent_chance = 0.4 }
   for _ in 0..600 {
     traffic.take_step()
     if traffic.rng.chance(0.3) { traffic.check_waits() }
@@ -84,17 +88,37 @@ test "on small pools, whoever dies, every waiting thread is held up by one that 
 
 test "a refused call's pool gets no free thread, whatever the other requests go on to do" (
   seed: u64,
+  has_urgent_calls: Bool,
 ) {
   var traffic = Traffic.with_small_pools(seed)
+  if has_urgent_calls { traffic.urgent_chance = 0.4 }
   while traffic.refused is none { traffic.take_step() }
   (thread, app) = try traffic.refused
-  queued = traffic.queued_calls(app)
+  queued = traffic.queued_calls(app.object)
 
   // The thread does nothing, just as if its call had been queued.
   traffic.running.retain(other => other != thread)
   traffic.drain()
-  expect traffic.queued_calls(app) == queued
-  expect traffic.kernel.call(thread, app.object, 0, "") fails :would_deadlock
+  expect traffic.queued_calls(app.object) == queued
+  expect traffic.kernel.call(thread, app.object, 0, "", has_urgent_calls) fails :would_deadlock
+}
+
+test "a pool's thread never takes other work while an urgent call is waiting for it" (seed: u64) {
+  set_time_limit(120s)
+  var traffic = Traffic { ..Traffic.with_small_pools(seed), urgent_chance: 0.4 }
+  for _ in 0..400 {
+    before = traffic.started_calls()
+    traffic.take_step()
+    after = traffic.started_calls()
+    for call, object in after {
+      if before.has(call) or traffic.urgent.has(call) { continue }
+
+      // An object's later one-way calls are waiting for its oldest, and not for a thread.
+      oldest = traffic.unfinished.get(object)?.first()
+      waiting = traffic.queued_calls(object) + if oldest is some(id) { [id] } else { [] }
+      expect waiting.all(other => after.has(other) or not traffic.urgent.has(other))
+    }
+  }
 }
 
 // These have more threads than there are calls, so nothing is queued or refused.
@@ -120,9 +144,15 @@ fn Traffic.check_waits(edit self) {
   }
 }
 
-fn Traffic.queued_calls(self, app: App) -> List<CallId> {
+fn Traffic.queued_calls(self, object: ObjectId) -> List<CallId> {
   calls = @kernel.chain_views().flat_map(calls => calls)
-  calls.filter(call => call.object == app.object and call.server is :queued).map(call => call.id)
+  calls.filter(call => call.object == object and call.server is :queued).map(call => call.id)
+}
+
+// The calls that have been given a pool's thread, and their objects.
+fn Traffic.started_calls(self) -> Map<CallId, ObjectId> {
+  calls = @kernel.chain_views().flat_map(calls => calls)
+  Map.of(calls.filter(call => call.server is :pool_thread(_)), call => (call.id, call.object))
 }
 
 fn Traffic.take_step(edit self) {
@@ -193,19 +223,23 @@ fn Traffic.pick_running(edit self) -> ThreadId? {
 
 fn Traffic.call(edit self, thread: ThreadId) {
   app = @apps[@rng.below(@apps.size)]
-  call = @kernel.call(thread, app.object, 0, "") catch :would_deadlock {
+  is_urgent = @rng.chance(@urgent_chance)
+  call = @kernel.call(thread, app.object, 0, "", is_urgent) catch :would_deadlock {
     @refused = (thread, app)
     @running.push(thread)
     return
   }
 
+  if is_urgent { @urgent.add(call) }
   @callees[call] = app
   @stacks.get_or_insert(thread, []).push(:made(call))
 }
 
 fn Traffic.send(edit self, thread: ThreadId) {
   object = @apps[@rng.below(@apps.size)].object
-  call = @kernel.send(thread, object, 0, "")
+  is_urgent = @rng.chance(@urgent_chance)
+  call = @kernel.send(thread, object, 0, "", is_urgent)
+  if is_urgent { @urgent.add(call) }
   @unfinished.get_or_insert(object, []).push(call)
   @running.push(thread)
 }
