@@ -19,7 +19,14 @@ pub fn Backlog.push(edit self, take work: Work, is_urgent: Bool) {
 }
 
 // Takes the oldest urgent work, or if there's none, the oldest of the rest.
-pub fn Backlog.pop(edit self) -> Work? { @urgent.pop_front() else @normal.pop_front() }
+pub fn Backlog.pop(edit self) -> Work? {
+  spec before = (old self).items()
+
+  claim identical(result, before.first())
+  claim identical(@items(), if before.size == 0 { before } else { before[1..] })
+
+  @urgent.pop_front() else @normal.pop_front()
+}
 
 // All of the work, in the order that it would start.
 pub spec fn Backlog.items(self) -> [Work] { @urgent.items() + @normal.items() }

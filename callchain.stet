@@ -9,6 +9,7 @@ part calls, routing, waits, deaths, views
 part rules/answers, rules/consistency, rules/deaths, rules/events, rules/helpers, rules/notices
 part rules/pools, rules/turns, rules/waits
 
+import ./backlog { Backlog }
 import ./chain { Chain, Member, OpenCall }
 import ./one_way { OneWayQueue }
 import ./pool { Pool }

@@ -204,6 +204,7 @@ pub fn Kernel.finish(edit self, thread: ThreadId) fails Refusal {
 
   @core.end_call(chain, none)
   proof turn_has_ended(old @core, @core, thread, object)
+  proof pool_threads_stay_used(old @core, @core, thread)
 
   if @core.process(@core.object(object).owner).pool.backlog.is_empty() {
     // The thread goes back first, so that the next call can use it instead of growing the pool.
@@ -213,6 +214,7 @@ pub fn Kernel.finish(edit self, thread: ThreadId) fails Refusal {
     // The next call is queued first, or the thread could take other work ahead of an urgent one.
     // It goes behind the work that's as urgent, so a flood for one object can't starve that.
     @core.pass_turn(object)
+    prove @core.pool_threads_are_used(thread)
     @core.return_to_pool(thread)
   }
 }

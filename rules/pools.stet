@@ -11,6 +11,18 @@ spec fn Core.pool_threads_are_used(self, except: ThreadId?) -> Bool {
   }
 }
 
+// No other thread has come to be between two calls.
+spec fn keeps_pools_in_use(before: Core, after: Core) -> Bool {
+  every except: ThreadId? {
+    if before.pool_threads_are_used(except) { after.pool_threads_are_used(except) }
+  }
+}
+
+// The work that's queued for a process's pool, in the order that it would start.
+spec fn Core.queued_work(self, id: ProcessId) -> [Work] {
+  if @processes.get(Int(id)) is some(process) { process.pool.backlog.items() } else { [] }
+}
+
 // Whether a thread is in a chain that it didn't start, and so joined for a call that it was given.
 spec fn Core.is_held(self, thread: ThreadId) -> Bool {
   chain = @chain_with(thread) else return false
