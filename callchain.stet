@@ -7,7 +7,7 @@ pub module
 
 part calls, routing, waits, deaths, views
 part rules/answers, rules/consistency, rules/deaths, rules/events, rules/helpers, rules/notices
-part rules/pools, rules/turns, rules/waits
+part rules/pools, rules/queues, rules/turns, rules/waits
 
 import ./backlog { Backlog }
 import ./chain { Chain, Member, OpenCall }
@@ -71,6 +71,8 @@ pub unique type Kernel {
   claim every pub method {
     keeps_limits(old @core, @core) and keeps_owners(old @core, @core)
   }
+  // Work only joins or leaves a living process's queue as these four methods claim.
+  claim every pub method except [call, send, reply, finish] { keeps_queues(old @core, @core, none) }
   // Only an object's oldest unfinished one-way call is running or queued for a thread.
   claim @core.one_way_calls_take_turns()
   claim @core.dead_objects_hold_nothing()

@@ -58,6 +58,15 @@ pub fn Kernel.call(
     fails == (old @core).is_deadlocking(thread, object)
   }
 
+  // The mark only decides the call's place in the queue, if it's queued at all.
+  claim if succeeds {
+    if (old @core).has_no_member_for(thread, object) {
+      joins_queue(old @core, @core, @core.objects[Int(object)].owner, :call(thread), is_urgent)
+    } else {
+      keeps_queues(old @core, @core, none)
+    }
+  }
+
   @core.check_running(thread)
   owner = @core.live_owner(object)
   waiting = @core.waiting_member(thread, owner)
@@ -119,6 +128,12 @@ pub fn Kernel.send(
       and sent.request.code == code
       and sent.request.payload == payload
       and sent.is_urgent == is_urgent
+      and if earlier.size == 0 {
+        owner = @core.objects[Int(object)].owner
+        joins_queue(old @core, @core, owner, :one_way(sent.request), is_urgent)
+      } else {
+        keeps_queues(old @core, @core, none)
+      }
   }
 
   @core.check_running(thread)

@@ -87,6 +87,7 @@ fn Core.call_pool(
   claim if (old self).pool_threads_are_used(none) { @pool_threads_are_used(none) }
   claim adds_one_wait(old self, self, caller, owner)
   claim (old self).is_full(owner) or @queued_for(caller) is none
+  claim joins_queue(old self, self, owner, :call(caller), is_urgent)
 
   proved require @is_valid() and @can_open(caller, request.id)
   proved require @has_no_member_for(caller, request.object)
@@ -191,6 +192,7 @@ fn Core.submit(edit self, process: ProcessId, take work: Work, is_urgent: Bool) 
   claim lets_through(old self, self, work)
   claim keeps_pools_in_use(old self, self)
   claim if (old self).is_full(process) { keeps_spares(old self, self) }
+  claim joins_queue(old self, self, process, work, is_urgent)
   claim adds_no_waits(old self, self)
   claim if work is :call(caller) and not (old self).is_full(process) { @queued_for(caller) is none }
 
