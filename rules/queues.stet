@@ -37,3 +37,68 @@ spec fn joins_queue(
 spec fn only_if(is_included: Bool, work: Work) -> [Work] {
   if is_included { [work] } else { [] }
 }
+
+// A pool's thread has been given the first of this work that hasn't been withdrawn, urgent work
+// first, and what came after that is still queued as it was. If there's none, the thread is idle.
+spec fn Core.has_taken_first(self, thread: ThreadId, urgent: [Work], normal: [Work]) -> Bool {
+  pool = @threads.get(Int(thread))?.process else return false
+  queued = urgent + normal
+  left = @queued_work(pool)
+  gone = queued.size - left.size
+  gone >= 0
+    and identical(left, queued[gone..])
+    and @normal_work(pool).size == min(normal.size, left.size)
+    and (every at in 0..gone - 1 { @has_dead_caller(queued[at]) })
+    and if gone > 0 and not @has_dead_caller(queued[gone - 1]) {
+      @has_been_given(thread, queued[gone - 1])
+    } else {
+      left.size == 0 and @processes.get(Int(pool))?.pool.idle.last() == thread
+    }
+}
+
+spec fn Core.has_dead_caller(self, work: Work) -> Bool {
+  work is :call(caller) and @is_gone(caller)
+}
+
+spec fn Core.has_been_given(self, thread: ThreadId, work: Work) -> Bool {
+  match work {
+    :call(caller) => @event_of(thread) is some(:call(request))
+      and @chain_with(thread) is some(chain)
+      and is_call(@top_call(chain), caller, request.id)
+    :one_way(sent) => @event_of(thread) is some(:one_way(request)) and identical(request, sent)
+  }
+}
+
+// The same, where the queue is the one that its pool had before.
+spec fn takes_next_work(before: Core, after: Core, thread: ThreadId) -> Bool {
+  pool = before.threads.get(Int(thread))?.process else return false
+  keeps_queues(before, after, pool)
+    and after.has_taken_first(thread, before.urgent_work(pool), before.normal_work(pool))
+}
+
+// The same, once the one-way call that was held next for an object has joined that queue.
+spec fn takes_work_after_turn(
+  before: Core,
+  after: Core,
+  thread: ThreadId,
+  object: ObjectId,
+) -> Bool {
+  next = before.unfinished(object).get(1) else return takes_next_work(before, after, thread)
+  pool = before.threads.get(Int(thread))?.process else return false
+  work = Work.one_way(next.request)
+  keeps_queues(before, after, pool)
+    and after.has_taken_first(
+      thread,
+      before.urgent_work(pool) + only_if(next.is_urgent, work),
+      before.normal_work(pool) + only_if(not next.is_urgent, work),
+    )
+}
+
+// If a pool still has an urgent call queued, none of its other work has left the queue.
+spec fn passes_no_urgent_call(before: Core, after: Core) -> Bool {
+  every pool: ProcessId {
+    after.urgent_work(pool).size == 0 or every at, work in before.normal_work(pool) {
+      identical(after.normal_work(pool).get(at), some(work))
+    }
+  }
+}
