@@ -1,5 +1,5 @@
 # callchain
-A kernel package for calls between objects in simulated processes. It delivers a callback to the thread that's already waiting in that process, gives other calls to a bounded pool that grows on demand, queues one-way calls for each object, refuses a call that would deadlock, and unwinds when a process dies.
+A kernel package for calls between objects in simulated processes. It delivers a callback to the thread that's already waiting in that process, gives other calls to a bounded pool that grows on demand, queues one-way calls for each object, lets an urgent call go ahead of the queue, refuses a call that would deadlock, and unwinds when a process dies.
 
 Nothing in it blocks or runs your code. Your program plays each thread: it takes an event, and then calls or replies on that thread's behalf. So you choose the schedule, and a run always repeats.
 
@@ -49,6 +49,7 @@ demo/main.stet is a fuller program, with one-way calls and a tuner that crashes 
 | `call(thread, object, code, payload)` | Calls an object. The thread waits for a `:reply` or a `:server_died`, and may get callbacks meanwhile. A call to its own process runs on the thread itself. |
 | `reply(thread, code, payload)` | Answers the `:call` that the thread is running. |
 | `send(thread, object, code, payload)` | Sends a one-way call, which always runs on the pool. |
+| `call(…, is_urgent: true)`, `send(…, is_urgent: true)` | Marks a call to go ahead of the queued calls that aren't urgent. |
 | `finish(thread)` | Ends the `:one_way` that the thread is running, so that the object's next one can start. |
 | `next_event()`, `receive(thread)` | Takes an event for any thread, or for one that you choose. An event owns its payload. |
 | `kill(process)` | Ends a process. Each call that waits on it gets one `:server_died`. |
@@ -60,6 +61,42 @@ demo/main.stet is a fuller program, with one-way calls and a tuner that crashes 
 | `pool_view(process)`, `process_of(thread)` | Counts a pool's threads and queued calls, and says whose a thread is. |
 
 An operation that can't be done fails at once with a `Refusal`. That includes a call to a process that's already dead, or to one with no pool unless it's a callback. NOTES.md has the finer rules.
+
+### Urgent calls
+A key press shouldn't wait behind everything that a busy server has been sent, so mark it as urgent:
+
+```stet
+import tv/callchain { Kernel }
+
+fn main() {
+  var kernel = Kernel.new()
+  menu = kernel.main_thread(kernel.spawn("menu", pool_limit: 0))
+  player = kernel.spawn("player", pool_limit: 1)
+  keys = kernel.publish(player, "keys")
+  for number in 1..=200 {
+    channel = kernel.publish(player, "channel {number}")
+    kernel.send(menu, channel, 0, "update {number}")
+  }
+
+  kernel.send(menu, keys, 0, "mute", is_urgent: true)
+
+  for _ in 0..3 {
+    some((thread, :one_way(request))) = kernel.next_event() else panic("the player has work")
+    Console.print(request.payload.utf8_lossy())
+    kernel.finish(thread)
+  }
+}
+```
+The first update already has the player's thread, and the key press is next:
+```text
+update 1
+mute
+update 2
+```
+- Urgent calls start in the order they were queued, whichever their kind. The rest keep their order, and wait for as long as urgent ones keep coming.
+- **One-way calls to an object still run in sending order.** An urgent one waits for the earlier ones to its object, and only then goes ahead of the queue. So give key presses an object of their own, as here, or make them ordinary calls.
+- The mark makes no difference to a callback, or to a call that finds a thread. It interrupts nothing, and earns no extra thread.
+- It isn't passed on, and no event, view or count shows it. A server marks its own calls if it wants them to be urgent.
 
 ### When requests cross
 A request is a chain, and holds each pool thread that's in it. A call that's queued for a full pool waits for the requests that hold that pool's threads. If one of those has its top call queued, it also waits for the requests that hold the threads of that pool, and so on.
@@ -129,11 +166,11 @@ if kernel.receive(listener) is some(:death_notice(_)) { Console.print("the tuner
 `next_event` finds the notice too. The listener can make calls about a notice, and its other notices wait until it has its answer. You can choose again at any time, whatever the threads are doing, and the notices that haven't been received go to the new thread in the same order.
 
 ## Limits
-- **Queues have no limit.** A sender that outruns an object for long enough will use up memory. A million one-way calls of 32 bytes take about 90 MB.
-- **Ids are never reused,** so a stale id is always refused. A dead process leaves a small record for itself and each of its threads and objects, which is about 500 bytes for each restart, for as long as the kernel lasts.
+- **Queues have no limit.** A sender that outruns an object for long enough will use up memory. A million one-way calls of 32 bytes take about 100 MB.
+- **Ids are never reused,** so a stale id is always refused. A dead process leaves a small record for itself and each of its threads and objects, which is about 600 bytes for each restart, for as long as the kernel lasts.
 
 ## What's proved
-These hold after any operations, in any order. The claims are on `Kernel` and its methods, and rules/ defines their terms.
+These hold after any operations, in any order, whichever calls are urgent. The claims are on `Kernel` and its methods, and rules/ defines their terms.
 
 **Callbacks**
 - If a running thread calls a living process that has a thread waiting in its chain, the call is accepted and goes to that thread with its payload. That thread had no event to lose, no pool changes, and no thread is made.
@@ -160,6 +197,11 @@ These hold after any operations, in any order. The claims are on `Kernel` and it
 - `send` puts a call after its object's unfinished ones, and `finish` ends the oldest. Nothing else adds, drops or reorders one while the object's process lives.
 - An object's oldest unfinished call is running on one thread or is queued for one, and no other call of that object's is. Its event has the code and payload that were sent.
 
+**Queues and urgent calls**
+- A call that's accepted for a full pool goes last among that pool's urgent calls if it's marked, and last among the rest if it isn't. A callback, or a call that finds a thread, changes no queue. A one-way call that's held keeps its mark, and joins the queue in the same way when the one before it finishes.
+- A pool's thread that ends its call is given the first urgent call in the queue, or if there's none, the first of the rest. That includes a one-way call whose turn has just come. It skips only calls whose callers have died, and is left idle only if there's no other.
+- While a pool has an urgent call queued, no other work leaves its queue. Nothing else adds to a living process's queue, or drops or reorders what's there.
+
 **The view**
 - `chain_views` has every chain once, oldest first, with all of its calls in order and the thread that has each.
 
@@ -172,7 +214,8 @@ These hold after any operations, in any order. The claims are on `Kernel` and it
 - Each operation that changes the kernel ends, and doesn't panic unless it runs out of memory or ids (2^63 calls, or 2^32 chains at once).
 
 ## What's only tested
-- **Pools.** That a thread which ends its call takes the oldest queued work, so that a queued call gets its turn. That a pool thread is given each call once, and an ordinary call's payload with it.
+- **Pools.** That a pool thread is given each call once, and an ordinary call's payload with it.
+- **That a program which marks nothing gets the same answers as from a kernel with no urgent calls,** and that an urgent call's event is like any other's.
 - **That a request which runs alone is never queued or refused as a deadlock,** whoever dies.
 - **That a knot lasts until a death,** so that a refused call could never have had a thread. The tests let every other request run on, and find the call still refused.
 - **That `deadlock_views` has the caller's own chain,** and has no chain twice.
@@ -180,7 +223,7 @@ These hold after any operations, in any order. The claims are on `Kernel` and it
 - **A request's `sender`,** and an ordinary call's `code`.
 - **`describe_chains`, `pool_view`,** and which `Refusal` is given.
 - **That a payload is copied once.** The tests count the bytes that are allocated on each route that a payload can take. They also find that a warmed-up kernel allocates nothing else, and that a death frees the process's watches and the payloads that were queued for it or by it. Its one-way calls still run.
-- **That the depth of a chain doesn't slow what happens at its top,** even after deaths, and that neither depth nor a long queue slows a refusal.
+- **That the depth of a chain doesn't slow what happens at its top,** even after deaths, and that neither depth nor a long queue slows a refusal. Nor does a long queue slow an urgent call.
 
 The tests compare the kernel with a plain model on random schedules, and separately look for lost answers, lost or repeated notices and reordering. The views' indexes are checked at run time.
 
@@ -199,5 +242,7 @@ test/large_loads.stet gave these times on one core.
 | Half a million notices, with a new choice of thread for each | 140 ns |
 | Half a million refusals, with the time to build chains and queues of that size | 570 ns |
 | A ring of 100,000 servers, with its one refusal and both questions | 1.1 µs |
+| 200,000 queued calls, of which every second one is urgent | 160 ns |
+| Half a million urgent one-way calls, with a quarter of a million others that they pass | 170 ns |
 
 Routing a call takes time for each process in its chain, but not for the chain's depth. A call to a full pool also takes time for the pool threads that it would wait for, until it meets another request that can act. A death takes time for the calls above the one that brought the process into each chain. Choosing a notice thread takes time for each thread in its process's pool.
