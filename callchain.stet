@@ -73,6 +73,7 @@ pub unique type Kernel {
   }
   // Work only joins or leaves a living process's queue as these four methods claim.
   claim every pub method except [call, send, reply, finish] { keeps_queues(old @core, @core, none) }
+  // No thread takes other work from a queue that has an urgent call.
   claim every pub method { passes_no_urgent_call(old @core, @core) }
   // Only an object's oldest unfinished one-way call is running or queued for a thread.
   claim @core.one_way_calls_take_turns()
