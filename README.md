@@ -94,7 +94,7 @@ mute
 update 2
 ```
 - Urgent calls start in the order they were queued, whichever their kind. The rest keep their order, and wait for as long as urgent ones keep coming.
-- **One-way calls to an object still run in sending order.** An urgent one waits for the earlier ones to its object, and only then goes ahead of the queue. So give key presses an object of their own, as here, or make them ordinary calls.
+- **One-way calls to an object still run in sending order.** An urgent one waits for the earlier ones to its object, and only then goes ahead of the queue. So give key presses an object of their own, as here, and mark every one, or make them ordinary calls.
 - The mark makes no difference to a callback, or to a call that finds a thread. It interrupts nothing, and earns no extra thread.
 - It isn't passed on, and no event, view or count shows it. A server marks its own calls if it wants them to be urgent.
 
@@ -140,7 +140,7 @@ fn main() {
 call #1: try again
 call #0: done
 ```
-The thread may try the call again, but until it replies or a process dies, the other requests stay stuck and the answer is the same.
+The thread may try the call again, but until it replies or a process dies, the other requests stay stuck and the answer is the same. Clients that all try again at once can keep each other refused forever, so limit the tries.
 
 Two questions help to find the cause, and neither changes anything:
 - `deadlock_views(thread, object)` gives the requests that a refused call would wait for, whole and oldest first, as `chain_views` does. The caller's own is among them, without the new call. There are none if the call would be accepted.
@@ -170,22 +170,22 @@ if kernel.receive(listener) is some(:death_notice(_)) { Console.print("the tuner
 - **Ids are never reused,** so a stale id is always refused. A dead process leaves a small record for itself and each of its threads and objects, which is about 600 bytes for each restart, for as long as the kernel lasts.
 
 ## What's proved
-These hold after any operations, in any order, whichever calls are urgent. The claims are on `Kernel` and its methods, and rules/ defines their terms.
+These hold after any operations, in any order, whichever calls are urgent. The claims are on `Kernel` and its methods, and rules/ defines their terms. They don't say that a request ever finishes: a server may never reply, a queued call may wait behind urgent ones forever, and a call that's tried again may be refused every time.
 
 **Callbacks**
-- If a running thread calls a living process that has a thread waiting in its chain, the call is accepted and goes to that thread with its payload. That thread had no event to lose, no pool changes, and no thread is made.
+- If a running thread calls a living process that has a thread waiting in its chain, the call is accepted and goes to that thread with its payload. It replaces no event of that thread's, and uses no pool and no new thread.
 - A call to the caller's own process goes to the caller in the same way, whether or not it's in a chain yet.
 - A chain is never split, whoever dies. A call keeps its place until it ends, and only ends once every call above it has. So callbacks reach the threads on both sides of a dead server.
 
 **Deadlock**
-- No request ever deadlocks, whoever dies. None is queued for a pool in a *knot*, which is a group of pools whose every thread is in a request that's queued for one of them.
+- No request ever deadlocks, whoever dies. That is, none is queued for a pool in a *knot*: a group of pools where every thread is in a request that's queued for a pool of that group.
 - A running thread's `call` to a living process that has a pool is refused exactly when it isn't a callback, that pool is full, and queuing the call would put the pool in a knot.
 - Every waiting thread is held up by some thread that can act. `held_up_by` gives exactly those that it's waiting for, each once and lowest id first, and none for a thread that isn't waiting. It answers for every living thread, and no other.
-- `deadlock_views` gives chains exactly when the call would be refused as a deadlock, and is refused exactly when the call would be for another reason. The chains are those that the call would wait for and no others, whole and oldest first.
+- `deadlock_views` gives chains exactly when the call would be refused as a deadlock. They're the ones that the call would wait for and no others, whole and oldest first. It fails exactly when the call would be refused for another reason.
 
 **Deaths and answers**
 - When a process dies, each call that a living thread has open to it ends in a `:server_died` for that thread. The error comes as soon as no call is open above it, and no sooner. A `reply` ends its call even if the caller has died.
-- A living thread's call ends in no other way, apart from a `reply` by the thread that's running it, which gives the caller that code and payload. A call that has ended is never open again, so it gets no second answer.
+- The only other way for a living thread's call to end is a `reply` by the thread that's running it, which gives the caller that code and payload. A call that has ended is never open again, so it gets no second answer.
 - Only `kill` ends a process, and only the one that it's given.
 
 **Death notices**
@@ -198,8 +198,9 @@ These hold after any operations, in any order, whichever calls are urgent. The c
 - An object's oldest unfinished call is running on one thread or is queued for one, and no other call of that object's is. Its event has the code and payload that were sent.
 
 **Queues and urgent calls**
-- A call that's accepted for a full pool goes last among that pool's urgent calls if it's marked, and last among the rest if it isn't. A callback, or a call that finds a thread, changes no queue. A one-way call that's held keeps its mark, and joins the queue in the same way when the one before it finishes.
-- A pool's thread that ends its call is given the first urgent call in the queue, or if there's none, the first of the rest. That includes a one-way call whose turn has just come. It skips only calls whose callers have died, and is left idle only if there's no other.
+- A call that has to be queued goes last among its pool's urgent calls if it's marked, and last among the rest if it isn't. A callback, or a call that finds a thread, changes no queue.
+- A one-way call only joins the queue once its object's earlier ones have finished, and keeps its mark until then. So other work can start before an urgent one that's still waiting for its turn.
+- When a pool's thread comes free, it's given the first urgent call in the queue, or if there's none, the first of the rest. That includes a one-way call whose turn has just come. It skips only ordinary calls whose callers have died, and is left idle only if nothing else is queued.
 - While a pool has an urgent call queued, no other work leaves its queue. Nothing else adds to a living process's queue, or drops or reorders what's there.
 
 **The view**
@@ -208,24 +209,25 @@ These hold after any operations, in any order, whichever calls are urgent. The c
 **The rest**
 - A call, reply or error that a thread has been given stays there until the thread receives it or dies. `next_event` returns none only if no thread has one.
 - `spawn`, `add_thread` and `publish` each give a new id. A new thread is running outside any call, and an object always belongs to the process that published it.
-- A pool never has more threads than the limit that `spawn` was given, and grows only when it records none as idle. It has queued work only when it's at its limit with none idle. Each of its threads is either recorded as idle or held by a request.
-- A running thread's `send` to a living process that has a pool is accepted. `add_thread`, `publish`, `reply`, `finish`, `receive`, `watch` and `kill` are refused only when they can't be done. A refused operation changes nothing.
-- A dead process keeps no queued or held call, no chain has a dead caller's queued call, a thread is in the queue of wakeups at most once, and every empty chain is listed for reuse.
+- A pool never has more threads than the limit that `spawn` was given, and grows only when none is idle. It has queued work only when it's at its limit with none idle. Each of its threads is either idle or held by a request.
+- A running thread's `send` to a living process that has a pool is accepted, and so is its `reply` or `finish` for the call that it's running. `add_thread`, `publish`, `receive`, `watch` and `kill` are refused only for an unknown id or a dead process. A refused operation changes nothing.
+- No call is left waiting to start in a dead process, and a dead caller's queued call leaves its chain.
 - Each operation that changes the kernel ends, and doesn't panic unless it runs out of memory or ids (2^63 calls, or 2^32 chains at once).
 
 ## What's only tested
-- **Pools.** That a pool thread is given each call once, and an ordinary call's payload with it.
+- **That a server gets each call once, with the right `sender`.** The same goes for an ordinary call's `object` and `code`, and for its payload if it isn't a callback.
+- **The order in which `next_event` visits threads.** It needn't be the order in which they were given their events, if you also use `receive`.
 - **That a program which marks nothing gets the same answers as from a kernel with no urgent calls,** and that an urgent call's event is like any other's.
 - **That a request which runs alone is never queued or refused as a deadlock,** whoever dies.
 - **That a knot lasts until a death,** so that a refused call could never have had a thread. The tests let every other request run on, and find the call still refused.
 - **That `deadlock_views` has the caller's own chain,** and has no chain twice.
-- **That requests which cross all succeed in the end,** if each that fails is made again.
-- **A request's `sender`,** and an ordinary call's `code`.
-- **`describe_chains`, `pool_view`,** and which `Refusal` is given.
+- **That requests which cross all succeed in the end,** if each that fails is made again. The test has two servers, no urgent calls and a random schedule. With urgent calls or a third server this can fail, as REVIEWS.md shows.
+- **`describe_chains`, `pool_view`, `main_thread`, `process_of`,** and which `Refusal` is given.
+- **That the views and the two questions always end, and don't panic.**
 - **That a payload is copied once.** The tests count the bytes that are allocated on each route that a payload can take. They also find that a warmed-up kernel allocates nothing else, and that a death frees the process's watches and the payloads that were queued for it or by it. Its one-way calls still run.
 - **That the depth of a chain doesn't slow what happens at its top,** even after deaths, and that neither depth nor a long queue slows a refusal. Nor does a long queue slow an urgent call.
 
-The tests compare the kernel with a plain model on random schedules, and separately look for lost answers, lost or repeated notices and reordering. The views' indexes are checked at run time.
+The tests compare the kernel with a plain model on random schedules, and separately look for lost answers, lost or repeated notices and reordering.
 
 ## Speed
 test/large_loads.stet gave these times on one core.
