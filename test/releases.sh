@@ -1,0 +1,39 @@
+#!/bin/sh
+# Releases programs that import the package, each from a new project, as a user would. The
+# package's own checks can't show what's asked of an importer.
+set -eu
+
+package=$PWD
+work=$(mktemp -d)
+trap 'rm -rf "$work"' EXIT
+
+# Releases $work/NAME.stet, and leaves what it prints in $work/NAME.printed.
+release() (
+  echo "Releasing $1"
+  stet new "$work/$1" tool > /dev/null
+  cd "$work/$1"
+  rm -r src/* test
+  stet add "$package" tv/callchain
+  sed 's|^import callchain|import tv/callchain|' "$work/$1.stet" > src/main.stet
+  stet release --fresh
+  out/main > "$work/$1.printed"
+)
+
+# A program in README.md begins with an import, and the next block of text is what it prints.
+awk -v work="$work" '
+  /^```/ { file = ""; kind = $0; is_first_line = 1; next }
+  is_first_line && kind == "```stet" && /^import/ { file = work "/readme" ++count ".stet" }
+  is_first_line && kind == "```text" { file = work "/readme" count ".shown" }
+  { is_first_line = 0 }
+  file != "" { print > file }
+' README.md
+
+test "$(ls "$work"/readme*.stet | wc -l)" -eq "$(grep -c '^fn main' README.md)"
+for program in "$work"/readme*.stet; do
+  name=$(basename "$program" .stet)
+  release "$name"
+  diff "$work/$name.shown" "$work/$name.printed"
+done
+
+cp demo/main.stet "$work/demo.stet"
+release demo
