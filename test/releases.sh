@@ -17,7 +17,28 @@ release() (
   sed 's|^import callchain|import tv/callchain|' "$work/$1.stet" > src/main.stet
   stet release --fresh
   out/main > "$work/$1.printed"
+
+  # An importer doesn't get proofs/found/, and its searches go differently. So a release that had
+  # to prove any of the package's claims could pass for this program and fail for the next.
+  if ! grep -q '^claims: [0-9]*, not proved here' out/main.report; then
+    echo "$1 had to prove the package's claims. Does a pub function have a proved require?"
+    exit 1
+  fi
 )
+
+# This program has to call every function that the package offers.
+operations=$(sed -n 's/^pub fn \([A-Za-z]*\.\)*\([a-z_]*\).*/\2/p' \
+  $(grep -l -e '^pub module' -e '^part of callchain' ./*.stet))
+test -n "$operations"
+for operation in $operations; do
+  if ! grep -q "\.$operation(" test/every_operation.stet; then
+    echo "test/every_operation.stet doesn't use $operation"
+    exit 1
+  fi
+done
+
+cp test/every_operation.stet "$work/every_operation.stet"
+release every_operation
 
 # A program in README.md begins with an import, and the next block of text is what it prints.
 awk -v work="$work" '
