@@ -1,15 +1,21 @@
 // Requests that cross are tried again as README.md says, and have to get through.
 import callchain { CallId, Event, Kernel, ObjectId, ThreadId }
+import random
 import ./helpers { App, start }
 
 const ok: u32 = 0
 const busy: u32 = 1
 
 // A call, and the calls that its server makes before it answers.
-data Plan { object: ObjectId, then: List<Plan> = [], is_urgent: Bool = false }
+data Plan {
+  object: ObjectId,
+  then: List<Plan> = [],
+  is_urgent: Bool = false,
+  is_one_way: Bool = false,
+}
 
 // A plan, and the thread that makes its call.
-data Job { thread: ThreadId, plan: Plan }
+data Job { thread: ThreadId, plan: Plan, was_refused: Bool = false }
 
 // A job whose call a thread is running, and how many of the plan's own calls it has made.
 type Frame { job: Job, made: Size = 0 }
@@ -24,6 +30,7 @@ type Run {
   endless: Set<ThreadId> = Set(),
   successes: List<ThreadId> = [],
   refusals: Size = 0,
+  recoveries: Size = 0,  // This counts the requests that were refused, and then succeeded.
 }
 
 test "a request gets through when two urgent ones cross it" {
@@ -63,6 +70,45 @@ test "a request gets through against steady traffic, which then carries on" {
   expect run.refusals > 0 and others.all(other => run.successes[at..].has(other))
 }
 
+test "whatever the servers and the traffic, a request that's refused succeeds on its next try" (
+  seed: u64,
+  has_one_way_calls: Bool,
+  is_in_order: Bool,
+) {
+  set_time_limit(120s)
+  var rng = random.new(seed)
+  var run = Run.new(List.filled_by(2 + rng.below(4), _ => 1 + rng.below(2)))
+  for _ in 0..2 + rng.below(10) {
+    plan = run.draw_plan(edit rng, 3, if has_one_way_calls { 0.2 } else { 0.0 })
+    run.endless.add(run.add_client(plan))
+  }
+
+  // Those that were refused early have to get through while the traffic goes on.
+  for _ in 0..200 { run.play_one(edit rng, is_in_order) }
+  refused = run.refusals
+  for _ in 0..20_000 {
+    if run.recoveries < refused { run.play_one(edit rng, is_in_order) }
+  }
+
+  expect run.recoveries >= refused
+
+  // Once it stops, so do all the rest.
+  run.endless.clear()
+  for _ in 0..20_000 { run.play_one(edit rng, is_in_order) }
+  expect run.recoveries == run.refusals and run.kernel.chain_views().is_empty()
+}
+
+// A server may call any other, itself or one that's waiting for it.
+fn Run.draw_plan(self, edit rng: random.Rng, depth: Int, one_way_chance: F64) -> Plan {
+  calls = if depth == 0 { 0 } else { rng.below(3) }
+  Plan {
+    object: @servers[rng.below(@servers.size)].object,
+    then: List.filled_by(calls, _ => @draw_plan(edit rng, depth - 1, one_way_chance)),
+    is_urgent: rng.chance(0.4),
+    is_one_way: rng.chance(one_way_chance),
+  }
+}
+
 // Each server calls the next.
 fn through(objects: [ObjectId]) -> Plan {
   Plan { object: objects[0], then: if objects.size > 1 { [through(objects[1..])] } else { [] } }
@@ -89,21 +135,34 @@ fn Run.play(edit self, events: Size) {
   }
 }
 
+// Plays the next event, or else that of a thread that's picked at random, if it has one.
+fn Run.play_one(edit self, edit rng: random.Rng, is_in_order: Bool) {
+  if is_in_order or @stacks.is_empty() or rng.chance(0.3) { return @play(1) }
+  thread = @stacks.keys()[rng.below(@stacks.size)]
+  if @kernel.receive(thread) is some(event) { @handle(thread, event) }
+}
+
 fn Run.make(edit self, job: Job) {
-  call = @kernel.call(job.thread, job.plan.object, 0, "", job.plan.is_urgent)
+  Plan { object, is_urgent, is_one_way, .. } = job.plan
+  call = if is_one_way {
+    @kernel.send(job.thread, object, 0, "", is_urgent)
+  } else {
+    @kernel.call(job.thread, object, 0, "", is_urgent)
+  }
+
   @jobs[call] = job
 }
 
 fn Run.handle(edit self, thread: ThreadId, event: Event) {
   edit stack = @stacks.get_or_insert(thread, [])
   match event {
-    :call(request) => {
+    :call(request) | :one_way(request) => {
       stack.push(Frame { job: @jobs[request.id] })
       @carry_on(thread)
     }
     :reply(reply) if stack.is_empty() => @end_request(@jobs[reply.call], reply.code)
     :reply(reply) => if reply.code == ok { @carry_on(thread) } else { @answer(thread, busy) }
-    :one_way(_) | :server_died(_) | :death_notice(_) => panic("nothing here sends or dies")
+    :server_died(_) | :death_notice(_) => panic("nothing here dies")
   }
 }
 
@@ -112,21 +171,35 @@ fn Run.carry_on(edit self, thread: ThreadId) {
   edit frame = @stacks[thread].last() else panic("the thread is running a call")
   plan = copy frame.job.plan.then.get(frame.made) else return @answer(thread, ok)
   frame.made += 1
-  @make(Job { thread, plan }) catch :would_deadlock { @answer(thread, busy) }
+  if plan.is_one_way {
+    // That's a new request, so it's sent by a thread that's always free.
+    sender = @servers.first_where(server => server.process == @kernel.process_of(thread))
+    @make(Job { thread: sender?.main else panic("only a server sends"), plan })
+    @carry_on(thread)
+  } else {
+    @make(Job { thread, plan }) catch :would_deadlock { @answer(thread, busy) }
+  }
 }
 
 fn Run.answer(edit self, thread: ThreadId, code: u32) {
-  @stacks[thread].pop()
-  @kernel.reply(thread, code, "")
+  Frame { job, .. } = @stacks[thread].pop() else panic("the thread is running a call")
+  if job.plan.is_one_way {
+    @kernel.finish(thread)
+    @end_request(job, code)
+  } else {
+    @kernel.reply(thread, code, "")
+  }
 }
 
 fn Run.end_request(edit self, job: Job, code: u32) {
   if code == busy {
+    expect not job.was_refused
     @refusals += 1
-    @make(job)
+    @make(Job { ..job, was_refused: true })
     return
   }
 
   @successes.push(job.thread)
-  if @endless.has(job.thread) { @make(job) }
+  if job.was_refused { @recoveries += 1 }
+  if @endless.has(job.thread) { @make(Job { ..job, was_refused: false }) }
 }
