@@ -1,9 +1,7 @@
 # Notes
 
 ## Open questions
-**Should an urgent one-way call overtake earlier one-way calls to the same object?** The ticket for urgent calls has it go ahead of waiting calls "of either kind", but SPEC.md and rule 2 keep an object's one-way calls in sending order. The rule wins, so it doesn't. A one-way mute still waits for 200 one-way updates that were sent to the same object. It gets ahead of them if it's an ordinary call, or goes to another object.
-
-README.md gives the kernel's limits.
+There are none. README.md gives the kernel's limits.
 
 ## Rules that must always hold
 1. A callback into a process that's waiting in the same request runs on the thread that's waiting, and never needs a spare one, whichever processes have died. So a request that runs alone never waits for a thread.
@@ -17,6 +15,8 @@ README.md gives the kernel's limits.
 9. A call is refused as a deadlock only if it could never have been given a thread, short of a death.
 10. A pool's thread never takes other work while an urgent call is queued for it.
 11. If nothing is marked urgent, every answer is what it would be in a kernel with no urgent calls.
+12. A program that imports the package can be released, and proves none of the package's claims unless its own need them.
+13. If every request goes through one turnstile, one that's given back to it with `retry` succeeds in the end, so long as servers answer.
 
 ## Other rules
 - A reply that was made before its server died is still delivered, and there's no error as well.
@@ -24,7 +24,7 @@ README.md gives the kernel's limits.
 - One-way calls still run if their sender dies. If the object's process dies they're dropped, and the sender gets no error.
 - An ordinary call may overtake one-way calls that were sent to the same object before it, and may run beside one.
 - Urgent calls start in the order they were queued, and then the rest do. A one-way call joins the queue when the one before it finishes, and until then it's held, and doesn't count as queued.
-- An urgent one-way call keeps its mark while it's held, and doesn't hurry the calls that it's held behind. When its turn comes it goes behind the urgent calls that are already queued, and ahead of the rest, even for the thread that has just finished.
+- An urgent one-way call keeps its mark while it's held, and never overtakes or hurries the calls that it's held behind. When its turn comes it goes behind the urgent calls that are already queued, and ahead of the rest, even for the thread that has just finished.
 - When a process dies, the errors for its queued calls are all ready at once, and `next_event` gives them in the order that the calls would have started.
 - A pool never shrinks, and a thread only ends with its process.
 - Any process that has an object's id may call it or watch it. Ids can be guessed, so a server that cares checks the request's `sender`.

@@ -59,6 +59,7 @@ demo/main.stet is a fuller program, with one-way calls and a tuner that crashes 
 | `deadlock_views(thread, object)` | Says why a call would be refused as a deadlock, by showing the chains that it would wait for. |
 | `held_up_by(thread)` | Gives the threads that can act and that this one is waiting for. |
 | `pool_view(process)`, `process_of(thread)` | Counts a pool's threads and queued calls, and says whose a thread is. |
+| A `Turnstile`'s `add(job)`, `retry(job)` and `next(kernel)` | Lines requests up, so that one that was refused as a deadlock gets through on its next try. |
 
 An operation that can't be done fails at once with a `Refusal`. That includes a call to a process that's already dead, or to one with no pool unless it's a callback. NOTES.md has the finer rules.
 
@@ -101,10 +102,12 @@ update 2
 ### When requests cross
 A request is a chain, and holds each pool thread that's in it. A call that's queued for a full pool waits for the requests that hold that pool's threads. If one of those has its top call queued, it also waits for the requests that hold the threads of that pool, and so on.
 
-If every request that a call would wait for is the caller's own or has its top call queued, `call` fails with `would_deadlock`. A callback or a one-way call never does. The thread keeps running, and should reply with a failure, so that the other requests can go on and its client can try again:
+If every request that a call would wait for is the caller's own or has its top call queued, `call` fails with `would_deadlock`. A callback or a one-way call never does. The thread keeps running, and should reply with a failure, so that the other requests can go on.
+
+**Trying again at once may never succeed.** Clients that do so can keep each other refused forever, and steady traffic can refuse one every time. So start every request through one `Turnstile`, and give a refused one back to it with `retry`:
 
 ```stet
-import tv/callchain { Kernel }
+import tv/callchain { Kernel, ThreadId, Turnstile }
 
 const ok: u32 = 0
 const busy: u32 = 1
@@ -114,10 +117,18 @@ fn main() {
   menu = kernel.spawn("menu", pool_limit: 0)
   tuner = kernel.publish(kernel.spawn("tuner", pool_limit: 1), "control")
   player = kernel.publish(kernel.spawn("player", pool_limit: 1), "control")
-  for object in [tuner, player] { _ = kernel.call(kernel.add_thread(menu), object, 0, "") }
 
-  // To serve the menu, each server calls the other.
-  while kernel.next_event() is some((thread, event)) {
+  // Two threads of the menu each have a request, and to serve it, each server calls the other.
+  requests = Map.of_pairs([(kernel.add_thread(menu), tuner), (kernel.add_thread(menu), player)])
+  var turnstile = Turnstile<ThreadId>.new()
+  for client, _ in requests { turnstile.add(client) }
+
+  loop {
+    while turnstile.next(kernel) is some(client) {
+      _ = kernel.call(client, requests[client], 0, "")
+    }
+
+    (thread, event) = kernel.next_event() else break
     match event {
       :call(request) if request.sender == menu => {
         other = if request.object == tuner { player } else { tuner }
@@ -127,8 +138,10 @@ fn main() {
         }
       }
       :call(_) => kernel.reply(thread, ok, "")
-      :reply(reply) if kernel.process_of(thread) == menu =>
-        Console.print("call #{reply.call}: {if reply.code == ok { "done" } else { "try again" }}")
+      :reply(reply) if requests.has(thread) => {
+        Console.print("menu/{thread}: {if reply.code == ok { "done" } else { "busy" }}")
+        if reply.code == busy { turnstile.retry(thread) }
+      }
       :reply(reply) => kernel.reply(thread, reply.code, reply.payload)
       :one_way(_) | :server_died(_) | :death_notice(_) => panic("nothing here sends or dies")
     }
@@ -137,10 +150,18 @@ fn main() {
 ```
 ```text
 2 requests clash
-call #1: try again
-call #0: done
+menu/4: busy
+menu/3: done
+menu/4: done
 ```
-The thread may try the call again, but until it replies or a process dies, the other requests stay stuck and the answer is the same. Clients that all try again at once can keep each other refused forever, so limit the tries.
+**Why it works.** Requests leave the turnstile in the order they came, and until one is refused, none waits there. A retry waits until no chain is open, and holds back the requests behind it. So nothing new starts, and since nothing deadlocks, the requests that are under way all end, so long as servers answer. The retry then runs alone, and a request that runs alone never waits for a thread, so it can't be refused. When it ends, the others go on together as before.
+
+That holds for any number of servers, whatever is urgent, if you keep to these rules:
+- **Every request goes through the same turnstile,** and not just the refused ones. Traffic that goes around it can refuse a retry, or keep it and all behind it waiting. You choose what it holds for each request, such as a thread, an object and a payload. Make each call before you ask `next` for another.
+- **A one-way call is a request too,** even if a server sends it. When it comes out, send it from any running thread of the sender's process, such as one that you keep free for that. If its server is refused, have that `finish`, and `retry` the one-way call, which then follows those that were sent meanwhile.
+- **An ordinary call that's made while running a call is part of that request,** even in a callback. Make it at once, or it could wait for its own chain to end.
+
+While a retry waits or runs, so do new requests, even urgent ones. A server that never answers then holds them all up, until it's killed.
 
 Two questions help to find the cause, and neither changes anything:
 - `deadlock_views(thread, object)` gives the requests that a refused call would wait for, whole and oldest first, as `chain_views` does. The caller's own is among them, without the new call. There are none if the call would be accepted.
@@ -170,7 +191,7 @@ if kernel.receive(listener) is some(:death_notice(_)) { Console.print("the tuner
 - **Ids are never reused,** so a stale id is always refused. A dead process leaves a small record for itself and each of its threads and objects, which is about 600 bytes for each restart, for as long as the kernel lasts.
 
 ## What's proved
-These hold after any operations, in any order, whichever calls are urgent. The claims are on `Kernel` and its methods, and rules/ defines their terms. They don't say that a request ever finishes: a server may never reply, a queued call may wait behind urgent ones forever, and a call that's tried again may be refused every time.
+These hold after any operations, in any order, whichever calls are urgent. The claims are on `Kernel` and its methods, and rules/ defines their terms. They don't say that a request ever finishes: a server may never reply, a queued call may wait behind urgent ones forever, and a call that's tried again at once may be refused every time.
 
 **Callbacks**
 - If a running thread calls a living process that has a thread waiting in its chain, the call is accepted and goes to that thread with its payload. It replaces no event of that thread's, and uses no pool and no new thread.
@@ -221,7 +242,7 @@ These hold after any operations, in any order, whichever calls are urgent. The c
 - **That a request which runs alone is never queued or refused as a deadlock,** whoever dies.
 - **That a knot lasts until a death,** so that a refused call could never have had a thread. The tests let every other request run on, and find the call still refused.
 - **That `deadlock_views` has the caller's own chain,** and has no chain twice.
-- **That requests which cross all succeed in the end,** if each that fails is made again. The test has two servers, no urgent calls and a random schedule. With urgent calls or a third server this can fail, as REVIEWS.md shows.
+- **That a refused request succeeds on its next try,** if every request goes through a turnstile. The test draws up to five servers, and endless requests with callbacks, urgent calls and one-way calls.
 - **`describe_chains`, `pool_view`, `main_thread`, `process_of`,** and which `Refusal` is given.
 - **That the views and the two questions always end, and don't panic.**
 - **That a payload is copied once.** The tests count the bytes that are allocated on each route that a payload can take. They also find that a warmed-up kernel allocates nothing else, and that a death frees the process's watches and the payloads that were queued for it or by it. Its one-way calls still run.

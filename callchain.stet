@@ -5,7 +5,7 @@
 
 pub module
 
-part calls, routing, waits, deaths, views
+part calls, routing, waits, deaths, views, turnstile
 part rules/answers, rules/consistency, rules/deaths, rules/events, rules/helpers, rules/notices
 part rules/pools, rules/queues, rules/turns, rules/waits
 

@@ -1,5 +1,5 @@
 // Uses every operation of the package, for test/releases.sh to release from another project.
-import callchain { Kernel }
+import callchain { Kernel, Turnstile }
 
 fn main() {
   var kernel = Kernel.new()
@@ -26,4 +26,9 @@ fn main() {
   if not kernel.chain_views().is_empty() { panic("a chain is still open") }
   some(:reply(_)) = kernel.receive(caller) else panic("no reply")
   some(:death_notice(_)) = kernel.receive(listener) else panic("no notice")
+
+  var turnstile = Turnstile<Text>.new()
+  turnstile.retry("refused")
+  turnstile.add("new")
+  if turnstile.next(kernel) != "refused" { panic("the retry isn't first") }
 }

@@ -1,5 +1,5 @@
 // Requests that cross are tried again as README.md says, and have to get through.
-import callchain { CallId, Event, Kernel, ObjectId, ThreadId }
+import callchain { CallId, Event, Kernel, ObjectId, ThreadId, Turnstile }
 import random
 import ./helpers { App, start }
 
@@ -22,6 +22,7 @@ type Frame { job: Job, made: Size = 0 }
 
 type Run {
   kernel: Kernel,
+  turnstile: Turnstile<Job> = Turnstile.new(),
   menu: App,
   servers: List<App>,
   jobs: Map<CallId, Job> = Map(),
@@ -123,7 +124,8 @@ fn Run.new(pool_limits: [Size]) -> Run {
 
 fn Run.add_client(edit self, plan: Plan) -> ThreadId {
   thread = @kernel.add_thread(@menu.process)
-  @make(Job { thread, plan })
+  @turnstile.add(Job { thread, plan })
+  @start_requests()
   thread
 }
 
@@ -140,6 +142,10 @@ fn Run.play_one(edit self, edit rng: random.Rng, is_in_order: Bool) {
   if is_in_order or @stacks.is_empty() or rng.chance(0.3) { return @play(1) }
   thread = @stacks.keys()[rng.below(@stacks.size)]
   if @kernel.receive(thread) is some(event) { @handle(thread, event) }
+}
+
+fn Run.start_requests(edit self) {
+  while @turnstile.next(@kernel) is some(job) { @make(job) }
 }
 
 fn Run.make(edit self, job: Job) {
@@ -164,6 +170,8 @@ fn Run.handle(edit self, thread: ThreadId, event: Event) {
     :reply(reply) => if reply.code == ok { @carry_on(thread) } else { @answer(thread, busy) }
     :server_died(_) | :death_notice(_) => panic("nothing here dies")
   }
+
+  @start_requests()
 }
 
 // Has a server make its next call, or answer if it has made them all.
@@ -174,7 +182,7 @@ fn Run.carry_on(edit self, thread: ThreadId) {
   if plan.is_one_way {
     // That's a new request, so it's sent by a thread that's always free.
     sender = @servers.first_where(server => server.process == @kernel.process_of(thread))
-    @make(Job { thread: sender?.main else panic("only a server sends"), plan })
+    @turnstile.add(Job { thread: sender?.main else panic("only a server sends"), plan })
     @carry_on(thread)
   } else {
     @make(Job { thread, plan }) catch :would_deadlock { @answer(thread, busy) }
@@ -195,11 +203,11 @@ fn Run.end_request(edit self, job: Job, code: u32) {
   if code == busy {
     expect not job.was_refused
     @refusals += 1
-    @make(Job { ..job, was_refused: true })
+    @turnstile.retry(Job { ..job, was_refused: true })
     return
   }
 
   @successes.push(job.thread)
   if job.was_refused { @recoveries += 1 }
-  if @endless.has(job.thread) { @make(Job { ..job, was_refused: false }) }
+  if @endless.has(job.thread) { @turnstile.add(Job { ..job, was_refused: false }) }
 }
