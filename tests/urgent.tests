@@ -230,3 +230,29 @@ test "a held urgent call earns no extra thread, and holds up no other work" {
   expect next_after_finish(edit kernel, server) == held
   expect kernel.pool_view(player).threads == 2
 }
+
+test "the counts follow each call that's queued, held, withdrawn or started" {
+  var kernel = Kernel.new()
+  Scene { tuner, player, video, audio, a, b, c, .. } = set_scene(edit kernel)
+  server = run(edit kernel, a, video)
+  sent = List.filled_by(3, _ => kernel.send(b, audio, 0, ""))
+  from_c = queue(edit kernel, c, video)
+  _ = queue(edit kernel, tuner.main, video, is_urgent: true)
+  expect counts(kernel, player) == (3, 2)
+  kernel.kill(tuner.process)
+  expect counts(kernel, player) == (2, 2)
+
+  expect next_after_reply(edit kernel, server, a) == sent[0]
+  expect counts(kernel, player) == (1, 2)
+  expect next_after_finish(edit kernel, server) == from_c
+  expect counts(kernel, player) == (1, 1)
+  expect next_after_reply(edit kernel, server, c) == sent[1]
+  expect counts(kernel, player) == (0, 1)
+  expect next_after_finish(edit kernel, server) == sent[2]
+  expect counts(kernel, player) == (0, 0)
+}
+
+fn counts(kernel: Kernel, process: ProcessId) -> (Size, Size) {
+  view = kernel.pool_view(process)
+  (view.queued, view.held)
+}
