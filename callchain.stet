@@ -9,6 +9,7 @@ part calls, routing, waits, deaths, views, turnstile
 part rules/answers, rules/consistency, rules/deaths, rules/events, rules/helpers, rules/notices
 part rules/pools, rules/queues, rules/turns, rules/waits
 
+import cost
 import ./backlog { Backlog }
 import ./chain { Chain, Member, OpenCall }
 import ./one_way { OneWayQueue }
