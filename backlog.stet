@@ -10,9 +10,7 @@ pub fn Backlog.new() -> Backlog<Work> { Backlog {} }
 
 pub fn Backlog.is_empty(self) -> Bool { @urgent.is_empty() and @normal.is_empty() }
 
-pub fn Backlog.count(self, is_counted: fn(Work) -> Bool) -> Int {
-  @urgent.count(is_counted) + @normal.count(is_counted)
-}
+pub fn Backlog.size(self) -> Int { @urgent.size + @normal.size }
 
 pub fn Backlog.push(edit self, take work: Work, is_urgent: Bool) {
   if is_urgent { @urgent.push_back(work) } else { @normal.push_back(work) }

@@ -111,7 +111,11 @@ type Process {
   main_thread: ThreadId,
   added_threads: List<ThreadId> = [],
   pool: Pool<Work>,
+  // This counts the calls in the pool's backlog whose callers have died.
+  withdrawn_calls: Int = 0,
   objects: List<ObjectId> = [],
+  // This counts the one-way calls that are held for all of those objects.
+  held_calls: Int = 0,
   // An object is watched until its notice is received, which may be long after it has died.
   watching: Set<ObjectId> = Set(),
   death_notices: Deque<ObjectId> = Deque(),
