@@ -12,6 +12,7 @@ fn main() {
   timed("counts, with a long queue", long_queue)
   timed("counts, with many objects", many_objects)
   timed("counts, with many dead callers", dead_callers)
+  timed("a million views, after a burst", views_after_burst)
 }
 
 fn timed(name: Str, load: fn(edit Stage) fails Refusal) {
@@ -55,6 +56,31 @@ fn dead_callers(edit stage: Stage) {
   }
 
   stage.expect_counts(0, 0)
+}
+
+fn views_after_burst(edit stage: Stage) {
+  Stage { menu, player, .. } = stage
+  stage.queue_calls()
+  stage.answer_all()
+  for round in 0..1_000_000 {
+    _ = stage.kernel.call(menu.main, player.object, 0, "")
+    [[_]] = stage.kernel.chain_views() else panic("there should be one chain of one call")
+    stage.answer_all()
+    stage.check_time(round)
+  }
+}
+
+fn Stage.queue_calls(edit self) {
+  for _ in 0..count {
+    _ = @kernel.call(@kernel.add_thread(@menu.process), @player.object, 0, "")
+  }
+}
+
+// Takes every event, and ends each call as it arrives.
+fn Stage.answer_all(edit self) {
+  while @kernel.next_event() is some((thread, event)) {
+    if event is :call(_) { @kernel.reply(thread, 0, "") }
+  }
 }
 
 fn Stage.expect_counts(self, queued: Int, held: Int) {
