@@ -8,11 +8,27 @@ type App { process: ProcessId, main: ThreadId, object: ObjectId }
 
 type Stage { kernel: Kernel, menu: App, player: App, deadline: MonotonicTime }
 
+// A large load that has ended.
+type Past =
+  | nothing
+  | queued_calls
+  | one_way_calls
+  | deep_chain
+  | ring_of_servers
+  | server_death
+  | callers_death
+
 fn main() {
   timed("counts, with a long queue", long_queue)
   timed("counts, with many objects", many_objects)
   timed("counts, with many dead callers", dead_callers)
   timed("a million views, after a burst", views_after_burst)
+  for past in Past.all {
+    timed("every view and a refusal, after {past}", (edit stage) => {
+      stage.go_through(past)
+      look_at_crossing(edit stage)
+    })
+  }
 }
 
 fn timed(name: Str, load: fn(edit Stage) fails Refusal) {
@@ -70,6 +86,69 @@ fn views_after_burst(edit stage: Stage) {
   }
 }
 
+// Two requests cross, and are looked at in every way that there is.
+fn look_at_crossing(edit stage: Stage) {
+  tuner = start(edit stage.kernel, 1)
+  tuning = stage.call_into(stage.kernel.add_thread(stage.menu.process), tuner)
+  playing = stage.call_into(stage.menu.main, stage.player)
+  _ = stage.kernel.call(tuning, stage.player.object, 0, "")
+  for round in 0..count {
+    stage.expect_refusal(playing, tuner)
+    stage.expect_counts(1, 0)
+    is_right = stage.kernel.chain_views().size == 2
+      and stage.kernel.describe_chains().count("\n") == 5
+      and stage.kernel.deadlock_views(playing, tuner.object).size == 2
+      and stage.kernel.held_up_by(tuning) == [playing]
+    if not is_right { panic("a view is wrong") }
+    stage.check_time(round)
+  }
+}
+
+fn Stage.go_through(edit self, past: Past) {
+  match past {
+    :nothing => {}
+    :queued_calls => @queue_calls()
+    :one_way_calls => for _ in 0..count {
+      @kernel.send(@menu.main, @kernel.publish(@player.process, ""), 0, "")
+    }
+    :deep_chain => {
+      var top = @menu.main
+      for _ in 0..count { top = @call_into(top, @player) }
+      @kernel.reply(top, 0, "")
+      for _ in 1..count { @kernel.reply(@next_thread(), 0, "") }
+    }
+    :ring_of_servers => {
+      apps = List.filled_by(count, _ => start(edit @kernel, 1))
+      threads = apps.map(app => @call_into(@kernel.add_thread(@menu.process), app))
+      for at in 1..count { _ = @kernel.call(threads[at - 1], apps[at].object, 0, "") }
+      @expect_refusal(threads[count - 1], apps[0])
+      for app in apps { @kernel.kill(app.process) }
+    }
+    :server_death => {
+      @queue_calls()
+      @kernel.kill(@player.process)
+      @player = start(edit @kernel, 1)
+    }
+    :callers_death => {
+      @queue_calls()
+      @kernel.kill(@menu.process)
+      @menu = start(edit @kernel, 0)
+    }
+  }
+
+  @answer_all()
+}
+
+fn Stage.call_into(edit self, caller: ThreadId, app: App) -> ThreadId {
+  _ = @kernel.call(caller, app.object, 0, "")
+  @next_thread()
+}
+
+fn Stage.expect_refusal(edit self, caller: ThreadId, app: App) {
+  _ = @kernel.call(caller, app.object, 0, "") catch :would_deadlock { return }
+  panic("the call wasn't refused")
+}
+
 fn Stage.queue_calls(edit self) {
   for _ in 0..count {
     _ = @kernel.call(@kernel.add_thread(@menu.process), @player.object, 0, "")
@@ -80,6 +159,7 @@ fn Stage.queue_calls(edit self) {
 fn Stage.answer_all(edit self) {
   while @kernel.next_event() is some((thread, event)) {
     if event is :call(_) { @kernel.reply(thread, 0, "") }
+    if event is :one_way(_) { @kernel.finish(thread) }
   }
 }
 
