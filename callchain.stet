@@ -14,6 +14,7 @@ import ./backlog { Backlog }
 import ./chain { Chain, Member, OpenCall }
 import ./one_way { OneWayQueue }
 import ./pool { Pool }
+import ./slots { Slots }
 
 // Ids are never reused, and only mean something to the kernel that gave them out. To send one in a
 // payload, convert it with `Int(id)`, and back with `ObjectId(number)`.
@@ -97,7 +98,7 @@ type Core {
   objects: List<Object> = [],
   // An empty chain is kept for its memory, so that a call allocates only its payload.
   chains: List<Chain> = [],
-  empty_chains: List<ChainId> = [],
+  chain_slots: Slots = Slots.new(),
   // Every thread that has an event is in this queue, and so are some that have since received it.
   wakeups: Deque<ThreadId> = Deque(),
   next_call: CallId = 0,

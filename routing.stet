@@ -47,9 +47,9 @@ inline fn Core.chain_of(self, caller: ThreadId) -> ChainId {
 
 // This panics if it would need more than 2^32 chains at once.
 fn Core.new_chain(edit self) -> ChainId {
-  if @empty_chains.pop() is some(chain) { return chain }
-  @chains.push(Chain.new())
-  ChainId.at(@chains, @chains.size - 1)
+  slot = @chain_slots.acquire()
+  if slot == @chains.size { @chains.push(Chain.new()) }
+  ChainId.at(@chains, slot)
 }
 
 // Gives a call to the thread that's waiting for it in the caller's chain.
@@ -156,7 +156,7 @@ fn Core.end_call(edit self, chain: ChainId, take answer: Event?) {
   }
 
   if @chains[chain].calls.is_empty() {
-    @empty_chains.push(chain)
+    @chain_slots.release(Int(chain))
     if call.caller is some(caller) { @thread(caller).chain = none }
   }
 

@@ -35,11 +35,7 @@ pub fn Kernel.chain_views(self) -> List<List<CallView>> {
     every i in 0..j { result[i][0].id <= result[j][0].id }
   }
 
-  var views = List<List<CallView>>()
-  for chain in @core.chains {
-    if not chain.calls.is_empty() { views.push(chain.calls.map(call_view)) }
-  }
-
+  var views = @core.chain_slots.in_use().map(slot => @core.chains[slot].calls.map(call_view))
   views.sort_by_int(calls => Int(calls[0].id))
   views
 }
