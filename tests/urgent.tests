@@ -136,6 +136,49 @@ test "a death fails the queued calls in the order that they would have started" 
   expect kernel.next_event() is none and kernel.chain_views().is_empty()
 }
 
+test "those errors keep their order if a caller took an earlier event by name" {
+  var kernel = Kernel.new()
+  Scene { player, video, a, b, c, .. } = set_scene(edit kernel)
+  _ = kernel.call(c, video, 0, "")
+  [server] = kernel.held_up_by(c) else panic("one thread has the call")
+  expect kernel.receive(server) is some(:call(_))
+  kernel.reply(server, 0, "")
+  expect kernel.receive(c) is some(:reply(_))
+  from_a = kernel.call(a, video, 0, "")
+  expect kernel.receive(server) is some(:call(_))
+
+  (from_b, from_c) = if each(true, false) {
+    unmarked = kernel.call(c, video, 0, "")
+    (kernel.call(b, video, 0, "", is_urgent: true), unmarked)
+  } else {
+    (kernel.call(b, video, 0, ""), kernel.call(c, video, 0, ""))
+  }
+
+  kernel.kill(player)
+  for (thread, call) in [(a, from_a), (b, from_b), (c, from_c)] {
+    expect kernel.next_event() == (thread, :server_died(call))
+  }
+
+  expect kernel.next_event() is none
+}
+
+test "those errors keep their order if a caller has left a notice unreceived" {
+  var kernel = Kernel.new()
+  Scene { menu, tuner, player, video, a, b, c, .. } = set_scene(edit kernel)
+  _ = run(edit kernel, c, video)
+  kernel.watch(menu.process, tuner.object)
+  kernel.kill(tuner.process)
+  from_b = kernel.call(b, video, 0, "")
+  from_a = kernel.call(a, video, 0, "")
+
+  kernel.kill(player)
+  for (thread, call) in [(c, CallId(0)), (b, from_b), (a, from_a)] {
+    expect kernel.next_event() == (thread, :server_died(call))
+  }
+
+  expect kernel.next_event() == (a, :death_notice(tuner.object))
+}
+
 test "a server that's running an urgent call doesn't pass the mark on" {
   var kernel = Kernel.new()
   Scene { tuner, video, a, b, c, .. } = set_scene(edit kernel)
