@@ -144,6 +144,7 @@ fn Pair.take_step(edit self, step: Step, code: u32) {
       expect @kernel.receive(thread) == @model.receive(thread)
     }
     :next_event => if @kernel.next_event() is some((thread, event)) {
+      expect not @threads().any(other => @model.is_ahead(other, thread))
       expect @model.receive(thread) == event
       @last_woken = thread
     } else {

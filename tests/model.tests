@@ -12,7 +12,12 @@ pub data ModelProcess {
   notices: List<ObjectId> = [],
 }
 
-pub data ModelThread { process: ProcessId, is_pooled: Bool, events: List<Event> = [] }
+pub data ModelThread {
+  process: ProcessId,
+  is_pooled: Bool,
+  events: List<Event> = [],
+  told_at: Int = 0,
+}
 
 pub data ModelCall {
   request: Request,
@@ -31,6 +36,9 @@ pub data Model {
   idle: List<ThreadId> = [],
   watches: Set<(ProcessId, ObjectId)> = Set(),
   next_call: CallId = 0,
+  operations: Int = 0,
+  // For each call that was queued when its server died, its place in the queue.
+  places: Map<CallId, Int> = Map(),
 }
 
 pub fn Model.spawn(edit self, limit: Size) -> ProcessId {
@@ -110,6 +118,11 @@ pub fn Model.set_notice_thread(edit self, thread: ThreadId) {
 
 pub fn Model.kill(edit self, process: ProcessId) {
   @process(process).is_alive = false
+  queue = @calls.filter(call => call.server is :queued and @owner(call.request.object) == process)
+  for place, call in queue.sorted_by(call => not call.is_urgent) {
+    @places[call.request.id] = place
+  }
+
   for at in 0..@calls.size {
     if @owner(@calls[at].request.object) == process { @calls[at].server = :dead }
   }
@@ -132,6 +145,20 @@ pub fn Model.receive(edit self, thread: ThreadId) -> Event? {
   if @threads[Int(thread)].events.size > 0 { return @threads[Int(thread)].events.remove(0) }
   process = @process_of(thread)
   :death_notice(@process(process).notices.remove(0))
+}
+
+// Whether one thread's event has to come before another's. A notice may come at any time.
+pub fn Model.is_ahead(self, first: ThreadId, second: ThreadId) -> Bool {
+  (one, other) = (@threads[Int(first)], @threads[Int(second)])
+  if not @is_alive(first) or one.events.is_empty() or other.events.is_empty() { return false }
+  if one.told_at != other.told_at { return one.told_at < other.told_at }
+  @place_of(one.events[0]) is some(place)
+    and @place_of(other.events[0]) is some(later)
+    and place < later
+}
+
+fn Model.place_of(self, event: Event) -> Int? {
+  if event is :server_died(call) { @places.get(call) } else { none }
 }
 
 pub fn Model.is_running(self, thread: ThreadId) -> Bool {
@@ -240,6 +267,8 @@ fn Model.settle(edit self) {
     @process(watcher).notices.push(object)
     _ = @watches.swap_remove((watcher, object))
   }
+
+  @operations += 1
 }
 
 // A call to a dead server ends once every call above it has.
@@ -295,6 +324,7 @@ fn Model.new_request(
 
 fn Model.tell(edit self, thread: ThreadId, take event: Event) {
   @threads[Int(thread)].events.push(event)
+  @threads[Int(thread)].told_at = @operations
 }
 
 fn Model.process(self, id: ProcessId) -> edit ModelProcess { @processes[Int(id)] }
