@@ -17,6 +17,7 @@ There are none. README.md gives the kernel's limits.
 11. If nothing is marked urgent, every answer is what it would be in a kernel with no urgent calls.
 12. A program that imports the package can be released, and proves none of the package's claims unless its own need them.
 13. If every request goes through one turnstile, one that's given back to it with `retry` succeeds in the end, so long as servers answer.
+14. When a process dies, the errors for its queued calls are all ready at once, and `next_event` gives them in the order that the calls would have started, whatever their callers did before.
 
 ## Other rules
 - A reply that was made before its server died is still delivered, and there's no error as well.
@@ -25,7 +26,8 @@ There are none. README.md gives the kernel's limits.
 - An ordinary call may overtake one-way calls that were sent to the same object before it, and may run beside one.
 - Urgent calls start in the order they were queued, and then the rest do. A one-way call joins the queue when the one before it finishes, and until then it's held, and doesn't count as queued.
 - An urgent one-way call keeps its mark while it's held, and never overtakes or hurries the calls that it's held behind. When its turn comes it goes behind the urgent calls that are already queued, and ahead of the rest, even for the thread that has just finished.
-- When a process dies, the errors for its queued calls are all ready at once, and `next_event` gives them in the order that the calls would have started.
+- `next_event` gives calls, replies and errors in the order that they became ready. A death notice may come anywhere among them.
+- Reading a pool's counts takes no time for the number of calls, objects or dead callers, and no view takes time for requests that have ended.
 - A pool never shrinks, and a thread only ends with its process.
 - Any process that has an object's id may call it or watch it. Ids can be guessed, so a server that cares checks the request's `sender`.
 - A watch can't be canceled. It lasts until its notice is received, and until then, watching the same object again does nothing.

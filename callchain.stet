@@ -15,6 +15,7 @@ import ./chain { Chain, Member, OpenCall }
 import ./one_way { OneWayQueue }
 import ./pool { Pool }
 import ./slots { Slots }
+import ./wakeups { Wakeups }
 
 // Ids are never reused, and only mean something to the kernel that gave them out. To send one in a
 // payload, convert it with `Int(id)`, and back with `ObjectId(number)`.
@@ -100,7 +101,7 @@ type Core {
   chains: List<Chain> = [],
   chain_slots: Slots = Slots.new(),
   // Every thread that has an event is in this queue, and so are some that have since received it.
-  wakeups: Deque<ThreadId> = Deque(),
+  wakeups: Wakeups = Wakeups.new(),
   next_call: CallId = 0,
 }
 
@@ -135,12 +136,7 @@ type Object {
 // to the server.
 type OneWayCall { request: Request, is_urgent: Bool }
 
-type Thread {
-  process: ProcessId,
-  state: ThreadState,
-  chain: ChainId? = none,
-  is_in_wakeups: Bool = false,
-}
+type Thread { process: ProcessId, state: ThreadState, chain: ChainId? = none }
 
 // Only one thread of a chain can act at a time, so a thread never has more than one event of that
 // chain's. Death notices are kept apart, in the process.
@@ -236,8 +232,9 @@ pub fn Kernel.receive(edit self, thread: ThreadId) -> Event? fails Refusal {
   @core.take_event(thread)
 }
 
-// Takes an event for one of the threads that have one, which take turns, or returns none if there
-// are no events. This is also how a program meets the threads that a pool has added.
+// Takes an event for one of the threads that have one, or returns none if there are no events.
+// Calls, replies and errors come in the order that they became ready. This is also how a program
+// meets the threads that a pool has added.
 pub fn Kernel.next_event(edit self) -> (ThreadId, Event)? {
   claim never panics
   claim terminates
@@ -251,15 +248,11 @@ pub fn Kernel.next_event(edit self) -> (ThreadId, Event)? {
 
   while @core.wakeups.pop_front() is some(thread) {
     invariant @core.is_valid()
-      and keeps_states(old @core, @core)
+      and identical(@core.threads, old @core.threads)
       and keeps_lives(old @core, @core, none)
     invariant @core.watches_become_notices() and identical(@core.processes, old @core.processes)
-    decreases @core.wakeups.size
+    decreases @core.wakeups.size()
 
-    spec before = @core
-    @core.thread(thread).is_in_wakeups = false
-    prove keeps_one_way_calls(before, @core, none)
-    prove @core.one_way_calls_take_turns()
     if @core.take_event(thread) is some(event) { return (thread, event) }
   }
 
@@ -267,8 +260,8 @@ pub fn Kernel.next_event(edit self) -> (ThreadId, Event)? {
 }
 
 fn Core.take_event(edit self, id: ThreadId) -> Event? {
-  proved require @records_agree() and ready_threads_are_marked(@threads, id)
-  proved require notices_are_offered(@processes, @threads, id)
+  proved require @records_agree() and ready_threads_are_woken(@threads, @wakeups, id)
+  proved require notices_are_offered(@processes, @threads, @wakeups, id)
   claim @is_consistent() and is_taken(old self, self, id, result)
   claim if result is none { identical(self, old self) }
   claim if no_error_is_due(old @chains, none)
@@ -295,13 +288,11 @@ fn Core.take_event(edit self, id: ThreadId) -> Event? {
   event
 }
 
+// The thread may still have a place in the queue, from an event that it received by name or a
+// notice that it left waiting. Keeping that place would put this event ahead of older ones.
 inline fn Core.deliver(edit self, thread: ThreadId, take event: Event) {
   @thread(thread).state = :ready(event)
-  @wake(thread)
-}
-
-fn Core.wake(edit self, thread: ThreadId) {
-  if not replace(edit @thread(thread).is_in_wakeups, true) { @wakeups.push_back(thread) }
+  @wakeups.push_back(thread)
 }
 
 fn Core.check_process(self, id: ProcessId) {

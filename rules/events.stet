@@ -2,20 +2,15 @@
 
 part of callchain
 
-// A thread is in the queue of wakeups once if it's marked, and otherwise isn't there.
-spec fn wakeups_are_marked(threads: [Thread], wakeups: [ThreadId]) -> Bool {
-  (every id in wakeups { threads.get(Int(id))?.is_in_wakeups == true })
-    and (every number, thread in threads {
-      if thread.is_in_wakeups { wakeups.has(ThreadId(number)) }
-    })
-    and every j in 0..wakeups.size {
-      every i in 0..j { wakeups[i] != wakeups[j] }
-    }
+spec fn woken_threads_exist(wakeups: Wakeups, thread_count: Int) -> Bool {
+  every id: ThreadId {
+    if wakeups.has(id) { Int(id) < thread_count }
+  }
 }
 
-spec fn ready_threads_are_marked(threads: [Thread], except: ThreadId?) -> Bool {
+spec fn ready_threads_are_woken(threads: [Thread], wakeups: Wakeups, except: ThreadId?) -> Bool {
   every number, thread in threads {
-    if thread.state is :ready(_) { thread.is_in_wakeups or except == ThreadId(number) }
+    if thread.state is :ready(_) { wakeups.has(ThreadId(number)) or except == ThreadId(number) }
   }
 }
 
