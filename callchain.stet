@@ -253,6 +253,7 @@ pub fn Kernel.next_event(edit self) -> (ThreadId, Event)? {
     invariant @core.watches_become_notices() and identical(@core.processes, old @core.processes)
     decreases @core.wakeups.size()
 
+    prove @core.one_way_calls_take_turns()
     if @core.take_event(thread) is some(event) { return (thread, event) }
   }
 

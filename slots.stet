@@ -7,13 +7,20 @@ pub type Slots {
   pub readonly positions: List<Size> = [],
   pub readonly used: Size = 0,
 }
-  claim @positions.size == @order.size and @used <= @order.size
-  claim every at, slot in @order { @positions.get(slot) == at }
-  claim every slot, at in @positions { @order.get(at) == slot }
+  claim @used <= @order.size and are_inverses(@order, @positions)
 
 internal fn Slots.new() -> Slots { Slots {} }
 
-internal fn Slots.in_use(self) -> [Size] { @order[..@used] }
+internal fn Slots.in_use(self) -> [Size] {
+  claim result.size == range_list(0, @order.size).count(slot => @is_used(slot))
+  claim every slot in result { slot < @order.size and @is_used(slot) }
+  claim every slot in 0..@order.size {
+    if @is_used(slot) { result.has(slot) }
+  }
+
+  proof first_slots_are_counted(self, @used)
+  @order[..@used]
+}
 
 // Takes the slot that was given back last. If there's no spare one, the list has to grow by one.
 internal fn Slots.acquire(edit self) -> Size {
@@ -34,6 +41,7 @@ internal fn Slots.acquire(edit self) -> Size {
 
 internal fn Slots.release(edit self, freed: Size) {
   proved require @is_used(freed)
+  claim never panics
   claim @order.size == old @order.size
   claim every slot: Int {
     @is_used(slot) == (slot != freed and (old self).is_used(slot))
@@ -46,6 +54,36 @@ internal fn Slots.release(edit self, freed: Size) {
   @positions.swap(freed, last)
 }
 
+// The rest is only for claims.
+
 internal spec fn Slots.is_used(self, slot: Int) -> Bool {
-  @positions.get(slot) is some(at) and at < @used
+  opaque
+  @is_among_first(slot, @used)
+}
+
+spec fn Slots.is_among_first(self, slot: Int, count: Int) -> Bool {
+  @positions.get(slot) is some(at) and at < count
+}
+
+spec fn are_inverses(order: [Size], positions: [Size]) -> Bool {
+  opaque
+  positions.size == order.size
+    and (every at, slot in order { positions.get(slot) == at })
+    and every slot, at in positions { order.get(at) == slot }
+}
+
+proof fn first_slots_are_counted(slots: Slots, count: Int) {
+  require 0 <= count <= slots.order.size
+  decreases count
+  claim range_list(0, slots.order.size).count(slot => slots.is_among_first(slot, count)) == count
+
+  if count > 0 {
+    first_slots_are_counted(slots, count - 1)
+    count_differs_at(
+      range_list(0, slots.order.size),
+      slots.order[count - 1],
+      slot => slots.is_among_first(slot, count),
+      slot => slots.is_among_first(slot, count - 1),
+    )
+  }
 }

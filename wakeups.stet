@@ -7,32 +7,7 @@ pub type Wakeups {
   pub readonly links: List<Link> = [Link {}],
   pub readonly last_ticket: ProofOnly<Ticket> = proof_only(Ticket { number: 0 }),
 }
-  claim @links.first() is some(head) and head.is_in_ring and head.ticket.number == 0
-  claim every at, link in @links {
-    if link.is_in_ring {
-      0 <= link.ticket.number <= @last_ticket.number
-        and @links.get(link.next) is some(next)
-        and next.is_in_ring
-        and next.previous == at
-        and @links.get(link.previous) is some(previous)
-        and previous.is_in_ring
-        and previous.next == at
-        and (link.next == 0 or link.ticket.number < next.ticket.number)
-    }
-  }
-  // No ticket is given twice, and following the links skips none.
-  claim every i, link in @links {
-    every j, other in @links {
-      if link.is_in_ring
-          and other.is_in_ring
-          and i != j
-          and link.ticket.number <= other.ticket.number {
-        link.next != 0
-          and @links.get(link.next) is some(next)
-          and next.ticket.number <= other.ticket.number
-      }
-    }
-  }
+  claim is_ring(@links, @last_ticket.number)
 
 pub data Link {
   is_in_ring: Bool = true,
@@ -44,15 +19,23 @@ pub data Link {
 // Claims tell the order by these, which a thread takes as it goes to the back.
 pub spec data Ticket { number: Int }
 
-internal fn Wakeups.new() -> Wakeups { Wakeups {} }
+internal fn Wakeups.new() -> Wakeups {
+  claim every thread: ThreadId { not result.holds(thread) }
+
+  Wakeups {}
+}
 
 internal fn Wakeups.has(self, thread: ThreadId) -> Bool {
-  Int(thread) >= 0 and Int(thread) < @links.size - 1 and @links[Int(thread) + 1].is_in_ring
+  proved require 0 <= Int(thread) < 1 << 48
+  claim result == @holds(thread)
+
+  @links.get(Int(thread) + 1)?.is_in_ring == true
 }
 
 // Puts a thread at the back, even if it's in the queue already.
 internal fn Wakeups.push_back(edit self, thread: ThreadId) {
   proved require 0 <= Int(thread) < 1 << 48
+  claim never panics
   claim @is_last(thread)
   claim every other: ThreadId {
     other == thread or @ticket(other) == (old self).ticket(other)
@@ -73,16 +56,17 @@ internal fn Wakeups.push_back(edit self, thread: ThreadId) {
 }
 
 internal fn Wakeups.pop_front(edit self) -> ThreadId? {
+  claim never panics
   claim every thread: ThreadId {
     @ticket(thread) == if thread == result { none } else { (old self).ticket(thread) }
   }
 
   claim if result is some(first) {
-    (old self).has(first) and @size() < (old self).size() and every other: ThreadId {
-      if @has(other) { (old self).is_ahead(first, other) }
+    (old self).holds(first) and @size() < (old self).size() and every other: ThreadId {
+      if @holds(other) { (old self).is_ahead(first, other) }
     }
   } else {
-    every thread: ThreadId { not @has(thread) }
+    every thread: ThreadId { not @holds(thread) }
   }
 
   first = @links[0].next
@@ -105,18 +89,61 @@ inline fn Wakeups.unlink(edit self, at: Size, previous: Size) {
 
 // The rest is only for claims.
 
-internal spec fn Wakeups.size(self) -> Int { @links.count(link => link.is_in_ring) }
+// Following the links from the head visits the whole ring, in the order of its tickets. These
+// definitions are opaque so that the kernel's proofs don't wander along the links.
+spec fn is_ring(links: [Link], last_ticket: Int) -> Bool {
+  opaque
+  links.first() is some(head)
+    and head.is_in_ring
+    and head.ticket.number == 0
+    and (every at, link in links {
+      if link.is_in_ring {
+        0 <= link.ticket.number <= last_ticket
+          and links.get(link.next) is some(next)
+          and next.is_in_ring
+          and next.previous == at
+          and links.get(link.previous) is some(previous)
+          and previous.is_in_ring
+          and previous.next == at
+          and (link.next == 0 or link.ticket.number < next.ticket.number)
+      }
+    })
+    and every i, link in links {
+      every j, other in links {
+        if link.is_in_ring
+            and other.is_in_ring
+            and i != j
+            and link.ticket.number <= other.ticket.number {
+          link.next != 0
+            and links.get(link.next) is some(next)
+            and next.ticket.number <= other.ticket.number
+        }
+      }
+    }
+}
 
 internal spec fn Wakeups.ticket(self, thread: ThreadId) -> Int? {
-  if @has(thread) { @links[Int(thread) + 1].ticket.number } else { none }
+  opaque
+  link = try @links.get(Int(thread) + 1)
+  if Int(thread) >= 0 and link.is_in_ring { link.ticket.number } else { none }
 }
+
+internal spec fn Wakeups.size(self) -> Int {
+  opaque
+
+  claim result >= 0
+
+  @links.count(link => link.is_in_ring)
+}
+
+internal spec fn Wakeups.holds(self, thread: ThreadId) -> Bool { @ticket(thread) is not none }
 
 internal spec fn Wakeups.is_ahead(self, first: ThreadId, second: ThreadId) -> Bool {
   @ticket(first) is some(earlier) and @ticket(second) is some(later) and earlier < later
 }
 
 internal spec fn Wakeups.is_last(self, thread: ThreadId) -> Bool {
-  @has(thread) and every other: ThreadId {
-    if other != thread and @has(other) { @is_ahead(other, thread) }
+  @holds(thread) and every other: ThreadId {
+    if other != thread and @holds(other) { @is_ahead(other, thread) }
   }
 }

@@ -4,13 +4,15 @@ part of callchain
 
 spec fn woken_threads_exist(wakeups: Wakeups, thread_count: Int) -> Bool {
   every id: ThreadId {
-    if wakeups.has(id) { Int(id) < thread_count }
+    if wakeups.holds(id) { Int(id) < thread_count }
   }
 }
 
 spec fn ready_threads_are_woken(threads: [Thread], wakeups: Wakeups, except: ThreadId?) -> Bool {
   every number, thread in threads {
-    if thread.state is :ready(_) { wakeups.has(ThreadId(number)) or except == ThreadId(number) }
+    if thread.state is :ready(_) {
+      wakeups.holds(ThreadId(number)) or except == ThreadId(number)
+    }
   }
 }
 
