@@ -6,8 +6,8 @@
 pub module
 
 part calls, routing, waits, deaths, views, turnstile
-part rules/answers, rules/consistency, rules/deaths, rules/events, rules/helpers, rules/notices
-part rules/pools, rules/queues, rules/turns, rules/waits
+part rules/answers, rules/consistency, rules/counts, rules/deaths, rules/events, rules/helpers
+part rules/notices, rules/pools, rules/queues, rules/turns, rules/waits
 
 import cost
 import ./backlog { Backlog }
@@ -82,6 +82,8 @@ pub unique type Kernel {
   claim @core.one_way_calls_take_turns()
   claim @core.dead_objects_hold_nothing()
   claim every pub method except [send, finish] { keeps_unfinished(old @core, @core, none) }
+  // The running counts are never out of date.
+  claim @core.held_calls_are_counted() and @core.withdrawn_calls_are_counted()
   // No event is overwritten or dropped while its thread lives.
   claim every pub method except [receive, next_event] { keeps_events(old @core, @core, none) }
   // A watch becomes exactly one notice when its object dies, and only ends when that's received.
@@ -168,6 +170,7 @@ pub fn Kernel.spawn(edit self, name: Str, pool_limit: Size) -> ProcessId {
     and @core.is_free_in(started.main_thread, result)
 
   process = ProcessId(@core.processes.size)
+  proof nothing_is_held_for(process, @core.objects)
   main_thread = ThreadId(@core.threads.size)
   @core.threads.push(Thread { process, state: :running })
   @core.processes.push(Process {
@@ -216,6 +219,12 @@ pub fn Kernel.publish(edit self, owner: ProcessId, name: Str) -> ObjectId fails 
   object = ObjectId(@core.objects.size)
   @core.objects.push(Object { name, owner })
   @core.process(owner).objects.push(object)
+  prove every id: ProcessId {
+    held_for(id, @core.objects) == held_for(id, old @core.objects)
+  } by {
+    new_object_holds_nothing(id, old @core.objects, @core.objects)
+  }
+
   object
 }
 
@@ -275,6 +284,7 @@ fn Core.take_event(edit self, id: ThreadId) -> Event? {
   claim ends_calls_once(old self, self, none) and keeps_lives(old self, self, none)
   claim if (old self).one_way_calls_take_turns() { @one_way_calls_take_turns() }
   claim if (old self).watches_become_notices() { @watches_become_notices() }
+  claim keeps_deaths(old @threads, @threads)
   claim takes_due_notice(old self, self, id, result) and adds_no_waits(old self, self)
 
   edit thread = @thread(id)
