@@ -84,7 +84,7 @@ pub unique type Kernel {
   claim every pub method except [send, finish] { keeps_unfinished(old @core, @core, none) }
   // The running counts are never out of date.
   claim @core.held_calls_are_counted() and @core.withdrawn_calls_are_counted()
-  // No event is overwritten or dropped while its thread lives.
+  // No event is overwritten, dropped or moved in the queue while its thread lives.
   claim every pub method except [receive, next_event] { keeps_events(old @core, @core, none) }
   // A watch becomes exactly one notice when its object dies, and only ends when that's received.
   claim @core.watches_become_notices()
@@ -249,6 +249,7 @@ pub fn Kernel.next_event(edit self) -> (ThreadId, Event)? {
   claim terminates
   claim if result is some((thread, event)) { is_taken(old @core, @core, thread, event) }
   claim if result is some((thread, event)) { takes_due_notice(old @core, @core, thread, event) }
+  claim if result is some((thread, _)) { (old @core).is_next(thread) }
   claim if result is none {
     keeps_watches(old @core, @core, none) and every thread: ThreadId {
       (old @core).event_of(thread) is none and (old @core).notice_due_to(thread) is none
@@ -260,6 +261,10 @@ pub fn Kernel.next_event(edit self) -> (ThreadId, Event)? {
       and identical(@core.threads, old @core.threads)
       and keeps_lives(old @core, @core, none)
     invariant @core.watches_become_notices() and identical(@core.processes, old @core.processes)
+    invariant every id: ThreadId {
+      if @core.wakeups.holds(id) { @core.wakeups.ticket(id) == (old @core).wakeups.ticket(id) }
+    }
+
     decreases @core.wakeups.size()
 
     prove @core.one_way_calls_take_turns()
