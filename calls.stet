@@ -58,6 +58,13 @@ pub fn Kernel.call(
     fails == (old @core).is_deadlocking(thread, object)
   }
 
+  // A request that runs alone is neither refused as a deadlock nor queued.
+  claim if is_possible
+      and (old @core).owner_of(object)?.pool.limit != 0
+      and (old @core).runs_alone(thread) {
+    succeeds and @core.queued_for(thread) is none
+  }
+
   // The mark only decides the call's place in the queue, if it's queued at all.
   claim if succeeds {
     if (old @core).has_no_member_for(thread, object) {
@@ -70,6 +77,7 @@ pub fn Kernel.call(
   @core.check_running(thread)
   owner = @core.live_owner(object)
   waiting = @core.waiting_member(thread, owner)
+  proof lone_request_finds_a_thread(@core, thread, object)
   prove every target: ThreadId {
     if @core.can_call_back(thread, object, target) {
       waiting?.thread == target
