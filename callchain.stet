@@ -300,6 +300,11 @@ fn Core.take_event(edit self, id: ThreadId) -> Event? {
     Event.death_notice(try @take_notice(id))
   }
 
+  // This keeps the proof about the watches to a short search.
+  prove if (old self).watches_become_notices() { @watches_become_notices() } by {
+    cases (old @threads)[Int(id)].state is :ready(_)
+  }
+
   @offer_notice(id)
   event
 }
