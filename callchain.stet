@@ -221,8 +221,6 @@ pub fn Kernel.publish(edit self, owner: ProcessId, name: Str) -> ObjectId fails 
   @core.process(owner).objects.push(object)
   prove every id: ProcessId {
     held_for(id, @core.objects) == held_for(id, old @core.objects)
-  } by {
-    new_object_holds_nothing(id, old @core.objects, @core.objects)
   }
 
   object
