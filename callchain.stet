@@ -180,6 +180,7 @@ pub fn Kernel.spawn(edit self, name: Str, pool_limit: Size) -> ProcessId {
     pool: Pool.new(pool_limit),
   })
 
+  proof turns_are_untouched(old @core, @core)
   process
 }
 
@@ -202,6 +203,7 @@ pub fn Kernel.add_thread(edit self, process: ProcessId) -> ThreadId fails Refusa
   thread = ThreadId(@core.threads.size)
   @core.threads.push(Thread { process, state: :running })
   @core.process(process).added_threads.push(thread)
+  proof turns_are_untouched(old @core, @core)
   thread
 }
 
@@ -223,6 +225,7 @@ pub fn Kernel.publish(edit self, owner: ProcessId, name: Str) -> ObjectId fails 
     held_for(id, @core.objects) == held_for(id, old @core.objects)
   }
 
+  proof turns_are_untouched(old @core, @core)
   object
 }
 
@@ -265,10 +268,11 @@ pub fn Kernel.next_event(edit self) -> (ThreadId, Event)? {
 
     decreases @core.wakeups.size()
 
-    prove @core.one_way_calls_take_turns()
+    proof turns_are_untouched(old @core, @core)
     if @core.take_event(thread) is some(event) { return (thread, event) }
   }
 
+  proof turns_are_untouched(old @core, @core)
   none
 }
 

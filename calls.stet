@@ -221,6 +221,19 @@ pub fn Kernel.reply(edit self, thread: ThreadId, code: u32, payload: [u8]) fails
   prove @core.pool_threads_are_used(none) by { cases call.server is :pooled(_) }
   proof call_stays_ended(replied, @core, caller, call.id)
   proof settling_leaves_no_call_waiting(@core)
+
+  // An importer that relies on the Kernel's claims proves them again. Taken all at once here, they
+  // are too much for its search.
+  proof {
+    prove @core.is_settled()
+    prove adds_no_waits(old @core, @core)
+    prove @core.has_no_deadlock()
+    prove @core.one_way_calls_take_turns()
+    prove @core.dead_objects_hold_nothing()
+    prove @core.held_calls_are_counted()
+    prove @core.withdrawn_calls_are_counted()
+    prove @core.watches_become_notices()
+  }
 }
 
 // Ends the one-way call that the thread is running, so that its object's next one can start.
