@@ -15,7 +15,7 @@ There are none. README.md gives the kernel's limits.
 9. A call is refused as a deadlock only if it could never have been given a thread, short of a death.
 10. A pool's thread never takes other work while an urgent call is queued for it.
 11. If nothing is marked urgent, every answer is what it would be in a kernel with no urgent calls.
-12. A program that imports the package can be released, and proves none of the package's claims unless its own need them.
+12. A program that imports the package can be released, and proves none of the package's claims unless it has a claim of its own about a `Kernel`.
 13. If every request goes through one turnstile, one that's given back to it with `retry` succeeds in the end, so long as servers answer.
 14. When a process dies, the errors for its queued calls are all ready at once, and `next_event` gives them in the order that the calls would have started, whatever their callers did before.
 

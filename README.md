@@ -4,7 +4,7 @@ A kernel package for calls between objects in simulated processes. It delivers a
 Nothing in it blocks or runs your code. Your program plays each thread: it takes an event, and then calls or replies on that thread's behalf. So you choose the schedule, and a run always repeats.
 
 ## Using it
-Add it to a project with `stet add DIR tv/callchain`, where DIR is this folder.
+Add it to a project with `stet add DIR tv/callchain`, where DIR is this folder. Your release proves none of the package's claims, unless a claim of your own is about a `Kernel`. It then proves those that it needs, which takes about a minute.
 
 ```stet
 import tv/callchain { Kernel }
@@ -51,7 +51,7 @@ demo/main.stet is a fuller program, with one-way calls and a tuner that crashes 
 | `send(thread, object, code, payload)` | Sends a one-way call, which always runs on the pool. |
 | `call(…, is_urgent: true)`, `send(…, is_urgent: true)` | Marks a call to go ahead of the queued calls that aren't urgent. |
 | `finish(thread)` | Ends the `:one_way` that the thread is running, so that the object's next one can start. |
-| `next_event()`, `receive(thread)` | Takes an event for any thread, or for one that you choose. An event owns its payload. |
+| `next_event()`, `receive(thread)` | Takes an event for any thread, or for one that you choose. An event owns its payload. `next_event` gives calls, replies and errors in the order that they became ready. |
 | `kill(process)` | Ends a process. Each call that waits on it gets one `:server_died`. |
 | `watch(process, object)` | Asks for a `:death_notice`. It goes to the process's notice thread when that's outside any call, after any answer of its own. |
 | `set_notice_thread(thread)` | Chooses its process's notice thread. That may be the main thread, which it is to begin with, or one from `add_thread`. |
@@ -168,7 +168,7 @@ Two questions help to find the cause, and neither changes anything:
 - `held_up_by(thread)` tells a watchdog which server is stuck. A thread can act if it's running or has an event to receive. The answer is the thread that has the request's top call, or if that call is queued, the threads that can act in all the requests that it waits for, lowest id first. There are none for a thread that's idle or can act itself.
 
 ### When a server dies
-A death never splits a chain. A call to a dead server ends once every call above it has ended, and its caller then gets its error. With nothing above it, that's at once.
+A death never splits a chain. A call to a dead server ends once every call above it has ended, and its caller then gets its error. With nothing above it, that's at once. The errors for queued calls come in the order that those calls would have started.
 
 Say that the menu calls the tuner, which calls the player, and the tuner crashes. The player carries on, and can still call the menu back. The menu gets its error when the player replies. So a stuck player holds up the menu, just as it would with no crash.
 
@@ -188,10 +188,10 @@ if kernel.receive(listener) is some(:death_notice(_)) { Console.print("the tuner
 
 ## Limits
 - **Queues have no limit.** A sender that outruns an object for long enough will use up memory. A million one-way calls of 32 bytes take about 100 MB.
-- **Ids are never reused,** so a stale id is always refused. A dead process leaves a small record for itself and each of its threads and objects, which is about 600 bytes for each restart, for as long as the kernel lasts.
+- **Ids are never reused,** so a stale id is always refused. A dead process leaves a small record for itself and each of its threads and objects, which is about 700 bytes for each restart, for as long as the kernel lasts.
 
 ## What's proved
-These hold after any operations, in any order, whichever calls are urgent. The claims are on `Kernel` and its methods, and rules/ defines their terms. They don't say that a request ever finishes: a server may never reply, a queued call may wait behind urgent ones forever, and a call that's tried again at once may be refused every time.
+These hold after any operations, in any order, whichever calls are urgent. The claims are on `Kernel`, `Turnstile` and their methods, and rules/ defines their terms. They don't say that a request ever finishes: a server may never reply, a queued call may wait behind urgent ones forever, and a call that's tried again at once may be refused every time.
 
 **Callbacks**
 - If a running thread calls a living process that has a thread waiting in its chain, the call is accepted and goes to that thread with its payload. It replaces no event of that thread's, and uses no pool and no new thread.
@@ -204,9 +204,14 @@ These hold after any operations, in any order, whichever calls are urgent. The c
 - Every waiting thread is held up by some thread that can act. `held_up_by` gives exactly those that it's waiting for, each once and lowest id first, and none for a thread that isn't waiting. It answers for every living thread, and no other.
 - `deadlock_views` gives chains exactly when the call would be refused as a deadlock. They're the ones that the call would wait for and no others, whole and oldest first. It fails exactly when the call would be refused for another reason.
 
+**Trying again**
+- A running thread's `call` to a living process that has a pool is neither refused nor queued, if no chain is open but its own.
+- A turnstile gives each request once, in the order they were added. It gives a retry only when no chain is open, and then nothing more until it has seen that there's none again. It holds a request back for no other reason.
+
 **Deaths and answers**
 - When a process dies, each call that a living thread has open to it ends in a `:server_died` for that thread. The error comes as soon as no call is open above it, and no sooner. A `reply` ends its call even if the caller has died.
 - The only other way for a living thread's call to end is a `reply` by the thread that's running it, which gives the caller that code and payload. A call that has ended is never open again, so it gets no second answer.
+- When a process dies, each living thread whose call was queued for it has its error at once. `next_event` gives those errors in the order that the calls would have started, whatever their callers did before.
 - Only `kill` ends a process, and only the one that it's given.
 
 **Death notices**
@@ -224,8 +229,9 @@ These hold after any operations, in any order, whichever calls are urgent. The c
 - When a pool's thread comes free, it's given the first urgent call in the queue, or if there's none, the first of the rest. That includes a one-way call whose turn has just come. It skips only ordinary calls whose callers have died, and is left idle only if nothing else is queued.
 - While a pool has an urgent call queued, no other work leaves its queue. Nothing else adds to a living process's queue, or drops or reorders what's there.
 
-**The view**
+**The views**
 - `chain_views` has every chain once, oldest first, with all of its calls in order and the thread that has each.
+- `pool_view` answers for every living process, in a fixed number of steps. Its `queued` is the number of calls in the queue, leaving out ordinary ones whose callers have died. Its `held` is the number of one-way calls that wait behind an earlier one to their object.
 
 **The rest**
 - A call, reply or error that a thread has been given stays there until the thread receives it or dies. `next_event` returns none only if no thread has one.
@@ -237,14 +243,14 @@ These hold after any operations, in any order, whichever calls are urgent. The c
 
 ## What's only tested
 - **That a server gets each call once, with the right `sender`.** The same goes for an ordinary call's `object` and `code`, and for its payload if it isn't a callback.
-- **The order in which `next_event` visits threads.** It needn't be the order in which they were given their events, if you also use `receive`.
+- **That a program which imports the package can be released.** test/releases.sh releases this page's programs, the demo and one that uses every operation. slow/importer_proofs.sh releases one that has a claim of its own. The prover's search differs from one such program to the next, so another might still reach its limit.
+- **That `next_event` gives calls, replies and errors in the order that they became ready,** apart from the errors above.
 - **That a program which marks nothing gets the same answers as from a kernel with no urgent calls,** and that an urgent call's event is like any other's.
-- **That a request which runs alone is never queued or refused as a deadlock,** whoever dies.
 - **That a knot lasts until a death,** so that a refused call could never have had a thread. The tests let every other request run on, and find the call still refused.
 - **That `deadlock_views` has the caller's own chain,** and has no chain twice.
 - **That a refused request succeeds on its next try,** if every request goes through a turnstile. The test draws up to five servers, and endless requests with callbacks, urgent calls and one-way calls.
-- **`describe_chains`, `pool_view`, `main_thread`, `process_of`,** and which `Refusal` is given.
-- **That the views and the two questions always end, and don't panic.**
+- **`describe_chains`, `main_thread`, `process_of`,** `pool_view`'s counts of threads, and which `Refusal` is given.
+- **That the views and the two questions always end, and don't panic,** and that they take no time for requests that have ended.
 - **That a payload is copied once.** The tests count the bytes that are allocated on each route that a payload can take. They also find that a warmed-up kernel allocates nothing else, and that a death frees the process's watches and the payloads that were queued for it or by it. Its one-way calls still run.
 - **That the depth of a chain doesn't slow what happens at its top,** even after deaths, and that neither depth nor a long queue slows a refusal. Nor does a long queue slow an urgent call.
 
@@ -268,4 +274,4 @@ test/large_loads.stet gave these times on one core.
 | 200,000 queued calls, of which every second one is urgent | 160 ns |
 | Half a million urgent one-way calls, with a quarter of a million others that they pass | 170 ns |
 
-Routing a call takes time for each process in its chain, but not for the chain's depth. A call to a full pool also takes time for the pool threads that it would wait for, until it meets another request that can act. A death takes time for the calls above the one that brought the process into each chain. Choosing a notice thread takes time for each thread in its process's pool.
+Routing a call takes time for each process in its chain, but not for the chain's depth. A call to a full pool also takes time for the pool threads that it would wait for, until it meets another request that can act. A death takes time for the calls above the one that brought the process into each chain. Choosing a notice thread takes time for each thread in its process's pool. A view of the chains takes time for the calls that are open, and `pool_view` takes the same time whatever it counts, which test/quick_views.stet checks.
