@@ -231,7 +231,7 @@ These hold after any operations, in any order, whichever calls are urgent. The c
 
 **The views**
 - `chain_views` has every chain once, oldest first, with all of its calls in order and the thread that has each.
-- `pool_view` answers for every living process, in a fixed number of steps. Its `queued` is the number of calls in the queue, leaving out ordinary ones whose callers have died. Its `held` is the number of one-way calls that wait behind an earlier one to their object.
+- `pool_view` answers for every living process. Its `queued` is the number of calls in the queue, leaving out ordinary ones whose callers have died. Its `held` is the number of one-way calls that wait behind an earlier one to their object.
 
 **The rest**
 - A call, reply or error that a thread has been given stays there until the thread receives it or dies. `next_event` returns none only if no thread has one.
@@ -250,7 +250,7 @@ These hold after any operations, in any order, whichever calls are urgent. The c
 - **That `deadlock_views` has the caller's own chain,** and has no chain twice.
 - **That a refused request succeeds on its next try,** if every request goes through a turnstile. The test draws up to five servers, and endless requests with callbacks, urgent calls and one-way calls.
 - **`describe_chains`, `main_thread`, `process_of`,** `pool_view`'s counts of threads, and which `Refusal` is given.
-- **That the views and the two questions always end, and don't panic,** and that they take no time for requests that have ended.
+- **That the views and the two questions always end, and don't panic,** that they take no time for requests that have ended, and that `pool_view` takes none for the number of calls, objects or dead callers.
 - **That a payload is copied once.** The tests count the bytes that are allocated on each route that a payload can take. They also find that a warmed-up kernel allocates nothing else, and that a death frees the process's watches and the payloads that were queued for it or by it. Its one-way calls still run.
 - **That the depth of a chain doesn't slow what happens at its top,** even after deaths, and that neither depth nor a long queue slows a refusal. Nor does a long queue slow an urgent call.
 

@@ -9,7 +9,6 @@ part calls, routing, waits, deaths, views, turnstile
 part rules/answers, rules/consistency, rules/counts, rules/deaths, rules/events, rules/helpers
 part rules/notices, rules/pools, rules/queues, rules/turns, rules/waits
 
-import cost
 import ./backlog { Backlog }
 import ./chain { Chain, Member, OpenCall }
 import ./one_way { OneWayQueue }
