@@ -4,7 +4,7 @@ A kernel package for calls between objects in simulated processes. It delivers a
 Nothing in it blocks or runs your code. Your program plays each thread: it takes an event, and then calls or replies on that thread's behalf. So you choose the schedule, and a run always repeats.
 
 ## Using it
-Add it to a project with `stet add DIR tv/callchain`, where DIR is this folder. Your release proves none of the package's claims, unless a claim of your own is about a `Kernel`. It then proves those that it needs, which takes about a minute.
+Add it to a project with `stet add DIR tv/callchain`, where DIR is this folder. If your program has no claims, its release proves none of the package's. Any claim of your own, even an unrelated one, makes it prove about 50 to 100 of them first, which can take up to three minutes.
 
 ```stet
 import tv/callchain { Kernel }
@@ -188,6 +188,10 @@ if kernel.receive(listener) is some(:death_notice(_)) { Console.print("the tuner
 
 ## Limits
 - **Queues have no limit.** A sender that outruns an object for long enough will use up memory. A million one-way calls of 32 bytes take about 100 MB.
+- **Memory is kept for reuse.** An object keeps the memory of its longest queue while its process lives, and a chain keeps that of its greatest depth.
+- **An ordinary call can overtake its own thread's one-way calls,** and so read an old value.
+- **A sender can't tell which one-way calls a death lost.** They're dropped with no error.
+- **An urgent request can still wait behind a long queue at a later server,** since the mark isn't passed on.
 - **Ids are never reused,** so a stale id is always refused. A dead process leaves a small record for itself and each of its threads and objects, which is about 700 bytes for each restart, for as long as the kernel lasts.
 
 ## What's proved
