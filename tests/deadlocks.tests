@@ -1,43 +1,8 @@
 // Requests cross on full pools.
 import callchain { CallId, Event, Kernel, ObjectId, ThreadId }
-import ./helpers { App, all_events, call_into, empty_reply, receiver_of, start }
-
-// The menu has no pool, and `a` to `d` are its threads.
-type Scene {
-  menu: App,
-  tuner: App,
-  player: App,
-  mixer: App,
-  clock: App,
-  a: ThreadId,
-  b: ThreadId,
-  c: ThreadId,
-  d: ThreadId,
-}
-
-fn set_scene(edit kernel: Kernel, tuner_pool: Size = 1) -> Scene {
-  menu = start(edit kernel, "menu", 0)
-  Scene {
-    menu,
-    tuner: start(edit kernel, "tuner", tuner_pool),
-    player: start(edit kernel, "player", 1),
-    mixer: start(edit kernel, "mixer", 1),
-    clock: start(edit kernel, "clock", 1),
-    a: menu.main,
-    b: kernel.add_thread(menu.process),
-    c: kernel.add_thread(menu.process),
-    d: kernel.add_thread(menu.process),
-  }
-}
-
-// Makes a call that has to be queued.
-fn queue_call(edit kernel: Kernel, caller: ThreadId, app: App) -> ignorable CallId {
-  expect kernel.deadlock_views(caller, app.object).is_empty()
-  id = kernel.call(caller, app.object, 0, "")
-  expect kernel.chain_views()
-    .flat_map(calls => calls)
-    .any(call => call.id == id and call.server is :queued)
-  id
+import ./helpers {
+  App, Television, all_events, call_into, empty_reply, is_queued, queue_call, receiver_of, start,
+  start_television,
 }
 
 // Makes a call that has to be refused as a deadlock, and to change nothing. `clashing` has the
@@ -55,7 +20,7 @@ fn expect_deadlock(edit kernel: Kernel, caller: ThreadId, app: App, clashing: [L
 
 test "the second of two calls that cross is refused, and both requests then end" {
   var kernel = Kernel.new()
-  Scene { menu, tuner, player, a, b, .. } = set_scene(edit kernel)
+  Television { menu, tuner, player, a, b, .. } = start_television(edit kernel)
   tune = call_into(edit kernel, a, tuner)
   play = call_into(edit kernel, b, player)
   crossing = queue_call(edit kernel, tune.thread, player)
@@ -80,7 +45,7 @@ test "the second of two calls that cross is refused, and both requests then end"
 
 test "a ring of waits is queued while one request that it waits for can act" {
   var kernel = Kernel.new()
-  Scene { tuner, player, a, b, c, .. } = set_scene(edit kernel, tuner_pool: 2)
+  Television { tuner, player, a, b, c, .. } = start_television(edit kernel, tuner_pool: 2)
   play = call_into(edit kernel, b, player)
   first = call_into(edit kernel, a, tuner)
   second = call_into(edit kernel, c, tuner)
@@ -100,7 +65,7 @@ test "a ring of waits is queued while one request that it waits for can act" {
 
 test "a deadlock through several pools is refused, and a call to a free pool isn't" {
   var kernel = Kernel.new()
-  Scene { tuner, player, mixer, clock, a, b, c, d, .. } = set_scene(edit kernel)
+  Television { tuner, player, mixer, clock, a, b, c, d, .. } = start_television(edit kernel)
   tune = call_into(edit kernel, a, tuner)
   play = call_into(edit kernel, b, player)
   mix = call_into(edit kernel, c, mixer)
@@ -116,7 +81,7 @@ test "a deadlock through several pools is refused, and a call to a free pool isn
 
 test "a one-way call that has a thread is a request, and sending one is never refused" {
   var kernel = Kernel.new()
-  Scene { tuner, player, a, .. } = set_scene(edit kernel)
+  Television { tuner, player, a, .. } = start_television(edit kernel)
   tune = call_into(edit kernel, a, tuner)
   sent = kernel.send(tune.thread, player.object, 0, "")
   playing = receiver_of(edit kernel, sent)
@@ -131,7 +96,7 @@ test "a one-way call that has a thread is a request, and sending one is never re
 
 test "a request holds its threads on both sides of a dead server" {
   var kernel = Kernel.new()
-  Scene { tuner, player, mixer, clock, a, b, .. } = set_scene(edit kernel)
+  Television { tuner, player, mixer, clock, a, b, .. } = start_television(edit kernel)
   tune = call_into(edit kernel, a, tuner)
   mix = call_into(edit kernel, tune.thread, mixer)
   tick = call_into(edit kernel, mix.thread, clock)
@@ -145,14 +110,16 @@ test "a request holds its threads on both sides of a dead server" {
 
   // The tuner's thread can act as soon as it has its error.
   kernel.kill(clock.process)
-  queue_call(edit kernel, play.thread, tuner)
+  expect kernel.deadlock_views(play.thread, tuner.object).is_empty()
+  accepted = kernel.call(play.thread, tuner.object, 0, "")
+  expect is_queued(kernel, accepted)
   expect kernel.held_up_by(b) == [tune.thread] and kernel.held_up_by(tune.thread).is_empty()
   expect all_events(edit kernel) == [(tune.thread, :server_died(mix.call))]
 }
 
 test "a call to a pool that has a thread for it isn't refused, though its busy ones are stuck" {
   var kernel = Kernel.new()
-  Scene { tuner, player, a, b, c, .. } = set_scene(edit kernel, tuner_pool: 2)
+  Television { tuner, player, a, b, c, .. } = start_television(edit kernel, tuner_pool: 2)
   tune = call_into(edit kernel, a, tuner)
   has_idle_thread = each(false, true)
   if has_idle_thread {
@@ -167,7 +134,8 @@ test "a call to a pool that has a thread for it isn't refused, though its busy o
 
 test "asking why gives no chains for a call that would be accepted, and gets any other refusal" {
   var kernel = Kernel.new()
-  Scene { menu, tuner, player, clock, a, b, c, d, .. } = set_scene(edit kernel, tuner_pool: 2)
+  Television { menu, tuner, player, clock, a, b, c, d, .. } =
+    start_television(edit kernel, tuner_pool: 2)
   servers = [call_into(edit kernel, a, tuner).thread, call_into(edit kernel, b, tuner).thread]
   queue_call(edit kernel, c, tuner)
   playing = call_into(edit kernel, servers[0], player).thread
@@ -186,7 +154,7 @@ test "asking why gives no chains for a call that would be accepted, and gets any
 
 test "a queued call is held up by each thread that can act in the requests that it waits for" {
   var kernel = Kernel.new()
-  Scene { tuner, player, clock, a, b, c, d, .. } = set_scene(edit kernel, tuner_pool: 2)
+  Television { tuner, player, clock, a, b, c, d, .. } = start_television(edit kernel, tuner_pool: 2)
   first = call_into(edit kernel, a, tuner).thread
   second = call_into(edit kernel, b, tuner).thread
   queue_call(edit kernel, c, tuner)
@@ -205,7 +173,7 @@ test "a queued call is held up by each thread that can act in the requests that 
 
 test "a callback's thread holds up the rest of its chain, and nothing holds up an idle thread" {
   var kernel = Kernel.new()
-  Scene { menu, tuner, a, .. } = set_scene(edit kernel)
+  Television { menu, tuner, a, .. } = start_television(edit kernel)
   tuning = call_into(edit kernel, a, tuner).thread
   _ = call_into(edit kernel, tuning, menu)
   expect kernel.held_up_by(tuning) == [a] and kernel.held_up_by(a).is_empty()

@@ -8,24 +8,80 @@ pub fn start(edit kernel: Kernel, name: Str, pool_limit: Size) -> App {
   App { process, main: kernel.main_thread(process), object: kernel.publish(process, "control") }
 }
 
-pub data Television { remote: App, menu: App, tuner: App, player: App }
+// `a` to `d` are the menu's threads, and `a` is its main one. `audio` and `guide` are two more
+// objects of the player's.
+pub data Television {
+  remote: App,
+  menu: App,
+  tuner: App,
+  player: App,
+  mixer: App,
+  clock: App,
+  audio: App,
+  guide: App,
+  a: ThreadId,
+  b: ThreadId,
+  c: ThreadId,
+  d: ThreadId,
+}
 
-// The remote has no pool, and the others have pools of one.
-pub fn start_television(edit kernel: Kernel) -> Television {
+// The remote has no pool, and the mixer and the clock have pools of one.
+pub fn start_television(
+  edit kernel: Kernel,
+  menu_pool: Size = 0,
+  tuner_pool: Size = 1,
+  player_pool: Size = 1,
+) -> Television {
+  remote = start(edit kernel, "remote", 0)
+  menu = start(edit kernel, "menu", menu_pool)
+  tuner = start(edit kernel, "tuner", tuner_pool)
+  player = start(edit kernel, "player", player_pool)
   Television {
-    remote: start(edit kernel, "remote", 0),
-    menu: start(edit kernel, "menu", 1),
-    tuner: start(edit kernel, "tuner", 1),
-    player: start(edit kernel, "player", 1),
+    remote,
+    menu,
+    tuner,
+    player,
+    mixer: start(edit kernel, "mixer", 1),
+    clock: start(edit kernel, "clock", 1),
+    audio: App { ..player, object: kernel.publish(player.process, "audio") },
+    guide: App { ..player, object: kernel.publish(player.process, "guide") },
+    a: menu.main,
+    b: kernel.add_thread(menu.process),
+    c: kernel.add_thread(menu.process),
+    d: kernel.add_thread(menu.process),
   }
 }
 
 pub data Served { call: CallId, thread: ThreadId }
 
 // Calls an app, and receives the call on whichever thread it was given to.
-pub fn call_into(edit kernel: Kernel, caller: ThreadId, app: App) -> Served {
-  call = kernel.call(caller, app.object, 0, "")
+pub fn call_into(
+  edit kernel: Kernel,
+  caller: ThreadId,
+  app: App,
+  is_urgent: Bool = false,
+) -> Served {
+  call = kernel.call(caller, app.object, 0, "", is_urgent)
   Served { call, thread: receiver_of(edit kernel, call) }
+}
+
+// Makes a call that has to be queued. No thread may have an event.
+pub fn queue_call(
+  edit kernel: Kernel,
+  caller: ThreadId,
+  app: App,
+  is_urgent: Bool = false,
+) -> ignorable CallId {
+  expect kernel.deadlock_views(caller, app.object).is_empty()
+  call = kernel.call(caller, app.object, 0, "", is_urgent)
+  expect is_queued(kernel, call) and kernel.next_event() is none
+  call
+}
+
+pub fn is_queued(kernel: Kernel, id: CallId) -> Bool {
+  kernel.chain_views()
+    .flat_map(calls => calls)
+    .any(call => call.id == id and call.server is :queued)
 }
 
 // Takes the next event, which has to be this call.

@@ -73,7 +73,7 @@ test "a watcher that has died gets nothing" {
 
 test "a thread that's chosen after the death hears at once, though the main thread is in a call" {
   var kernel = Kernel.new()
-  Television { menu, tuner, player, .. } = start_television(edit kernel)
+  Television { menu, tuner, player, .. } = start_television(edit kernel, menu_pool: 1)
   kernel.watch(menu.process, tuner.object)
   play = call_into(edit kernel, menu.main, player)
   kernel.kill(tuner.process)
@@ -90,7 +90,7 @@ test "a thread that's chosen after the death hears at once, though the main thre
 
 test "a refused choice changes nothing, and the main thread can be chosen again" {
   var kernel = Kernel.new()
-  Television { menu, tuner, player, .. } = start_television(edit kernel)
+  Television { menu, tuner, player, .. } = start_television(edit kernel, menu_pool: 1)
   listener = kernel.add_thread(menu.process)
   kernel.set_notice_thread(listener)
   kernel.watch(menu.process, tuner.object)
@@ -111,7 +111,7 @@ test "a refused choice changes nothing, and the main thread can be chosen again"
 
 test "an idle pool thread is refused as that, until its process has died" {
   var kernel = Kernel.new()
-  Television { menu, tuner, .. } = start_television(edit kernel)
+  Television { menu, tuner, .. } = start_television(edit kernel, menu_pool: 1)
   server = call_into(edit kernel, menu.main, tuner).thread
   kernel.reply(server, 0, "")
   expect kernel.set_notice_thread(server) fails :pool_thread
@@ -121,7 +121,7 @@ test "an idle pool thread is refused as that, until its process has died" {
 
 test "waiting notices follow each new choice, in their order" {
   var kernel = Kernel.new()
-  Television { remote, menu, tuner, player } = start_television(edit kernel)
+  Television { remote, menu, tuner, player, .. } = start_television(edit kernel, menu_pool: 1)
   listener = kernel.add_thread(menu.process)
   for app in [remote, tuner, player] { kernel.watch(menu.process, app.object) }
   for app in [player, remote, tuner] { kernel.kill(app.process) }
@@ -137,7 +137,7 @@ test "waiting notices follow each new choice, in their order" {
 
 test "a thread that's chosen in a call gets its answer first, and no notice in a callback" {
   var kernel = Kernel.new()
-  Television { menu, tuner, player, .. } = start_television(edit kernel)
+  Television { menu, tuner, player, .. } = start_television(edit kernel, menu_pool: 1)
   listener = kernel.add_thread(menu.process)
   kernel.watch(menu.process, tuner.object)
   play = call_into(edit kernel, listener, player)

@@ -1,60 +1,6 @@
 // Urgent calls go ahead of the queue.
-import callchain { CallId, Kernel, ObjectId, PoolView, ProcessId, Request, ThreadId }
-import ./helpers { App, all_events, receiver_of, start }
-
-// The menu has no pool, and `a` to `d` are its threads. The player has the three objects.
-type Scene {
-  menu: App,
-  tuner: App,
-  player: ProcessId,
-  video: ObjectId,
-  audio: ObjectId,
-  guide: ObjectId,
-  a: ThreadId,
-  b: ThreadId,
-  c: ThreadId,
-  d: ThreadId,
-}
-
-fn set_scene(edit kernel: Kernel, player_pool: Size = 1) -> Scene {
-  menu = start(edit kernel, "menu", 0)
-  tuner = start(edit kernel, "tuner", 1)
-  player = kernel.spawn("player", player_pool)
-  Scene {
-    menu,
-    tuner,
-    player,
-    video: kernel.publish(player, "video"),
-    audio: kernel.publish(player, "audio"),
-    guide: kernel.publish(player, "guide"),
-    a: menu.main,
-    b: kernel.add_thread(menu.process),
-    c: kernel.add_thread(menu.process),
-    d: kernel.add_thread(menu.process),
-  }
-}
-
-// Makes a call that has to run at once, and returns the thread that got it.
-fn run(
-  edit kernel: Kernel,
-  caller: ThreadId,
-  object: ObjectId,
-  is_urgent: Bool = false,
-) -> ThreadId {
-  receiver_of(edit kernel, kernel.call(caller, object, 0, "", is_urgent))
-}
-
-// Makes a call that has to wait.
-fn queue(
-  edit kernel: Kernel,
-  caller: ThreadId,
-  object: ObjectId,
-  is_urgent: Bool = false,
-) -> CallId {
-  call = kernel.call(caller, object, 0, "", is_urgent)
-  expect kernel.next_event() is none
-  call
-}
+import callchain { CallId, Kernel, PoolView, ProcessId, Request, ThreadId }
+import ./helpers { Television, all_events, call_into, queue_call, receiver_of, start_television }
 
 // Has a server reply to `caller`, and returns the call that it's given next.
 fn next_after_reply(edit kernel: Kernel, server: ThreadId, caller: ThreadId) -> CallId? {
@@ -80,12 +26,12 @@ fn taken_by(edit kernel: Kernel, server: ThreadId) -> CallId? {
 
 test "an urgent call goes ahead of queued calls of both kinds" {
   var kernel = Kernel.new()
-  Scene { player, video, guide, a, b, c, d, .. } = set_scene(edit kernel)
-  server = run(edit kernel, a, video)
-  from_b = queue(edit kernel, b, video)
-  from_c = kernel.send(c, guide, 0, "")
-  from_d = queue(edit kernel, d, video, is_urgent: true)
-  expect from_d == 3 and kernel.pool_view(player).queued == 3
+  Television { player, guide, a, b, c, d, .. } = start_television(edit kernel)
+  server = call_into(edit kernel, a, player).thread
+  from_b = queue_call(edit kernel, b, player)
+  from_c = kernel.send(c, guide.object, 0, "")
+  from_d = queue_call(edit kernel, d, player, is_urgent: true)
+  expect from_d == 3 and kernel.pool_view(player.process).queued == 3
 
   expect next_after_reply(edit kernel, server, a) == from_d
   expect next_after_reply(edit kernel, server, d) == from_b
@@ -94,41 +40,42 @@ test "an urgent call goes ahead of queued calls of both kinds" {
 
 test "the mark makes no difference to a callback or a call that finds a thread, and earns no thread" {
   var kernel = Kernel.new()
-  Scene { menu, player, video, audio, a, b, c, d, .. } = set_scene(edit kernel, player_pool: 2)
-  first = run(edit kernel, a, video, is_urgent: true)
-  expect run(edit kernel, first, menu.object, is_urgent: true) == a
-  second = run(edit kernel, b, audio)
+  Television { menu, player, audio, a, b, c, d, .. } = start_television(edit kernel, player_pool: 2)
+  first = call_into(edit kernel, a, player, is_urgent: true).thread
+  expect call_into(edit kernel, first, menu, is_urgent: true).thread == a
+  second = call_into(edit kernel, b, audio).thread
   expect second != first
 
-  _ = queue(edit kernel, c, audio)
-  from_d = queue(edit kernel, d, audio, is_urgent: true)
-  expect kernel.pool_view(player) == PoolView { limit: 2, threads: 2, idle: 0, queued: 2, held: 0 }
+  queue_call(edit kernel, c, audio)
+  from_d = queue_call(edit kernel, d, audio, is_urgent: true)
+  expect kernel.pool_view(player.process)
+    == PoolView { limit: 2, threads: 2, idle: 0, queued: 2, held: 0 }
   expect next_after_reply(edit kernel, second, b) == from_d
 }
 
 test "a death withdraws or fails an urgent call like any other" {
   var kernel = Kernel.new()
-  Scene { tuner, player, video, a, b, c, .. } = set_scene(edit kernel)
-  server = run(edit kernel, a, video)
-  from_b = queue(edit kernel, b, video)
-  _ = queue(edit kernel, tuner.main, video, is_urgent: true)
+  Television { tuner, player, a, b, c, .. } = start_television(edit kernel)
+  server = call_into(edit kernel, a, player).thread
+  from_b = queue_call(edit kernel, b, player)
+  queue_call(edit kernel, tuner.main, player, is_urgent: true)
   kernel.kill(tuner.process)
-  expect kernel.pool_view(player).queued == 1
+  expect kernel.pool_view(player.process).queued == 1
   expect next_after_reply(edit kernel, server, a) == from_b
 
-  from_c = queue(edit kernel, c, video, is_urgent: true)
-  kernel.kill(player)
+  from_c = queue_call(edit kernel, c, player, is_urgent: true)
+  kernel.kill(player.process)
   expect all_events(edit kernel) == [(b, :server_died(from_b)), (c, :server_died(from_c))]
   expect kernel.chain_views().is_empty()
 }
 
 test "a death fails the queued calls in the order that they would have started" {
   var kernel = Kernel.new()
-  Scene { player, video, a, b, c, .. } = set_scene(edit kernel)
-  _ = run(edit kernel, a, video)
-  from_b = queue(edit kernel, b, video)
-  from_c = queue(edit kernel, c, video, is_urgent: true)
-  kernel.kill(player)
+  Television { player, a, b, c, .. } = start_television(edit kernel)
+  _ = call_into(edit kernel, a, player)
+  from_b = queue_call(edit kernel, b, player)
+  from_c = queue_call(edit kernel, c, player, is_urgent: true)
+  kernel.kill(player.process)
   for (thread, call) in [(a, CallId(0)), (c, from_c), (b, from_b)] {
     expect kernel.next_event() == (thread, :server_died(call))
   }
@@ -138,23 +85,23 @@ test "a death fails the queued calls in the order that they would have started" 
 
 test "those errors keep their order if a caller took an earlier event by name" {
   var kernel = Kernel.new()
-  Scene { player, video, a, b, c, .. } = set_scene(edit kernel)
-  _ = kernel.call(c, video, 0, "")
+  Television { player, a, b, c, .. } = start_television(edit kernel)
+  _ = kernel.call(c, player.object, 0, "")
   [server] = kernel.held_up_by(c) else panic("one thread has the call")
   expect kernel.receive(server) is some(:call(_))
   kernel.reply(server, 0, "")
   expect kernel.receive(c) is some(:reply(_))
-  from_a = kernel.call(a, video, 0, "")
+  from_a = kernel.call(a, player.object, 0, "")
   expect kernel.receive(server) is some(:call(_))
 
   (from_b, from_c) = if each(true, false) {
-    unmarked = kernel.call(c, video, 0, "")
-    (kernel.call(b, video, 0, "", is_urgent: true), unmarked)
+    unmarked = kernel.call(c, player.object, 0, "")
+    (kernel.call(b, player.object, 0, "", is_urgent: true), unmarked)
   } else {
-    (kernel.call(b, video, 0, ""), kernel.call(c, video, 0, ""))
+    (kernel.call(b, player.object, 0, ""), kernel.call(c, player.object, 0, ""))
   }
 
-  kernel.kill(player)
+  kernel.kill(player.process)
   for (thread, call) in [(a, from_a), (b, from_b), (c, from_c)] {
     expect kernel.next_event() == (thread, :server_died(call))
   }
@@ -164,14 +111,14 @@ test "those errors keep their order if a caller took an earlier event by name" {
 
 test "those errors keep their order if a caller has left a notice unreceived" {
   var kernel = Kernel.new()
-  Scene { menu, tuner, player, video, a, b, c, .. } = set_scene(edit kernel)
-  _ = run(edit kernel, c, video)
+  Television { menu, tuner, player, a, b, c, .. } = start_television(edit kernel)
+  _ = call_into(edit kernel, c, player)
   kernel.watch(menu.process, tuner.object)
   kernel.kill(tuner.process)
-  from_b = kernel.call(b, video, 0, "")
-  from_a = kernel.call(a, video, 0, "")
+  from_b = kernel.call(b, player.object, 0, "")
+  from_a = kernel.call(a, player.object, 0, "")
 
-  kernel.kill(player)
+  kernel.kill(player.process)
   for (thread, call) in [(c, CallId(0)), (b, from_b), (a, from_a)] {
     expect kernel.next_event() == (thread, :server_died(call))
   }
@@ -181,11 +128,11 @@ test "those errors keep their order if a caller has left a notice unreceived" {
 
 test "a server that's running an urgent call doesn't pass the mark on" {
   var kernel = Kernel.new()
-  Scene { tuner, video, a, b, c, .. } = set_scene(edit kernel)
-  server = run(edit kernel, a, video)
-  from_b = queue(edit kernel, b, video)
-  tuning = run(edit kernel, c, tuner.object, is_urgent: true)
-  from_tuner = queue(edit kernel, tuning, video)
+  Television { tuner, player, a, b, c, .. } = start_television(edit kernel)
+  server = call_into(edit kernel, a, player).thread
+  from_b = queue_call(edit kernel, b, player)
+  tuning = call_into(edit kernel, c, tuner, is_urgent: true).thread
+  from_tuner = queue_call(edit kernel, tuning, player)
 
   expect next_after_reply(edit kernel, server, a) == from_b
   expect next_after_reply(edit kernel, server, b) == from_tuner
@@ -193,14 +140,14 @@ test "a server that's running an urgent call doesn't pass the mark on" {
 
 test "urgent calls start in the order they were queued, whichever their kind" {
   var kernel = Kernel.new()
-  Scene { video, audio, guide, a, b, c, d, .. } = set_scene(edit kernel)
-  server = run(edit kernel, a, video)
-  from_b = queue(edit kernel, b, video)
-  one_way = kernel.send(c, audio, 0, "", is_urgent: true)
-  from_d = queue(edit kernel, d, video, is_urgent: true)
+  Television { player, audio, guide, a, b, c, d, .. } = start_television(edit kernel)
+  server = call_into(edit kernel, a, player).thread
+  from_b = queue_call(edit kernel, b, player)
+  one_way = kernel.send(c, audio.object, 0, "", is_urgent: true)
+  from_d = queue_call(edit kernel, d, player, is_urgent: true)
   expect next_after_reply(edit kernel, server, a) == one_way
 
-  from_c = queue(edit kernel, c, guide, is_urgent: true)
+  from_c = queue_call(edit kernel, c, guide, is_urgent: true)
   expect next_after_finish(edit kernel, server) == from_d
   expect next_after_reply(edit kernel, server, d) == from_c
   expect next_after_reply(edit kernel, server, c) == from_b
@@ -208,38 +155,39 @@ test "urgent calls start in the order they were queued, whichever their kind" {
 
 test "an urgent call gets the same refusals and ids as any other" {
   var kernel = Kernel.new()
-  Scene { menu, tuner, video, a, b, c, .. } = set_scene(edit kernel)
-  tuning = run(edit kernel, a, tuner.object)
-  playing = run(edit kernel, b, video)
-  _ = queue(edit kernel, tuning, video, is_urgent: true)
+  Television { menu, tuner, player, a, b, c, .. } = start_television(edit kernel)
+  tuning = call_into(edit kernel, a, tuner).thread
+  playing = call_into(edit kernel, b, player).thread
+  queue_call(edit kernel, tuning, player, is_urgent: true)
   expect kernel.call(playing, tuner.object, 0, "", is_urgent: true) fails :would_deadlock
   expect kernel.send(c, menu.object, 0, "", is_urgent: true) fails :no_pool
-  expect queue(edit kernel, c, tuner.object, is_urgent: true) == 3
+  expect queue_call(edit kernel, c, tuner, is_urgent: true) == 3
 }
 
 test "an urgent call of either kind arrives as it was sent" (code: u32, payload: [u8]) {
   var kernel = Kernel.new()
-  Scene { menu, video, a, b, .. } = set_scene(edit kernel)
-  server = receiver_of(edit kernel, kernel.send(a, video, 0, ""))
-  request = Request { id: 1, sender: menu.process, object: video, code, payload }
-  kernel.send(a, video, code, payload, is_urgent: true)
+  Television { menu, player, a, b, .. } = start_television(edit kernel)
+  server = receiver_of(edit kernel, kernel.send(a, player.object, 0, ""))
+  request = Request { id: 1, sender: menu.process, object: player.object, code, payload }
+  kernel.send(a, player.object, code, payload, is_urgent: true)
   kernel.finish(server)
   expect kernel.receive(server) == :one_way(request)
 
-  _ = kernel.call(b, video, code, payload, is_urgent: true)
+  _ = kernel.call(b, player.object, code, payload, is_urgent: true)
   kernel.finish(server)
   expect kernel.receive(server) == :call(Request { ..request, id: 2 })
 }
 
 test "an urgent one-way call neither overtakes nor hurries earlier ones to its object" {
   var kernel = Kernel.new()
-  Scene { player, video, audio, a, b, c, d, .. } = set_scene(edit kernel)
-  server = run(edit kernel, a, video)
-  from_b = queue(edit kernel, b, video)
-  volume = kernel.send(c, audio, 0, "")
-  from_d = queue(edit kernel, d, video)
-  mute = kernel.send(c, audio, 0, "", is_urgent: true)
-  expect kernel.pool_view(player) == PoolView { limit: 1, threads: 1, idle: 0, queued: 3, held: 1 }
+  Television { player, audio, a, b, c, d, .. } = start_television(edit kernel)
+  server = call_into(edit kernel, a, player).thread
+  from_b = queue_call(edit kernel, b, player)
+  volume = kernel.send(c, audio.object, 0, "")
+  from_d = queue_call(edit kernel, d, player)
+  mute = kernel.send(c, audio.object, 0, "", is_urgent: true)
+  expect kernel.pool_view(player.process)
+    == PoolView { limit: 1, threads: 1, idle: 0, queued: 3, held: 1 }
 
   expect next_after_reply(edit kernel, server, a) == from_b
   expect next_after_reply(edit kernel, server, b) == volume
@@ -251,12 +199,12 @@ test "an urgent one-way call neither overtakes nor hurries earlier ones to its o
 
 test "a held urgent call goes behind the urgent calls that were queued before its turn came" {
   var kernel = Kernel.new()
-  Scene { video, audio, a, b, c, .. } = set_scene(edit kernel)
-  server = receiver_of(edit kernel, kernel.send(a, audio, 0, "", is_urgent: true))
-  from_b = queue(edit kernel, b, video)
-  held = kernel.send(a, audio, 0, "", is_urgent: true)
-  unmarked = kernel.send(a, audio, 0, "")
-  from_c = queue(edit kernel, c, video, is_urgent: true)
+  Television { player, audio, a, b, c, .. } = start_television(edit kernel)
+  server = receiver_of(edit kernel, kernel.send(a, audio.object, 0, "", is_urgent: true))
+  from_b = queue_call(edit kernel, b, player)
+  held = kernel.send(a, audio.object, 0, "", is_urgent: true)
+  unmarked = kernel.send(a, audio.object, 0, "")
+  from_c = queue_call(edit kernel, c, player, is_urgent: true)
 
   expect next_after_finish(edit kernel, server) == from_c
   expect next_after_reply(edit kernel, server, c) == held
@@ -266,33 +214,33 @@ test "a held urgent call goes behind the urgent calls that were queued before it
 
 test "a held urgent call earns no extra thread, and holds up no other work" {
   var kernel = Kernel.new()
-  Scene { player, video, audio, a, b, .. } = set_scene(edit kernel, player_pool: 3)
-  server = receiver_of(edit kernel, kernel.send(a, audio, 0, ""))
-  held = kernel.send(a, audio, 0, "", is_urgent: true)
-  expect run(edit kernel, b, video) != server
+  Television { player, audio, a, b, .. } = start_television(edit kernel, player_pool: 3)
+  server = receiver_of(edit kernel, kernel.send(a, audio.object, 0, ""))
+  held = kernel.send(a, audio.object, 0, "", is_urgent: true)
+  expect call_into(edit kernel, b, player).thread != server
   expect next_after_finish(edit kernel, server) == held
-  expect kernel.pool_view(player).threads == 2
+  expect kernel.pool_view(player.process).threads == 2
 }
 
 test "the counts follow each call that's queued, held, withdrawn or started" {
   var kernel = Kernel.new()
-  Scene { tuner, player, video, audio, a, b, c, .. } = set_scene(edit kernel)
-  server = run(edit kernel, a, video)
-  sent = List.filled_by(3, _ => kernel.send(b, audio, 0, ""))
-  from_c = queue(edit kernel, c, video)
-  _ = queue(edit kernel, tuner.main, video, is_urgent: true)
-  expect counts(kernel, player) == (3, 2)
+  Television { tuner, player, audio, a, b, c, .. } = start_television(edit kernel)
+  server = call_into(edit kernel, a, player).thread
+  sent = List.filled_by(3, _ => kernel.send(b, audio.object, 0, ""))
+  from_c = queue_call(edit kernel, c, player)
+  queue_call(edit kernel, tuner.main, player, is_urgent: true)
+  expect counts(kernel, player.process) == (3, 2)
   kernel.kill(tuner.process)
-  expect counts(kernel, player) == (2, 2)
+  expect counts(kernel, player.process) == (2, 2)
 
   expect next_after_reply(edit kernel, server, a) == sent[0]
-  expect counts(kernel, player) == (1, 2)
+  expect counts(kernel, player.process) == (1, 2)
   expect next_after_finish(edit kernel, server) == from_c
-  expect counts(kernel, player) == (1, 1)
+  expect counts(kernel, player.process) == (1, 1)
   expect next_after_reply(edit kernel, server, c) == sent[1]
-  expect counts(kernel, player) == (0, 1)
+  expect counts(kernel, player.process) == (0, 1)
   expect next_after_finish(edit kernel, server) == sent[2]
-  expect counts(kernel, player) == (0, 0)
+  expect counts(kernel, player.process) == (0, 0)
 }
 
 fn counts(kernel: Kernel, process: ProcessId) -> (Size, Size) {

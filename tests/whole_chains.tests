@@ -9,7 +9,7 @@ fn servers(kernel: Kernel) -> List<List<ServerView>> {
 
 test "callbacks cross a dead server, and its error waits for the calls above it" {
   var kernel = Kernel.new()
-  Television { remote, menu, tuner, player } = start_television(edit kernel)
+  Television { remote, menu, tuner, player, .. } = start_television(edit kernel, menu_pool: 1)
   press = call_into(edit kernel, remote.main, menu)
   tune = call_into(edit kernel, press.thread, tuner)
   play = call_into(edit kernel, tune.thread, player)
@@ -32,7 +32,7 @@ test "callbacks cross a dead server, and its error waits for the calls above it"
 
 test "an error comes once the server above has died too" {
   var kernel = Kernel.new()
-  Television { remote, menu, tuner, player } = start_television(edit kernel)
+  Television { remote, menu, tuner, player, .. } = start_television(edit kernel, menu_pool: 1)
   press = call_into(edit kernel, remote.main, menu)
   tune = call_into(edit kernel, press.thread, tuner)
   _ = call_into(edit kernel, tune.thread, player)
@@ -46,7 +46,7 @@ test "an error comes once the server above has died too" {
 
 test "an error doesn't wait for a call that the dead server had only queued" {
   var kernel = Kernel.new()
-  Television { remote, menu, tuner, player } = start_television(edit kernel)
+  Television { remote, menu, tuner, player, .. } = start_television(edit kernel, menu_pool: 1)
   _ = call_into(edit kernel, menu.main, player)
   press = call_into(edit kernel, remote.main, menu)
   tune = call_into(edit kernel, press.thread, tuner)
@@ -60,7 +60,7 @@ test "an error doesn't wait for a call that the dead server had only queued" {
 
 test "a chain that a one-way call began stays whole too" {
   var kernel = Kernel.new()
-  Television { remote, menu, tuner, player } = start_television(edit kernel)
+  Television { remote, menu, tuner, player, .. } = start_television(edit kernel, menu_pool: 1)
   scanner = receiver_of(edit kernel, kernel.send(remote.main, tuner.object, 0, ""))
   show = call_into(edit kernel, scanner, menu)
   play = call_into(edit kernel, show.thread, player)
