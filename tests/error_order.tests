@@ -1,11 +1,68 @@
-// Callers with all kinds of past queue up for a server, which then dies.
+// The order in which a dead server's callers get their errors, whatever they did before.
 import callchain { CallId, Kernel, ThreadId }
-import ./helpers { App, start }
+import ./helpers { App, Television, call_into, queue_call, start, start_television }
 
 // What a caller has been through. Each but the first leaves `next_event` a reason to look at it.
 type Past = nothing | reply_by_name | error_by_name | notice_by_name | notice_waiting | notice_moved
 
 type Caller { past: Past, is_urgent: Bool, rank: u8 }
+
+test "a death fails the queued calls in the order that they would have started" {
+  var kernel = Kernel.new()
+  Television { player, a, b, c, .. } = start_television(edit kernel)
+  _ = call_into(edit kernel, a, player)
+  from_b = queue_call(edit kernel, b, player)
+  from_c = queue_call(edit kernel, c, player, is_urgent: true)
+  kernel.kill(player.process)
+  for (thread, call) in [(a, CallId(0)), (c, from_c), (b, from_b)] {
+    expect kernel.next_event() == (thread, :server_died(call))
+  }
+
+  expect kernel.next_event() is none and kernel.chain_views().is_empty()
+}
+
+test "those errors keep their order if a caller took an earlier event by name" {
+  var kernel = Kernel.new()
+  Television { player, a, b, c, .. } = start_television(edit kernel)
+  _ = kernel.call(c, player.object, 0, "")
+  [server] = kernel.held_up_by(c) else panic("one thread has the call")
+  expect kernel.receive(server) is some(:call(_))
+  kernel.reply(server, 0, "")
+  expect kernel.receive(c) is some(:reply(_))
+  from_a = kernel.call(a, player.object, 0, "")
+  expect kernel.receive(server) is some(:call(_))
+
+  (from_b, from_c) = if each(true, false) {
+    unmarked = kernel.call(c, player.object, 0, "")
+    (kernel.call(b, player.object, 0, "", is_urgent: true), unmarked)
+  } else {
+    (kernel.call(b, player.object, 0, ""), kernel.call(c, player.object, 0, ""))
+  }
+
+  kernel.kill(player.process)
+  for (thread, call) in [(a, from_a), (b, from_b), (c, from_c)] {
+    expect kernel.next_event() == (thread, :server_died(call))
+  }
+
+  expect kernel.next_event() is none
+}
+
+test "those errors keep their order if a caller has left a notice unreceived" {
+  var kernel = Kernel.new()
+  Television { menu, tuner, player, a, b, c, .. } = start_television(edit kernel)
+  _ = call_into(edit kernel, c, player)
+  kernel.watch(menu.process, tuner.object)
+  kernel.kill(tuner.process)
+  from_b = kernel.call(b, player.object, 0, "")
+  from_a = kernel.call(a, player.object, 0, "")
+
+  kernel.kill(player.process)
+  for (thread, call) in [(c, CallId(0)), (b, from_b), (a, from_a)] {
+    expect kernel.next_event() == (thread, :server_died(call))
+  }
+
+  expect kernel.next_event() == (a, :death_notice(tuner.object))
+}
 
 test "queued callers get their errors in the order that their calls would have started" (
   callers: List<Caller>,

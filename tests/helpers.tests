@@ -96,6 +96,28 @@ pub fn receiver_of(edit kernel: Kernel, call: CallId) -> ThreadId {
   thread
 }
 
+// Has a server reply to `caller`, and returns the call that it's given next.
+pub fn next_after_reply(edit kernel: Kernel, server: ThreadId, caller: ThreadId) -> CallId? {
+  kernel.reply(server, 0, "")
+  expect kernel.receive(caller) is some(:reply(_))
+  taken_by(edit kernel, server)
+}
+
+pub fn next_after_finish(edit kernel: Kernel, server: ThreadId) -> CallId? {
+  kernel.finish(server)
+  taken_by(edit kernel, server)
+}
+
+// Receives a server's call, if it has one. No other thread may have an event.
+fn taken_by(edit kernel: Kernel, server: ThreadId) -> CallId? {
+  event = kernel.receive(server)
+  expect kernel.next_event() is none
+  match try event {
+    :call(request) | :one_way(request) => request.id
+    else => panic("expected a call")
+  }
+}
+
 pub fn empty_reply(call: CallId) -> Event { :reply(Reply { call, code: 0, payload: [] }) }
 
 // Takes every event that's ready, in the order of the threads' ids.

@@ -1,27 +1,8 @@
 // Urgent calls go ahead of the queue.
-import callchain { CallId, Kernel, PoolView, ProcessId, Request, ThreadId }
-import ./helpers { Television, all_events, call_into, queue_call, receiver_of, start_television }
-
-// Has a server reply to `caller`, and returns the call that it's given next.
-fn next_after_reply(edit kernel: Kernel, server: ThreadId, caller: ThreadId) -> CallId? {
-  kernel.reply(server, 0, "")
-  expect kernel.receive(caller) is some(:reply(_))
-  taken_by(edit kernel, server)
-}
-
-fn next_after_finish(edit kernel: Kernel, server: ThreadId) -> CallId? {
-  kernel.finish(server)
-  taken_by(edit kernel, server)
-}
-
-// Receives a server's call, if it has one. No other thread may have an event.
-fn taken_by(edit kernel: Kernel, server: ThreadId) -> CallId? {
-  event = kernel.receive(server)
-  expect kernel.next_event() is none
-  match try event {
-    :call(request) | :one_way(request) => request.id
-    else => panic("expected a call")
-  }
+import callchain { Kernel, PoolView, Request }
+import ./helpers {
+  Television, all_events, call_into, next_after_finish, next_after_reply, queue_call, receiver_of,
+  start_television,
 }
 
 test "an urgent call goes ahead of queued calls of both kinds" {
@@ -67,63 +48,6 @@ test "a death withdraws or fails an urgent call like any other" {
   kernel.kill(player.process)
   expect all_events(edit kernel) == [(b, :server_died(from_b)), (c, :server_died(from_c))]
   expect kernel.chain_views().is_empty()
-}
-
-test "a death fails the queued calls in the order that they would have started" {
-  var kernel = Kernel.new()
-  Television { player, a, b, c, .. } = start_television(edit kernel)
-  _ = call_into(edit kernel, a, player)
-  from_b = queue_call(edit kernel, b, player)
-  from_c = queue_call(edit kernel, c, player, is_urgent: true)
-  kernel.kill(player.process)
-  for (thread, call) in [(a, CallId(0)), (c, from_c), (b, from_b)] {
-    expect kernel.next_event() == (thread, :server_died(call))
-  }
-
-  expect kernel.next_event() is none and kernel.chain_views().is_empty()
-}
-
-test "those errors keep their order if a caller took an earlier event by name" {
-  var kernel = Kernel.new()
-  Television { player, a, b, c, .. } = start_television(edit kernel)
-  _ = kernel.call(c, player.object, 0, "")
-  [server] = kernel.held_up_by(c) else panic("one thread has the call")
-  expect kernel.receive(server) is some(:call(_))
-  kernel.reply(server, 0, "")
-  expect kernel.receive(c) is some(:reply(_))
-  from_a = kernel.call(a, player.object, 0, "")
-  expect kernel.receive(server) is some(:call(_))
-
-  (from_b, from_c) = if each(true, false) {
-    unmarked = kernel.call(c, player.object, 0, "")
-    (kernel.call(b, player.object, 0, "", is_urgent: true), unmarked)
-  } else {
-    (kernel.call(b, player.object, 0, ""), kernel.call(c, player.object, 0, ""))
-  }
-
-  kernel.kill(player.process)
-  for (thread, call) in [(a, from_a), (b, from_b), (c, from_c)] {
-    expect kernel.next_event() == (thread, :server_died(call))
-  }
-
-  expect kernel.next_event() is none
-}
-
-test "those errors keep their order if a caller has left a notice unreceived" {
-  var kernel = Kernel.new()
-  Television { menu, tuner, player, a, b, c, .. } = start_television(edit kernel)
-  _ = call_into(edit kernel, c, player)
-  kernel.watch(menu.process, tuner.object)
-  kernel.kill(tuner.process)
-  from_b = kernel.call(b, player.object, 0, "")
-  from_a = kernel.call(a, player.object, 0, "")
-
-  kernel.kill(player.process)
-  for (thread, call) in [(c, CallId(0)), (b, from_b), (a, from_a)] {
-    expect kernel.next_event() == (thread, :server_died(call))
-  }
-
-  expect kernel.next_event() == (a, :death_notice(tuner.object))
 }
 
 test "a server that's running an urgent call doesn't pass the mark on" {
@@ -220,30 +144,4 @@ test "a held urgent call earns no extra thread, and holds up no other work" {
   expect call_into(edit kernel, b, player).thread != server
   expect next_after_finish(edit kernel, server) == held
   expect kernel.pool_view(player.process).threads == 2
-}
-
-test "the counts follow each call that's queued, held, withdrawn or started" {
-  var kernel = Kernel.new()
-  Television { tuner, player, audio, a, b, c, .. } = start_television(edit kernel)
-  server = call_into(edit kernel, a, player).thread
-  sent = List.filled_by(3, _ => kernel.send(b, audio.object, 0, ""))
-  from_c = queue_call(edit kernel, c, player)
-  queue_call(edit kernel, tuner.main, player, is_urgent: true)
-  expect counts(kernel, player.process) == (3, 2)
-  kernel.kill(tuner.process)
-  expect counts(kernel, player.process) == (2, 2)
-
-  expect next_after_reply(edit kernel, server, a) == sent[0]
-  expect counts(kernel, player.process) == (1, 2)
-  expect next_after_finish(edit kernel, server) == from_c
-  expect counts(kernel, player.process) == (1, 1)
-  expect next_after_reply(edit kernel, server, c) == sent[1]
-  expect counts(kernel, player.process) == (0, 1)
-  expect next_after_finish(edit kernel, server) == sent[2]
-  expect counts(kernel, player.process) == (0, 0)
-}
-
-fn counts(kernel: Kernel, process: ProcessId) -> (Size, Size) {
-  view = kernel.pool_view(process)
-  (view.queued, view.held)
 }

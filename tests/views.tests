@@ -1,5 +1,8 @@
-import callchain { CallView, Kernel, PoolView }
-import ./helpers { call_into, receiver_of, start }
+import callchain { CallView, Kernel, PoolView, ProcessId }
+import ./helpers {
+  Television, call_into, next_after_finish, next_after_reply, queue_call, receiver_of, start,
+  start_television,
+}
 
 test "the view has every open call, until it's answered" {
   var kernel = Kernel.new()
@@ -92,4 +95,30 @@ test "the description marks a caller that has died" {
   _ = call_into(edit kernel, menu.main, tuner)
   kernel.kill(menu.process)
   expect kernel.describe_chains() == "menu/0 (dead)\n  -> #0 tuner.control, on tuner/2\n"
+}
+
+test "the counts follow each call that's queued, held, withdrawn or started" {
+  var kernel = Kernel.new()
+  Television { tuner, player, audio, a, b, c, .. } = start_television(edit kernel)
+  server = call_into(edit kernel, a, player).thread
+  sent = List.filled_by(3, _ => kernel.send(b, audio.object, 0, ""))
+  from_c = queue_call(edit kernel, c, player)
+  queue_call(edit kernel, tuner.main, player, is_urgent: true)
+  expect counts(kernel, player.process) == (3, 2)
+  kernel.kill(tuner.process)
+  expect counts(kernel, player.process) == (2, 2)
+
+  expect next_after_reply(edit kernel, server, a) == sent[0]
+  expect counts(kernel, player.process) == (1, 2)
+  expect next_after_finish(edit kernel, server) == from_c
+  expect counts(kernel, player.process) == (1, 1)
+  expect next_after_reply(edit kernel, server, c) == sent[1]
+  expect counts(kernel, player.process) == (0, 1)
+  expect next_after_finish(edit kernel, server) == sent[2]
+  expect counts(kernel, player.process) == (0, 0)
+}
+
+fn counts(kernel: Kernel, process: ProcessId) -> (Size, Size) {
+  view = kernel.pool_view(process)
+  (view.queued, view.held)
 }
