@@ -1,4 +1,4 @@
-// Requests that cross are tried again as README.md says, and have to get through.
+// Requests that cross are refused and tried again. Through a turnstile, they have to get through.
 import callchain { CallId, Event, Kernel, ObjectId, ThreadId, Turnstile }
 import random
 import ./helpers { App, start }
@@ -20,9 +20,13 @@ data Job { thread: ThreadId, plan: Plan, was_refused: Bool = false }
 // A job whose call a thread is running, and how many of the plan's own calls it has made.
 type Frame { job: Job, made: Size = 0 }
 
+// README.md says to use a turnstile, since trying again at once may never succeed.
+type Retrying = through_turnstile | at_once
+
 type Run {
   kernel: Kernel,
   turnstile: Turnstile<Job> = Turnstile.new(),
+  retrying: Retrying = :through_turnstile,
   menu: App,
   servers: List<App>,
   jobs: Map<CallId, Job> = Map(),
@@ -97,6 +101,32 @@ test "whatever the servers and the traffic, a request that's refused succeeds on
   run.endless.clear()
   for _ in 0..20_000 { run.play_one(edit rng, is_in_order) }
   expect run.recoveries == run.refusals and run.kernel.chain_views().is_empty()
+}
+
+// This is no promise of the kernel's. It relies on the random schedule, which sooner or later lets
+// each request by. In `next_event`'s order, such clients can keep each other refused forever.
+test "on a random schedule, even requests that are tried again at once get through" (seed: u64) {
+  requests_each = 20
+  var rng = random.new(seed), run = Run { ..Run.new([4, 4]), retrying: :at_once }
+  (tuner, player) = (run.servers[0].object, run.servers[1].object)
+  plans = [through([tuner, player]), through([player, tuner])]
+  clients = List.filled_by(16, _ => run.add_client(plans[rng.below(2)]))
+
+  var ready = List<(ThreadId, Event)>()
+  for _ in 0..1_000_000 {
+    while run.kernel.next_event() is some(next) { ready.push(next) }
+    if ready.is_empty() { break }
+    (thread, event) = ready.swap_remove(rng.below(ready.size))
+    earlier = run.successes.size
+    run.handle(thread, event)
+    if run.successes.size > earlier and run.successes_of(thread) < requests_each {
+      run.make(Job { thread, plan: plans[rng.below(2)] })
+    }
+  }
+
+  expect clients.all(client => run.successes_of(client) == requests_each)
+  expect run.kernel.chain_views().is_empty()
+  for server in run.servers { expect run.kernel.pool_view(server.process).threads <= 4 }
 }
 
 // A server may call any other, itself or one that's waiting for it.
@@ -201,13 +231,23 @@ fn Run.answer(edit self, thread: ThreadId, code: u32) {
 
 fn Run.end_request(edit self, job: Job, code: u32) {
   if code == busy {
-    expect not job.was_refused
     @refusals += 1
-    @turnstile.retry(Job { ..job, was_refused: true })
-    return
+    return @retry(job)
   }
 
   @successes.push(job.thread)
   if job.was_refused { @recoveries += 1 }
   if @endless.has(job.thread) { @turnstile.add(Job { ..job, was_refused: false }) }
 }
+
+fn Run.retry(edit self, job: Job) {
+  match @retrying {
+    :through_turnstile => {
+      expect not job.was_refused
+      @turnstile.retry(Job { ..job, was_refused: true })
+    }
+    :at_once => @make(job)
+  }
+}
+
+fn Run.successes_of(self, client: ThreadId) -> Size { @successes.count(thread => thread == client) }
