@@ -21,7 +21,6 @@ type Actor = last_woken | running(u8) | anyone(u8)
 
 type Outcome =
   | started(CallId)
-  | done
   | chains(List<List<CallView>>)
   | threads(List<ThreadId>)
   | refused(Refusal)
@@ -117,27 +116,12 @@ fn Pair.take_step(edit self, step: Step, code: u32) {
     }
     :reply(actor) => {
       thread = @thread(actor)
-      real = outcome(() => {
-        @kernel.reply(thread, code, payload)
-        :done
-      })
-
-      expect real == outcome(() => {
-        @model.reply(thread, code, payload)
-        :done
-      })
+      expect refusal_of(() => @kernel.reply(thread, code, payload))
+        == refusal_of(() => @model.reply(thread, code, payload))
     }
     :finish(actor) => {
       thread = @thread(actor)
-      real = outcome(() => {
-        @kernel.finish(thread)
-        :done
-      })
-
-      expect real == outcome(() => {
-        @model.finish(thread)
-        :done
-      })
+      expect refusal_of(() => @kernel.finish(thread)) == refusal_of(() => @model.finish(thread))
     }
     :receive(pick) => {
       thread = @thread(:anyone(pick))
@@ -157,15 +141,8 @@ fn Pair.take_step(edit self, step: Step, code: u32) {
     }
     :set_notice_thread(actor) => {
       thread = @thread(actor)
-      real = outcome(() => {
-        @kernel.set_notice_thread(thread)
-        :done
-      })
-
-      expect real == outcome(() => {
-        @model.set_notice_thread(thread)
-        :done
-      })
+      expect refusal_of(() => @kernel.set_notice_thread(thread))
+        == refusal_of(() => @model.set_notice_thread(thread))
     }
     :restart(pick, limit) => {
       process = @alive.remove(Int(pick) % @alive.size)
@@ -178,6 +155,11 @@ fn Pair.take_step(edit self, step: Step, code: u32) {
 
 fn outcome(action: fn() -> Outcome fails Refusal) -> Outcome {
   action() catch refusal { :refused(refusal) }
+}
+
+fn refusal_of(action: fn() fails Refusal) -> Refusal? {
+  action() catch refusal { return refusal }
+  none
 }
 
 fn Pair.threads(self) -> List<ThreadId> { List.filled_by(@model.threads.size, at => ThreadId(at)) }
