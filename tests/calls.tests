@@ -1,5 +1,7 @@
 import callchain { Kernel, ObjectId, ProcessId, Reply, Request, ThreadId }
-import ./helpers { call_into, empty_reply, receiver_of, start }
+import ./helpers {
+  Television, call_by_name, call_into, empty_reply, receiver_of, start, start_television,
+}
 
 test "a call and its reply arrive as they were sent" (code: u32, asked: [u8], answered: [u8]) {
   var kernel = Kernel.new()
@@ -43,6 +45,21 @@ test "an idle pool thread is used before a new one is made" {
   kernel.reply(first.thread, 0, "")
   expect kernel.receive(menu.main) == empty_reply(first.call)
   expect call_into(edit kernel, menu.main, tuner).thread == first.thread
+}
+
+test "replies, calls and errors come in the order that they became ready" {
+  var kernel = Kernel.new()
+  Television { tuner, player, a, b, c, .. } = start_television(edit kernel)
+  tune = call_by_name(edit kernel, a, tuner)
+  play = call_by_name(edit kernel, b, player)
+  kernel.reply(play.thread, 0, "")
+  from_c = kernel.call(c, player.object, 0, "")
+  kernel.kill(tuner.process)
+
+  expect kernel.next_event() == (b, empty_reply(play.call))
+  expect receiver_of(edit kernel, from_c) == play.thread
+  expect kernel.next_event() == (a, :server_died(tune.call))
+  expect kernel.next_event() is none
 }
 
 test "only a running thread can call or reply" {
@@ -96,4 +113,21 @@ test "an id that the kernel didn't give out is refused" {
   expect kernel.watch(process, menu.object) fails :unknown_id
   expect kernel.kill(process) fails :unknown_id
   expect kernel.pool_view(process) fails :unknown_id
+}
+
+test "calling, sending and asking why get the same refusal first, and use no id" {
+  var kernel = Kernel.new()
+  Television { tuner, player, a, b, .. } = start_television(edit kernel)
+  _ = call_into(edit kernel, a, tuner)
+  unknown = ObjectId(99)
+  expect kernel.call(a, unknown, 0, "") fails :not_running
+  expect kernel.send(a, unknown, 0, "") fails :not_running
+  expect kernel.deadlock_views(a, unknown) fails :not_running
+
+  clock = start(edit kernel, "clock", 0)
+  kernel.kill(clock.process)
+  expect kernel.call(b, clock.object, 0, "") fails :dead_process
+  expect kernel.send(b, clock.object, 0, "") fails :dead_process
+  expect kernel.deadlock_views(b, clock.object) fails :dead_process
+  expect kernel.call(b, player.object, 0, "") == 1
 }

@@ -1,6 +1,6 @@
 // The order in which a dead server's callers get their errors, whatever they did before.
-import callchain { CallId, Kernel, ThreadId }
-import ./helpers { App, Television, call_into, queue_call, start, start_television }
+import callchain { CallId, Kernel }
+import ./helpers { App, Television, call_by_name, call_into, queue_call, start, start_television }
 
 // What a caller has been through. Each but the first leaves `next_event` a reason to look at it.
 type Past = nothing | reply_by_name | error_by_name | notice_by_name | notice_waiting | notice_moved
@@ -24,9 +24,7 @@ test "a death fails the queued calls in the order that they would have started" 
 test "those errors keep their order if a caller took an earlier event by name" {
   var kernel = Kernel.new()
   Television { player, a, b, c, .. } = start_television(edit kernel)
-  _ = kernel.call(c, player.object, 0, "")
-  [server] = kernel.held_up_by(c) else panic("one thread has the call")
-  expect kernel.receive(server) is some(:call(_))
+  server = call_by_name(edit kernel, c, player).thread
   kernel.reply(server, 0, "")
   expect kernel.receive(c) is some(:reply(_))
   from_a = kernel.call(a, player.object, 0, "")
@@ -92,8 +90,8 @@ fn start_caller(edit kernel: Kernel, past: Past) -> App {
   (app, tuner) = (start(edit kernel, "caller", 0), start(edit kernel, "tuner", 1))
   match past {
     :nothing => {}
-    :reply_by_name => kernel.reply(call_by_name(edit kernel, app, tuner), 0, "")
-    :error_by_name => _ = call_by_name(edit kernel, app, tuner)
+    :reply_by_name => kernel.reply(call_by_name(edit kernel, app.main, tuner).thread, 0, "")
+    :error_by_name => _ = call_by_name(edit kernel, app.main, tuner)
     :notice_by_name | :notice_waiting | :notice_moved => kernel.watch(app.process, tuner.object)
   }
 
@@ -105,11 +103,4 @@ fn start_caller(edit kernel: Kernel, past: Past) -> App {
   }
 
   app
-}
-
-fn call_by_name(edit kernel: Kernel, caller: App, server: App) -> ThreadId {
-  _ = kernel.call(caller.main, server.object, 0, "")
-  [thread] = kernel.held_up_by(caller.main) else panic("one thread has the call")
-  expect kernel.receive(thread) is some(:call(_))
-  thread
 }

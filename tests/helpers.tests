@@ -65,6 +65,14 @@ pub fn call_into(
   Served { call, thread: receiver_of(edit kernel, call) }
 }
 
+// The same, but the thread receives the call by name, so other threads' events stay where they are.
+pub fn call_by_name(edit kernel: Kernel, caller: ThreadId, app: App) -> Served {
+  call = kernel.call(caller, app.object, 0, "")
+  [thread] = kernel.held_up_by(caller) else panic("one thread has the call")
+  expect kernel.receive(thread) is some(:call(_))
+  Served { call, thread }
+}
+
 // Makes a call that has to be queued. No thread may have an event.
 pub fn queue_call(
   edit kernel: Kernel,

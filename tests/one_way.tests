@@ -1,5 +1,8 @@
 import callchain { Kernel, Request }
-import ./helpers { call_into, empty_reply, receiver_of, start }
+import ./helpers {
+  Television, all_events, call_into, empty_reply, next_after_finish, next_after_reply, receiver_of,
+  start, start_television,
+}
 
 test "one-way calls to an object run one at a time in sending order, on one thread" {
   var kernel = Kernel.new()
@@ -52,6 +55,19 @@ test "a flood of one-way calls doesn't starve a call that's queued" {
   expect receiver_of(edit kernel, call) == thread
 }
 
+test "an ordinary call overtakes its own thread's one-way calls that are held" {
+  var kernel = Kernel.new()
+  Television { player, a, .. } = start_television(edit kernel)
+  sent = ["3", "4", "5"].map(volume => kernel.send(a, player.object, 0, volume))
+  reading = kernel.call(a, player.object, 0, "")
+
+  server = receiver_of(edit kernel, sent[0])
+  expect next_after_finish(edit kernel, server) == reading
+  expect next_after_reply(edit kernel, server, a) == sent[1]
+  expect next_after_finish(edit kernel, server) == sent[2]
+  expect next_after_finish(edit kernel, server) is none
+}
+
 test "a one-way call starts a chain of its own, and keeps its turn through that chain" {
   var kernel = Kernel.new()
   menu = start(edit kernel, "menu", 1)
@@ -80,4 +96,16 @@ test "a one-way call never goes to a waiting thread" {
   tuner = start(edit kernel, "tuner", 1)
   tune = call_into(edit kernel, menu.main, tuner)
   expect kernel.send(tune.thread, menu.object, 0, "") fails :no_pool
+}
+
+test "a sender isn't told which one-way calls a death lost" {
+  var kernel = Kernel.new()
+  Television { menu, player, a, b, .. } = start_television(edit kernel)
+  kernel.watch(menu.process, player.object)
+  sent = List.filled_by(3, _ => kernel.send(b, player.object, 0, ""))
+  kernel.finish(receiver_of(edit kernel, sent[0]))
+
+  kernel.kill(player.process)
+  expect all_events(edit kernel) == [(a, :death_notice(player.object))]
+  expect kernel.chain_views().is_empty()
 }

@@ -59,6 +59,21 @@ test "the view has every one of many chains, and all of a deep one" {
   expect kernel.describe_chains().lines().size == 200 + 1000 + 199
 }
 
+test "chains are shown oldest first, even when a newer one has an ended chain's place" {
+  var kernel = Kernel.new()
+  Television { tuner, player, a, b, c, .. } = start_television(edit kernel)
+  tuning = call_into(edit kernel, a, tuner).thread
+  playing = call_into(edit kernel, b, player).thread
+  expect next_after_reply(edit kernel, tuning, a) is none
+  queue_call(edit kernel, call_into(edit kernel, c, tuner).thread, player)
+
+  views = kernel.chain_views()
+  expect views.map(calls => calls.map(call => Int(call.id))) == [[1], [2, 3]]
+  expect views.map(calls => calls[0].caller) == [b, c]
+  expect kernel.deadlock_views(playing, tuner.object) == views
+  expect kernel.held_up_by(c) == [playing]
+}
+
 test "the description shows callbacks, queues, one-way calls and deaths" {
   var kernel = Kernel.new()
   menu = start(edit kernel, "menu", 0)
