@@ -1,11 +1,10 @@
 // Whatever happens at the top of a chain should take no longer for the calls that are below it.
 // This plays the same random calls, replies and deaths on a shallow chain and on a deep one.
-import callchain { Kernel, ObjectId, ProcessId, ThreadId }
+import callchain { Kernel, ThreadId }
 import random
+import ./timing { App, Deadline, call_into, receiver, start }
 
 const episodes = 50_000
-
-type App { process: ProcessId, main: ThreadId, object: ObjectId }
 
 // What the chain has been through, before the episodes begin.
 type History = no_death | error_given | error_held
@@ -26,9 +25,10 @@ fn main() {
 fn time_episodes(history: History, depth: Size, limit: Duration) -> Duration {
   var stage = build_chain(history, depth), rng = random.new(1)
   started = Clock.monotonic()
-  for _ in 0..episodes {
+  deadline = Deadline.after(limit, "with {history}, depth slows the kernel down")
+  for episode in 0..episodes {
     stage.play_episode(edit rng)
-    if Clock.monotonic() - started > limit { panic("with {history}, depth slows the kernel down") }
+    deadline.check(episode)
   }
 
   Clock.monotonic() - started
@@ -37,14 +37,14 @@ fn time_episodes(history: History, depth: Size, limit: Duration) -> Duration {
 // The members join one by one, and then the last two call each other.
 fn build_chain(history: History, depth: Size) -> Stage {
   var kernel = Kernel.new()
-  members = List.filled_by(5, _ => start(edit kernel))
-  doomed = start(edit kernel)
+  members = List.filled_by(5, _ => start(edit kernel, 1))
+  doomed = start(edit kernel, 1)
 
   var top = members[0].main
-  if history is :error_held { top = call_from(edit kernel, top, doomed) }
-  for app in members { top = call_from(edit kernel, top, app) }
-  for level in 0..depth { top = call_from(edit kernel, top, members[3 + level % 2]) }
-  if history is :error_given { _ = call_from(edit kernel, top, doomed) }
+  if history is :error_held { top = call_into(edit kernel, top, doomed) }
+  for app in members { top = call_into(edit kernel, top, app) }
+  for level in 0..depth { top = call_into(edit kernel, top, members[3 + level % 2]) }
+  if history is :error_given { _ = call_into(edit kernel, top, doomed) }
 
   if history is not :no_death { kernel.kill(doomed.process) }
   if (kernel.next_event() is not none) != (history is :error_given) { panic("the wrong history") }
@@ -59,13 +59,13 @@ fn Stage.play_episode(edit self, edit rng: random.Rng) {
   var innermost = receiver(edit @kernel)
   for _ in 0..rng.below(5) {
     callee = @pick_callee(edit helpers, edit rng)
-    innermost = call_from(edit @kernel, innermost, callee)
+    innermost = call_into(edit @kernel, innermost, callee)
   }
 
   // The innermost call is either queued for a helper that dies, or else running.
   var is_running = rng.chance(0.8)
   if not is_running {
-    busy = start(edit @kernel)
+    busy = start(edit @kernel, 1)
     @kernel.send(busy.main, busy.object, 0, "")
     _ = @kernel.call(innermost, busy.object, 0, "")
     @kernel.kill(busy.process)
@@ -91,22 +91,7 @@ fn Stage.play_episode(edit self, edit rng: random.Rng) {
 
 fn Stage.pick_callee(edit self, edit helpers: List<App>, edit rng: random.Rng) -> App {
   if rng.chance(0.7) { return @members[rng.below(@members.size)] }
-  helper = start(edit @kernel)
+  helper = start(edit @kernel, 1)
   helpers.push(helper)
   helper
-}
-
-fn start(edit kernel: Kernel) -> App {
-  process = kernel.spawn("app", 1)
-  App { process, main: kernel.main_thread(process), object: kernel.publish(process, "object") }
-}
-
-fn call_from(edit kernel: Kernel, caller: ThreadId, app: App) -> ThreadId {
-  _ = kernel.call(caller, app.object, 0, "")
-  receiver(edit kernel)
-}
-
-fn receiver(edit kernel: Kernel) -> ThreadId {
-  some((thread, :call(_))) = kernel.next_event() else panic("no call")
-  thread
 }

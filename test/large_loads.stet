@@ -1,9 +1,8 @@
 // Times the kernel on large loads, and panics if one of them ends with the wrong events.
-import callchain { CallId, Kernel, ObjectId, ProcessId, ThreadId }
+import callchain { CallId, Kernel, ThreadId }
+import ./timing { App, Deadline, Ring, call_into, expect_deadlock, start, start_ring }
 
 const small = [u8(7); 32]
-
-type App { process: ProcessId, main: ThreadId, object: ObjectId }
 
 fn main() {
   timed("call and reply, 32 bytes each way", 5_000_000, count => round_trips(count, small))
@@ -89,9 +88,9 @@ fn orphaned_callbacks(depth: Size) {
   if kernel.next_event() is not none { panic("the error came too soon") }
 
   var top = call_around(edit kernel, pair, depth / 2)
-  deadline = Clock.monotonic() + 30s
+  deadline = Deadline.after(30s, "replies slow down with depth")
   for level in 0..depth {
-    if level % 1000 == 0 and Clock.monotonic() > deadline { panic("replies slow down with depth") }
+    deadline.check(level)
     kernel.reply(top, 0, small)
     some((thread, :reply(_))) = kernel.next_event() else panic("no reply")
     top = thread
@@ -112,11 +111,11 @@ fn reported_callbacks(depth: Size) {
   some((survivor, :server_died(_))) = kernel.next_event() else panic("no error")
 
   var top = survivor
-  deadline = Clock.monotonic() + 30s
+  deadline = Deadline.after(30s, "replies slow down with depth")
   for level in 0..depth {
-    if level % 1000 == 0 and Clock.monotonic() > deadline { panic("replies slow down with depth") }
-    top = call_from(edit kernel, top, if level % 2 == 0 { first } else { second })
-    kernel.reply(call_from(edit kernel, top, client), 0, small)
+    deadline.check(level)
+    top = call_into(edit kernel, top, if level % 2 == 0 { first } else { second }, small)
+    kernel.reply(call_into(edit kernel, top, client, small), 0, small)
     some((_, :reply(_))) = kernel.next_event() else panic("no reply")
   }
 
@@ -142,9 +141,9 @@ fn deep_death(count: Size) {
 fn buried_deaths(depth: Size) {
   var kernel = Kernel.new()
   (client, first, second) = (start(edit kernel, 0), start(edit kernel, 1), start(edit kernel, 1))
-  server = call_from(edit kernel, client.main, first)
+  server = call_into(edit kernel, client.main, first, small)
   doomed = call_around(edit kernel, [App { ..first, main: server }, second], depth)
-  survivor = call_from(edit kernel, doomed, start(edit kernel, 1))
+  survivor = call_into(edit kernel, doomed, start(edit kernel, 1), small)
   for app in [first, second] { kernel.kill(app.process) }
   if kernel.next_event() is not none { panic("the error came too soon") }
 
@@ -210,19 +209,19 @@ fn deep_refusals(count: Size) {
   playing = hold_pool(edit kernel, client, player, count)
   _ = kernel.call(tuning, player.object, 0, small)
 
-  deadline = Clock.monotonic() + 30s
+  deadline = Deadline.after(30s, "refusals slow down")
   for round in 0..count {
-    if round % 1000 == 0 and Clock.monotonic() > deadline { panic("refusals slow down") }
-    expect_deadlock(edit kernel, playing, tuner)
+    deadline.check(round)
+    expect_deadlock(edit kernel, playing, tuner, small)
     if kernel.held_up_by(tuning) != [playing] { panic("the wrong thread is holding it up") }
   }
 }
 
 // Puts a server's only thread on top of a deep chain, with a long queue behind it, and returns it.
 fn hold_pool(edit kernel: Kernel, client: App, server: App, count: Size) -> ThreadId {
-  top = call_from(edit kernel, kernel.add_thread(client.process), server)
+  top = call_into(edit kernel, kernel.add_thread(client.process), server, small)
   for _ in 0..count {
-    _ = call_from(edit kernel, top, server)
+    _ = call_into(edit kernel, top, server, small)
     _ = kernel.call(kernel.add_thread(client.process), server.object, 0, small)
   }
 
@@ -235,13 +234,13 @@ fn wide_waits(count: Size) {
   (client, front) = (start(edit kernel, 0), start(edit kernel, count))
   back = start(edit kernel, count)
   for _ in 0..count {
-    _ = call_from(edit kernel, kernel.add_thread(client.process), back)
+    _ = call_into(edit kernel, kernel.add_thread(client.process), back, small)
   }
 
-  deadline = Clock.monotonic() + 30s
+  deadline = Deadline.after(30s, "a large pool slows calls down")
   for round in 0..count {
-    if round % 1000 == 0 and Clock.monotonic() > deadline { panic("a large pool slows calls down") }
-    server = call_from(edit kernel, kernel.add_thread(client.process), front)
+    deadline.check(round)
+    server = call_into(edit kernel, kernel.add_thread(client.process), front, small)
     _ = kernel.call(server, back.object, 0, small)
     if round == 0 and kernel.held_up_by(server).size != count { panic("a thread is missing") }
   }
@@ -249,16 +248,11 @@ fn wide_waits(count: Size) {
   if kernel.pool_view(back.process).queued != count { panic("a call wasn't queued") }
 }
 
-// Each server is queued for the next, and the last one's call would close the ring.
 fn long_ring(count: Size) {
   var kernel = Kernel.new()
   client = start(edit kernel, 0)
-  apps = List.filled_by(count, _ => start(edit kernel, 1))
-  threads = apps.map(app => call_from(edit kernel, kernel.add_thread(client.process), app))
-  for at in 1..count { _ = kernel.call(threads[at - 1], apps[at].object, 0, small) }
-
+  Ring { apps, threads } = start_ring(edit kernel, client, count, small)
   last = threads[count - 1]
-  expect_deadlock(edit kernel, last, apps[0])
   if kernel.deadlock_views(last, apps[0].object).size != count { panic("a chain is missing") }
   if kernel.held_up_by(threads[0]) != [last] { panic("the wrong thread is holding it up") }
 }
@@ -267,7 +261,7 @@ fn long_ring(count: Size) {
 fn urgent_calls(count: Size) {
   var kernel = Kernel.new()
   (client, player) = (start(edit kernel, 0), start(edit kernel, 1))
-  server = call_from(edit kernel, client.main, player)
+  server = call_into(edit kernel, client.main, player, small)
   var urgent = List<(ThreadId, CallId)>(), others = List<(ThreadId, CallId)>()
   for number in 0..count {
     (caller, is_urgent) = (kernel.add_thread(client.process), number % 2 == 1)
@@ -290,7 +284,7 @@ fn urgent_calls(count: Size) {
 fn urgent_one_way_calls(count: Size) {
   var kernel = Kernel.new()
   (client, player) = (start(edit kernel, 0), start(edit kernel, 1))
-  server = call_from(edit kernel, client.main, player)
+  server = call_into(edit kernel, client.main, player, small)
   objects = List.filled_by(count, _ => kernel.publish(player.process, ""))
   others = objects[..count / 2].map(object => kernel.send(player.main, object, 0, small))
   urgent = List.filled_by(
@@ -305,9 +299,9 @@ fn urgent_one_way_calls(count: Size) {
   )
 
   answer(edit kernel, server, client.main, 0)
-  deadline = Clock.monotonic() + 30s
+  deadline = Deadline.after(30s, "a queue slows urgent calls")
   for round, call in urgent + others {
-    if round % 1000 == 0 and Clock.monotonic() > deadline { panic("a queue slows urgent calls") }
+    deadline.check(round)
     some((_, :one_way(request))) = kernel.next_event() else panic("no one-way call")
     if request.id != call { panic("a one-way call is out of order") }
     kernel.finish(server)
@@ -322,28 +316,14 @@ fn answer(edit kernel: Kernel, server: ThreadId, caller: ThreadId, call: CallId)
   if reply.call != call { panic("the wrong reply") }
 }
 
-fn expect_deadlock(edit kernel: Kernel, caller: ThreadId, app: App) {
-  _ = kernel.call(caller, app.object, 0, small) catch :would_deadlock { return }
-  panic("the call wasn't refused")
-}
-
-fn start(edit kernel: Kernel, pool_limit: Size) -> App {
-  process = kernel.spawn("app", pool_limit)
-  App { process, main: kernel.main_thread(process), object: kernel.publish(process, "object") }
-}
-
 // Has each app call the next, round and round, and returns the thread at the top of the chain.
 fn call_around(edit kernel: Kernel, apps: [App], depth: Size) -> ThreadId {
   var top = apps[0].main
-  for level in 1..=depth { top = call_from(edit kernel, top, apps[level % apps.size]) }
-  top
-}
+  for level in 1..=depth {
+    top = call_into(edit kernel, top, apps[level % apps.size], small)
+  }
 
-// Calls an app, and returns the thread that received the call.
-fn call_from(edit kernel: Kernel, caller: ThreadId, app: App) -> ThreadId {
-  _ = kernel.call(caller, app.object, 0, small)
-  some((thread, :call(_))) = kernel.next_event() else panic("no call")
-  thread
+  top
 }
 
 fn reply_down(edit kernel: Kernel, first: ThreadId, depth: Size) {

@@ -1,12 +1,11 @@
 // A view should only take time for what it shows. Each load here takes a fraction of a second, and
 // would take most of a minute if its views took time for the rest.
-import callchain { Kernel, ObjectId, ProcessId, Refusal, ThreadId }
+import callchain { Kernel, Refusal, ThreadId }
+import ./timing { App, Deadline, call_into, expect_deadlock, start, start_ring }
 
 const count = 200_000
 
-type App { process: ProcessId, main: ThreadId, object: ObjectId }
-
-type Stage { kernel: Kernel, menu: App, player: App, deadline: MonotonicTime }
+type Stage { kernel: Kernel, menu: App, player: App, deadline: Deadline }
 
 // A large load that has ended.
 type Past =
@@ -33,9 +32,10 @@ fn main() {
 
 fn timed(name: Str, load: fn(edit Stage) fails Refusal) {
   started = Clock.monotonic()
+  deadline = Deadline.after(10s, "a view is slow")
   var kernel = Kernel.new()
   (menu, player) = (start(edit kernel, 0), start(edit kernel, 1))
-  var stage = Stage { kernel, menu, player, deadline: started + 10s }
+  var stage = Stage { kernel, menu, player, deadline }
   load(edit stage)
   Console.print("{name}: {Clock.monotonic() - started}")
 }
@@ -45,7 +45,7 @@ fn long_queue(edit stage: Stage) {
   for round in 0..count {
     stage.expect_counts(max(round - 1, 0), 0)
     _ = stage.kernel.call(stage.kernel.add_thread(menu.process), player.object, 0, "")
-    stage.check_time(round)
+    stage.deadline.check(round)
   }
 }
 
@@ -56,7 +56,7 @@ fn many_objects(edit stage: Stage) {
     stage.expect_counts(0, 0)
     stage.kernel.send(menu.main, object, 0, "")
     stage.kernel.finish(stage.next_thread())
-    stage.check_time(round)
+    stage.deadline.check(round)
   }
 }
 
@@ -68,7 +68,7 @@ fn dead_callers(edit stage: Stage) {
     _ = stage.kernel.call(stage.kernel.main_thread(caller), player.object, 0, "")
     stage.expect_counts(1, 0)
     stage.kernel.kill(caller)
-    stage.check_time(round)
+    stage.deadline.check(round)
   }
 
   stage.expect_counts(0, 0)
@@ -82,25 +82,25 @@ fn views_after_burst(edit stage: Stage) {
     _ = stage.kernel.call(menu.main, player.object, 0, "")
     [[_]] = stage.kernel.chain_views() else panic("there should be one chain of one call")
     stage.answer_all()
-    stage.check_time(round)
+    stage.deadline.check(round)
   }
 }
 
 // Two requests cross, and are looked at in every way that there is.
 fn look_at_crossing(edit stage: Stage) {
   tuner = start(edit stage.kernel, 1)
-  tuning = stage.call_into(stage.kernel.add_thread(stage.menu.process), tuner)
-  playing = stage.call_into(stage.menu.main, stage.player)
+  tuning = call_into(edit stage.kernel, stage.kernel.add_thread(stage.menu.process), tuner)
+  playing = call_into(edit stage.kernel, stage.menu.main, stage.player)
   _ = stage.kernel.call(tuning, stage.player.object, 0, "")
   for round in 0..count {
-    stage.expect_refusal(playing, tuner)
+    expect_deadlock(edit stage.kernel, playing, tuner)
     stage.expect_counts(1, 0)
     is_right = stage.kernel.chain_views().size == 2
       and stage.kernel.describe_chains().count("\n") == 5
       and stage.kernel.deadlock_views(playing, tuner.object).size == 2
       and stage.kernel.held_up_by(tuning) == [playing]
     if not is_right { panic("a view is wrong") }
-    stage.check_time(round)
+    stage.deadline.check(round)
   }
 }
 
@@ -113,16 +113,13 @@ fn Stage.go_through(edit self, past: Past) {
     }
     :deep_chain => {
       var top = @menu.main
-      for _ in 0..count { top = @call_into(top, @player) }
+      for _ in 0..count { top = call_into(edit @kernel, top, @player) }
       @kernel.reply(top, 0, "")
       for _ in 1..count { @kernel.reply(@next_thread(), 0, "") }
     }
     :ring_of_servers => {
-      apps = List.filled_by(count, _ => start(edit @kernel, 1))
-      threads = apps.map(app => @call_into(@kernel.add_thread(@menu.process), app))
-      for at in 1..count { _ = @kernel.call(threads[at - 1], apps[at].object, 0, "") }
-      @expect_refusal(threads[count - 1], apps[0])
-      for app in apps { @kernel.kill(app.process) }
+      ring = start_ring(edit @kernel, @menu, count)
+      for app in ring.apps { @kernel.kill(app.process) }
     }
     :server_death => {
       @queue_calls()
@@ -137,16 +134,6 @@ fn Stage.go_through(edit self, past: Past) {
   }
 
   @answer_all()
-}
-
-fn Stage.call_into(edit self, caller: ThreadId, app: App) -> ThreadId {
-  _ = @kernel.call(caller, app.object, 0, "")
-  @next_thread()
-}
-
-fn Stage.expect_refusal(edit self, caller: ThreadId, app: App) {
-  _ = @kernel.call(caller, app.object, 0, "") catch :would_deadlock { return }
-  panic("the call wasn't refused")
 }
 
 fn Stage.queue_calls(edit self) {
@@ -168,13 +155,4 @@ fn Stage.expect_counts(self, queued: Int, held: Int) {
   if view.queued != queued or view.held != held { panic("the counts are wrong") }
 }
 
-fn Stage.check_time(self, round: Int) {
-  if round % 1000 == 0 and Clock.monotonic() > @deadline { panic("a view is slow") }
-}
-
 fn Stage.next_thread(edit self) -> ThreadId { @kernel.next_event()?.0 else panic("no event") }
-
-fn start(edit kernel: Kernel, pool_limit: Size) -> App {
-  process = kernel.spawn("app", pool_limit)
-  App { process, main: kernel.main_thread(process), object: kernel.publish(process, "object") }
-}
