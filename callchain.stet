@@ -60,7 +60,7 @@ pub unique type Kernel {
   claim @core.is_settled()
   // No thread is left waiting on a dead process, unless a call is still open above its own.
   claim @core.no_call_waits_on_the_dead()
-  // A pool's thread is either idle and recorded as such, or held by a request.
+  // A pool's thread is either idle and recorded as such, or serving a request.
   claim @core.pool_threads_are_used(none)
   // No request is ever deadlocked, whoever dies.
   claim @core.has_no_deadlock()
@@ -68,7 +68,7 @@ pub unique type Kernel {
   // every call above it has ended first, so a chain is never split.
   claim every pub method except [call, reply] { ends_calls_once(old @core, @core, none) }
   claim every pub method { @core.next_call >= old @core.next_call }
-  claim every pub method except [kill] { keeps_lives(old @core, @core, none) }
+  claim every pub method except [kill] { keeps_processes(old @core, @core, none) }
   // A process keeps the pool limit that it was started with, and an object keeps its owner.
   claim every pub method {
     keeps_limits(old @core, @core) and keeps_owners(old @core, @core)
@@ -193,7 +193,7 @@ pub fn Kernel.add_thread(edit self, process: ProcessId) -> ThreadId fails Refusa
   claim never panics
   claim terminates
   claim if fails { identical(self, old self) }
-  claim succeeds == (old @core).is_alive(process)
+  claim succeeds == (old @core).is_live_process(process)
   claim if succeeds {
     Int(result) == old @core.threads.size and @core.is_free_in(result, process)
   }
@@ -211,7 +211,7 @@ pub fn Kernel.publish(edit self, owner: ProcessId, name: Str) -> ObjectId fails 
   claim never panics
   claim terminates
   claim if fails { identical(self, old self) }
-  claim succeeds == (old @core).is_alive(owner)
+  claim succeeds == (old @core).is_live_process(owner)
   claim if succeeds {
     Int(result) == old @core.objects.size and is_owned_by(result, Int(owner), @core.objects)
   }
@@ -221,7 +221,7 @@ pub fn Kernel.publish(edit self, owner: ProcessId, name: Str) -> ObjectId fails 
   @core.objects.push(Object { name, owner })
   @core.process(owner).objects.push(object)
   prove every id: ProcessId {
-    held_for(id, @core.objects) == held_for(id, old @core.objects)
+    held_count(id, @core.objects) == held_count(id, old @core.objects)
   }
 
   proof turns_are_untouched(old @core, @core)
@@ -259,10 +259,10 @@ pub fn Kernel.next_event(edit self) -> (ThreadId, Event)? {
   while @core.wakeups.pop_front() is some(thread) {
     invariant @core.is_valid()
       and identical(@core.threads, old @core.threads)
-      and keeps_lives(old @core, @core, none)
+      and keeps_processes(old @core, @core, none)
     invariant @core.watches_become_notices() and identical(@core.processes, old @core.processes)
     invariant every id: ThreadId {
-      if @core.wakeups.holds(id) { @core.wakeups.ticket(id) == (old @core).wakeups.ticket(id) }
+      if @core.wakeups.has_ticket(id) { @core.wakeups.ticket(id) == (old @core).wakeups.ticket(id) }
     }
 
     decreases @core.wakeups.size()
@@ -287,10 +287,10 @@ fn Core.take_event(edit self, id: ThreadId) -> Event? {
     @is_settled()
   }
 
-  claim ends_calls_once(old self, self, none) and keeps_lives(old self, self, none)
+  claim ends_calls_once(old self, self, none) and keeps_processes(old self, self, none)
   claim if (old self).one_way_calls_take_turns() { @one_way_calls_take_turns() }
   claim if (old self).watches_become_notices() { @watches_become_notices() }
-  claim keeps_deaths(old @threads, @threads)
+  claim keeps_dead_threads(old @threads, @threads)
   claim takes_due_notice(old self, self, id, result) and adds_no_waits(old self, self)
 
   edit thread = @thread(id)

@@ -10,7 +10,7 @@ fn Core.would_deadlock(
   owner: ProcessId,
   edit pools: Set<ProcessId>,
 ) -> Bool {
-  proved require @is_settled() and @is_alive(owner) and pools.is_empty()
+  proved require @is_settled() and @is_live_process(owner) and pools.is_empty()
   proved require @has_no_deadlock() and @processes[Int(owner)].pool.limit > 0
   proved require @threads.get(Int(caller))?.state is some(:running)
   claim never panics
@@ -36,7 +36,7 @@ fn Core.search_pools(
   edit pools: Set<ProcessId>,
   stops_at: pure fn(ChainId?) -> Bool,
 ) -> Bool {
-  proved require @is_settled() and @is_alive(first) and @is_full(first) and pools.is_empty()
+  proved require @is_settled() and @is_live_process(first) and @is_full(first) and pools.is_empty()
   claim never panics
   claim terminates
   claim @are_reached(pools, first) and (result or @waits_stay_in(pools))
@@ -78,7 +78,7 @@ fn Core.search_pools(
 
 // The requests that a call queued for `first` waits for.
 fn Core.awaited_chains(self, first: ProcessId) -> Set<ChainId> {
-  proved require @is_settled() and @is_alive(first) and @is_full(first)
+  proved require @is_settled() and @is_live_process(first) and @is_full(first)
   claim every chain: ChainId { result.has(chain) == @is_awaited(chain, first) }
   claim if @has_no_deadlock()
       and @pool_threads_are_used(none)
@@ -119,7 +119,7 @@ fn Core.awaited_pool(self, thread: ThreadId) -> ProcessId? {
   proved require @is_settled() and 0 <= Int(thread) < @threads.size
   claim never panics
   claim result == @queued_for(thread)
-  claim if result is some(pool) { @is_alive(pool) and @is_full(pool) }
+  claim if result is some(pool) { @is_live_process(pool) and @is_full(pool) }
 
   proof queued_pool_is_full(self, thread)
   top = @chains[try @thread(thread).chain].top()
@@ -175,7 +175,7 @@ fn Core.acting_thread(self, chain: ChainId) -> ThreadId? {
 
 spec fn Core.are_reached(self, pools: Set<ProcessId>, first: ProcessId) -> Bool {
   pools.has(first) and every pool in pools {
-    @is_alive(pool) and @is_full(pool) and @waits_lead_to(first, pool)
+    @is_live_process(pool) and @is_full(pool) and @waits_lead_to(first, pool)
   }
 }
 

@@ -20,14 +20,14 @@ pub data Link {
 pub spec data Ticket { number: Int }
 
 internal fn Wakeups.new() -> Wakeups {
-  claim every thread: ThreadId { not result.holds(thread) }
+  claim every thread: ThreadId { not result.has_ticket(thread) }
 
   Wakeups {}
 }
 
 internal fn Wakeups.has(self, thread: ThreadId) -> Bool {
   proved require 0 <= Int(thread) < 1 << 48
-  claim result == @holds(thread)
+  claim result == @has_ticket(thread)
 
   @links.get(Int(thread) + 1)?.is_in_ring == true
 }
@@ -62,11 +62,11 @@ internal fn Wakeups.pop_front(edit self) -> ThreadId? {
   }
 
   claim if result is some(first) {
-    (old self).holds(first) and @size() < (old self).size() and every other: ThreadId {
-      if @holds(other) { (old self).is_ahead(first, other) }
+    (old self).has_ticket(first) and @size() < (old self).size() and every other: ThreadId {
+      if @has_ticket(other) { (old self).is_ahead(first, other) }
     }
   } else {
-    every thread: ThreadId { not @holds(thread) }
+    every thread: ThreadId { not @has_ticket(thread) }
   }
 
   first = @links[0].next
@@ -136,14 +136,14 @@ internal spec fn Wakeups.size(self) -> Int {
   @links.count(link => link.is_in_ring)
 }
 
-internal spec fn Wakeups.holds(self, thread: ThreadId) -> Bool { @ticket(thread) is not none }
+internal spec fn Wakeups.has_ticket(self, thread: ThreadId) -> Bool { @ticket(thread) is not none }
 
 internal spec fn Wakeups.is_ahead(self, first: ThreadId, second: ThreadId) -> Bool {
   @ticket(first) is some(earlier) and @ticket(second) is some(later) and earlier < later
 }
 
 internal spec fn Wakeups.is_last(self, thread: ThreadId) -> Bool {
-  @holds(thread) and every other: ThreadId {
-    if other != thread and @holds(other) { @is_ahead(other, thread) }
+  @has_ticket(thread) and every other: ThreadId {
+    if other != thread and @has_ticket(other) { @is_ahead(other, thread) }
   }
 }

@@ -14,7 +14,7 @@ spec fn ends_calls_once(before: Core, after: Core, except: OpenCall?) -> Bool {
       if before.is_gone(thread) { after.is_gone(thread) }
     })
     and every object: ObjectId {
-      if before.has_died(object) { after.has_died(object) }
+      if before.is_dead_object(object) { after.is_dead_object(object) }
     }
 }
 
@@ -43,7 +43,8 @@ spec fn ended_calls_have_errors(before: Core, after: Core, except: OpenCall?) ->
   every chain in before.chains {
     every call in chain.calls {
       if call.caller is some(caller) and not after.is_gone(caller) and not is_same(call, except) {
-        after.is_open(call) or (after.has_error(caller, call.id) and after.has_died(call.object))
+        after.is_open(call)
+          or (after.has_error(caller, call.id) and after.is_dead_object(call.object))
       }
     }
   }

@@ -104,7 +104,7 @@ spec fn passes_no_urgent_call(before: Core, after: Core) -> Bool {
 }
 
 proof fn urgent_work_goes_first(before: Core, after: Core, thread: ThreadId) {
-  require takes_next_work(before, after, thread) and keeps_lives(before, after, none)
+  require takes_next_work(before, after, thread) and keeps_processes(before, after, none)
   require before.processes.size == after.processes.size and keeps_threads(before, after)
   require every process in after.processes { process.is_alive or process.pool.backlog.is_empty() }
   claim passes_no_urgent_call(before, after)
