@@ -6,8 +6,9 @@
 pub module
 
 part calls, routing, waits, deaths, views, turnstile
-part rules/answers, rules/consistency, rules/counts, rules/deaths, rules/events, rules/helpers
-part rules/notices, rules/pools, rules/queues, rules/turns, rules/waits
+part rules/answers, rules/basics, rules/callbacks, rules/consistency, rules/counts, rules/deaths
+part rules/events, rules/notices, rules/pools, rules/queues, rules/steps, rules/turns, rules/views
+part rules/waits
 
 import ./backlog { Backlog }
 import ./chain { Chain, Member, OpenCall }

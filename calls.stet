@@ -265,41 +265,3 @@ pub fn Kernel.finish(edit self, thread: ThreadId) fails Refusal {
   proof pool_threads_stay_used(old @core, @core, thread)
   @core.move_on(thread, object)
 }
-
-// The claims above are written in terms of these definitions and those in rules/.
-
-// The thread of an object's process that's recorded as being in a caller's chain.
-spec fn Core.member_for(self, caller: ThreadId, object: ObjectId) -> ThreadId? {
-  chain = try (try @threads.get(Int(caller))).chain
-  owner = (try @objects.get(Int(object))).owner
-  (try @chains.get(Int(chain))).members.last_where(member => member.process == owner)?.thread
-}
-
-// Whether a running thread's call to a living object is a callback for `target`. That's a thread of
-// the object's process, and is the caller or has an open call that led to the caller's work.
-spec fn Core.can_call_back(self, caller: ThreadId, object: ObjectId, target: ThreadId) -> Bool {
-  @can_reach(caller, object)
-    and @is_live_thread(target)
-    and @threads[Int(target)].process == @objects[Int(object)].owner
-    and (target == caller
-      or any chain in @chains { chain.top_thread() == caller and chain.has_caller(target) })
-}
-
-// Whether the caller is running, and the object's process is alive.
-spec fn Core.can_reach(self, caller: ThreadId, object: ObjectId) -> Bool {
-  owner = @objects.get(Int(object))?.owner else return false
-  @threads.get(Int(caller))?.state is some(:running)
-    and @processes.get(Int(owner))?.is_alive == true
-}
-
-spec fn Core.has_call_ready(self, thread: ThreadId, id: CallId, payload: [u8]) -> Bool {
-  @threads.get(Int(thread))?.state is some(:ready(:call(request)))
-    and request.id == id
-    and request.payload == payload
-}
-
-// The call that a running thread has to reply to or finish next.
-spec fn Core.call_run_by(self, id: ThreadId) -> OpenCall? {
-  thread = try @threads.get(Int(id))
-  if thread.state is :running { @top_call(try thread.chain) } else { none }
-}

@@ -2,12 +2,22 @@
 
 part of callchain
 
+// The work that's queued for a process's pool, in the order that it would start.
+spec fn Core.queued_work(self, id: ProcessId) -> [Work] {
+  if @processes.get(Int(id)) is some(process) { process.pool.backlog.items() } else { [] }
+}
+
 spec fn Core.urgent_work(self, id: ProcessId) -> [Work] {
   if @processes.get(Int(id)) is some(process) { process.pool.backlog.urgent.items() } else { [] }
 }
 
 spec fn Core.normal_work(self, id: ProcessId) -> [Work] {
   if @processes.get(Int(id)) is some(process) { process.pool.backlog.normal.items() } else { [] }
+}
+
+// A call whose caller has died stays in its queue, and is skipped when its turn comes.
+spec fn is_withdrawn(work: Work, threads: [Thread]) -> Bool {
+  work is :call(caller) and is_dead_thread(caller, threads)
 }
 
 // Each other process has the same queue, unless it has died.
@@ -95,6 +105,53 @@ spec fn passes_no_urgent_call(before: Core, after: Core) -> Bool {
   every pool: ProcessId {
     after.urgent_work(pool).size == 0 or every at, work in before.normal_work(pool) {
       identical(after.normal_work(pool).get(at), some(work))
+    }
+  }
+}
+
+// The rest is only for the helpers' claims, and for proofs.
+
+// Whether some work is for a process, has no dead caller, and isn't in a backlog.
+spec fn Core.can_start(self, work: Work, process: ProcessId) -> Bool {
+  @is_queued_for(work, Int(process))
+    and if work is :call(caller) {
+      not is_dead_thread(caller, @threads) and every each in @processes {
+        every other in each.pool.backlog.items() { other.caller() != caller }
+      }
+    }
+}
+
+// Only withdrawn calls have left a queue, and only from the front of this pool's.
+spec fn drops_withdrawn_work(before: Core, after: Core, pool: ProcessId) -> Bool {
+  queued = before.queued_work(pool)
+  left = after.queued_work(pool)
+  gone = queued.size - left.size
+  keeps_queues(before, after, pool)
+    and gone >= 0
+    and identical(left, queued[gone..])
+    and after.normal_work(pool).size == min(before.normal_work(pool).size, left.size)
+    and every at in 0..gone { is_withdrawn(queued[at], after.threads) }
+}
+
+spec fn keeps_queued_calls(before: Core, after: Core, except: ThreadId?) -> Bool {
+  every id: ThreadId {
+    id == except
+      or not after.is_live_thread(id)
+      or queued_call(id, after.threads, after.chains)
+        == queued_call(id, before.threads, before.chains)
+  }
+}
+
+// The callers of this work no longer have a queued call, and every other thread's is as it was.
+spec fn clears_queued_calls(before: Core, after: Core, backlog: [Work]) -> Bool {
+  every id: ThreadId {
+    if after.is_live_thread(id) {
+      queued_call(id, after.threads, after.chains)
+        == if any work in backlog { work.caller() == id } {
+          none
+        } else {
+          queued_call(id, before.threads, before.chains)
+        }
     }
   }
 }
