@@ -5,7 +5,7 @@
 
 pub module
 
-part calls, routing, waits, deaths, views, turnstile
+part calls, routing, waits, deaths, notices, views, turnstile
 part rules/answers, rules/basics, rules/callbacks, rules/consistency, rules/counts, rules/deaths
 part rules/events, rules/notices, rules/pools, rules/queues, rules/steps, rules/turns, rules/views
 part rules/waits

@@ -356,6 +356,8 @@ fn Core.return_to_pool(edit self, thread: ThreadId) {
   }
 }
 
+inline fn Core.is_withdrawn(self, work: Work) -> Bool { work is :call(caller) and @is_dead(caller) }
+
 // Takes the first work that's queued for a thread's pool, or else leaves the thread idle.
 fn Core.next_work(edit self, thread: ThreadId) -> Work? {
   proved require @is_settled() and @is_spare(thread) and @turns_are_exclusive()
