@@ -17,6 +17,13 @@ spec fn shows(view: [CallView], chain: Chain) -> Bool {
   }
 }
 
+// A chain is as old as its first call.
+spec fn is_oldest_first(views: [List<CallView>]) -> Bool {
+  every j in 0..views.size {
+    views[j].size > 0 and every i in 0..j { views[i].size > 0 and views[i][0].id <= views[j][0].id }
+  }
+}
+
 // Whether these are views of the requests that a call queued for `first` waits for, and no others.
 spec fn Core.shows_awaited(self, views: [List<CallView>], first: ProcessId) -> Bool {
   (every chain: ChainId {
