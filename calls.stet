@@ -74,32 +74,20 @@ pub fn Kernel.call(
     }
   }
 
-  @core.check_running(thread)
-  owner = @core.live_owner(object)
-  waiting = @core.waiting_member(thread, owner)
   proof lone_request_finds_a_thread(@core, thread, object)
-  prove every target: ThreadId {
-    if @core.can_call_back(thread, object, target) {
-      waiting?.thread == target
-        and (target == thread or @core.threads[Int(target)].state is :waiting)
-    }
-  }
-
-  if waiting is none {
-    if @core.process(owner).pool.limit == 0 { fail Refusal.no_pool }
-    if @core.would_deadlock(thread, owner, edit @searched_pools) { fail Refusal.would_deadlock }
-  }
-
+  proof callback_finds_its_thread(@core, thread, object)
+  route = @core.route(thread, object, edit @searched_pools)
   request = @core.new_request(thread, object, code, payload)
   id = request.id
-  if waiting is some(member) {
-    @core.call_back(thread, member, request)
-    proof turns_are_kept(old @core, @core)
+  match route {
+    :callback(member) => {
+      @core.call_back(thread, member, request)
+      proof turns_are_kept(old @core, @core)
 
-    // This keeps the proof about the pools to a short search.
-    proof pool_threads_stay_used(old @core, @core, none)
-  } else {
-    @core.call_pool(thread, owner, request, is_urgent)
+      // This keeps the proof about the pools to a short search.
+      proof pool_threads_stay_used(old @core, @core, none)
+    }
+    :pool(owner) => @core.call_pool(thread, owner, request, is_urgent)
   }
 
   id

@@ -2,6 +2,24 @@
 
 part of callchain
 
+// An ordinary call goes to a thread that's waiting in its chain, or else to a process's pool.
+type Route = callback(Member) | pool(ProcessId)
+
+// Decides where a call would go, or refuses it. `searched_pools` only lends its memory.
+inline fn Core.route(
+  self,
+  caller: ThreadId,
+  object: ObjectId,
+  edit searched_pools: Set<ProcessId>,
+) -> Route {
+  @check_running(caller)
+  owner = @live_owner(object)
+  if @waiting_member(caller, owner) is some(member) { return :callback(member) }
+  if @process(owner).pool.limit == 0 { fail Refusal.no_pool }
+  if @would_deadlock(caller, owner, edit searched_pools) { fail Refusal.would_deadlock }
+  :pool(owner)
+}
+
 fn Core.live_owner(self, object: ObjectId) -> ProcessId {
   @check_object(object)
   owner = @object(object).owner
