@@ -22,6 +22,8 @@ internal fn Slots.in_use(self) -> [Size] {
   @order[..@used]
 }
 
+internal fn Slots.is_any_in_use(self) -> Bool { @used > 0 }
+
 // Takes the slot that was given back last. If there's no spare one, the list has to grow by one.
 internal fn Slots.acquire(edit self) -> Size {
   claim not (old self).is_used(result) and result < @order.size

@@ -51,7 +51,7 @@ pub fn Turnstile.next(edit self, kernel: Kernel) -> Job? {
   }
 
   is_retry_next = @line.first()?.is_retry == true
-  if (@is_retry_running or is_retry_next) and kernel.core.chain_slots.used > 0 { return none }
+  if (@is_retry_running or is_retry_next) and kernel.has_open_chain() { return none }
   @is_retry_running = is_retry_next
   @line.pop_front()?.job
 }
