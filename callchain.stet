@@ -279,20 +279,10 @@ pub fn Kernel.next_event(edit self) -> (ThreadId, Event)? {
 fn Core.take_event(edit self, id: ThreadId) -> Event? {
   proved require @records_agree() and ready_threads_are_woken(@threads, @wakeups, id)
   proved require notices_are_offered(@processes, @threads, @wakeups, id)
-  claim @is_consistent() and is_taken(old self, self, id, result)
+  claim is_taken(old self, self, id, result) and takes_due_notice(old self, self, id, result)
   claim if result is none { identical(self, old self) }
-  claim if no_error_is_due(old @chains, none)
-      and no_call_is_abandoned(old @chains, none)
-      and threads_die_with_processes(old @threads, old @processes)
-      and (old self).queued_calls_are_in_backlogs(none) {
-    @is_settled()
-  }
-
-  claim ends_calls_once(old self, self, none) and keeps_processes(old self, self, none)
-  claim if (old self).one_way_calls_take_turns() { @one_way_calls_take_turns() }
-  claim if (old self).watches_become_notices() { @watches_become_notices() }
-  claim keeps_dead_threads(old @threads, @threads)
-  claim takes_due_notice(old self, self, id, result) and adds_no_waits(old self, self)
+  claim if (old self).has_nothing_left_to_do(none) { @is_settled() }
+  claim @is_consistent() and only_takes_event(old self, self)
 
   edit thread = @thread(id)
   event = if thread.state is :ready(_) {

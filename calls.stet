@@ -82,10 +82,7 @@ pub fn Kernel.call(
   match route {
     :callback(member) => {
       @core.call_back(thread, member, request)
-      proof turns_are_kept(old @core, @core)
-
-      // This keeps the proof about the pools to a short search.
-      proof pool_threads_stay_used(old @core, @core, none)
+      proof opening_disturbs_nothing(old @core, @core, thread)
     }
     :pool(owner) => @core.call_pool(thread, owner, request, is_urgent)
   }
@@ -139,6 +136,8 @@ pub fn Kernel.send(
   id = request.id
   ready = @core.object(object).one_way.admit(OneWayCall { request, is_urgent })
   proof held_count_changes(old @core.objects, @core.objects, object)
+  prove held_calls_belong(@core.objects, @core.next_call)
+  prove @core.is_settled() and @core.watches_become_notices()
   if take ready is some(admitted) {
     @core.submit(owner, :one_way(admitted.request), is_urgent)
   } else {

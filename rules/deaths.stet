@@ -2,13 +2,16 @@
 
 part of callchain
 
-// Nothing is left to do about any death, or about any call that needs a thread.
+// The records agree, and nothing is left to do about a death or a call that needs a thread.
 spec fn Core.is_settled(self) -> Bool { @is_settled_except(none) }
 
 // The same, while one caller's work is on its way to a thread or a backlog.
 spec fn Core.is_settled_except(self, submitting: ThreadId?) -> Bool {
-  @is_consistent()
-    and no_error_is_due(@chains, none)
+  @is_consistent() and @has_nothing_left_to_do(submitting)
+}
+
+spec fn Core.has_nothing_left_to_do(self, submitting: ThreadId?) -> Bool {
+  no_error_is_due(@chains, none)
     and no_call_is_abandoned(@chains, none)
     and threads_die_with_processes(@threads, @processes)
     and @queued_calls_are_in_backlogs(submitting)
