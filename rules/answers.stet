@@ -159,9 +159,3 @@ proof fn calls_still_end_once(first: Core, middle: Core, last: Core, except: Ope
 
   claim ends_calls_once(first, last, except)
 }
-
-proof fn call_stays_ended(before: Core, after: Core, caller: ThreadId, id: CallId) {
-  require ends_calls_once(before, after, none)
-  claim if after.waits_for(caller, id) { before.waits_for(caller, id) }
-  claim keeps_chains_whole(before, after, none)
-}
