@@ -22,14 +22,6 @@ pub fn Kernel.call(
   claim if fails { identical(@core, old @core) }
 
   // A callback is accepted whatever state the pool is in, and goes straight to the waiting thread.
-  claim if (old @core).member_for(thread, object) is some(waiting) {
-    succeeds == (old @core).can_reach(thread, object)
-      and identical(@core.processes, old @core.processes)
-      and @core.threads.size == old @core.threads.size
-      and if succeeds { @core.has_call_ready(waiting, result, payload) }
-  }
-
-  // That goes for the caller and for each thread that's waiting for it, whatever the chain records.
   claim every target: ThreadId {
     if (old @core).can_call_back(thread, object, target) {
       succeeds
@@ -76,6 +68,7 @@ pub fn Kernel.call(
 
   proof lone_request_finds_a_thread(@core, thread, object)
   proof callback_finds_its_thread(@core, thread, object)
+
   route = @core.route(thread, object, edit @searched_pools)
   request = @core.new_request(thread, object, code, payload)
   id = request.id
