@@ -189,7 +189,9 @@ pub fn Kernel.reply(edit self, thread: ThreadId, code: u32, payload: [u8]) fails
   if is_dropped { @core.unwind(chain) }
   proof reply_settles_its_chain(old @core, @core, chain)
   if call.server is :pooled(_) { @core.return_to_pool(thread) }
+
   proof reply_is_final(old @core, ended, @core, chain, call)
+  proof reply_keeps_the_rules(old @core, @core)
 }
 
 // Ends the one-way call that the thread is running, so that its object's next one can start.
