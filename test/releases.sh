@@ -58,3 +58,11 @@ done
 
 cp demo/main.stet "$work/demo.stet"
 release demo
+
+# Each of the shorter examples has a file of what it prints.
+for shown in demo/*.txt; do
+  name=$(basename "$shown" .txt)
+  cp "demo/$name.stet" "$work/$name.stet"
+  release "$name"
+  diff "$shown" "$work/$name.printed"
+done

@@ -1,0 +1,3 @@
+update 1
+mute
+update 2
