@@ -1,7 +1,7 @@
 // What holds between the steps of an operation, and what those steps leave alone.
 //
 // A helper's clauses say what it needs, and then what it does. Its last claim says what holds
-// afterwards, and uses an `only_…` from this file for all that it leaves alone.
+// afterwards, and uses an `only_…` from this file for what it leaves alone.
 
 part of callchain
 
@@ -102,6 +102,13 @@ spec fn only_unwinds(before: Core, after: Core, killed: [ThreadId]) -> Bool {
     and keeps_threads(before, after, killed)
     and keeps_one_way_calls(before, after, none)
     and keeps_serving(before, after, none)
+}
+
+// The same, and only the dead threads' queued calls are gone, which now count as withdrawn.
+spec fn only_kills(before: Core, after: Core, killed: [ThreadId]) -> Bool {
+  only_unwinds(before, after, killed)
+    and keeps_queued_calls(before, after, none)
+    and after.withdrawn_calls_are_counted()
 }
 
 // One process has died, and the others have their queues and their pools as before.
