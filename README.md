@@ -107,7 +107,7 @@ These rules hold after any operations, in any order. They don't say that a reque
 - `deadlock_views` has the caller's own chain, and has no chain twice.
 - `describe_chains`, `main_thread`, `process_of` and `pool_view`'s counts of threads are right, and so is the `Refusal` that's given. The views always end, and don't panic.
 - A program that imports the package can be released.
-- The kernel is fast. On one core, a call and its reply take about 55 ns with 32 bytes each way. A deep chain doesn't slow what happens at its top, a long queue doesn't slow an urgent call or a refusal, and requests that have ended don't slow a view.
+- The kernel is fast. On one core, a call and its reply take 55 to 100 ns with 32 bytes each way, depending on the machine. A deep chain doesn't slow what happens at its top, a long queue doesn't slow an urgent call or a refusal, and requests that have ended don't slow a view.
 
 ## Where the checks are
 | Place | What it holds | How to run it |
