@@ -1,11 +1,7 @@
 #!/bin/sh
 # Proves the package's claims from another project, with no saved searches, as an importer that
 # relies on them would. Run it from the package's folder. It takes a few minutes.
-set -eu
-
-package=$PWD
-work=$(mktemp -d)
-trap 'rm -rf "$work"' EXIT
+. slow/helpers
 
 stet new "$work/app" tool empty > /dev/null
 cd "$work/app"
