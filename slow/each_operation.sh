@@ -1,0 +1,68 @@
+#!/bin/sh
+# Releases a program for each operation, and for each promise that an importer can make about it.
+# That release has to show for itself that the operation's code returns, which can fail even though
+# the package's own proofs pass. Run it from the package's folder. It takes about ten minutes, or
+# less if you name some of the operations as its arguments.
+. slow/helpers
+
+chosen=$*
+
+# Takes a call of one of the kernel's methods, and then the promises to make about it.
+check() {
+  call=$1
+  operation=${call%%(*}
+  shift
+  case " ${chosen:-$operation} " in *" $operation "*) ;; *) return ;; esac
+
+  for promise; do
+    name=$(echo "$operation $promise" | tr ' ' _)
+    cat > "$work/$name.stet" <<STET
+import tv/callchain { Kernel, ObjectId, ProcessId, ThreadId }
+
+fn main() {
+  var kernel = Kernel.new()
+  tuner = kernel.spawn("tuner", pool_limit: 1)
+  control = kernel.publish(tuner, "control")
+  operate(edit kernel, tuner, kernel.main_thread(tuner), control) catch _ {}
+  Console.print("done")
+}
+
+fn operate(edit kernel: Kernel, process: ProcessId, thread: ThreadId, object: ObjectId) {
+  $promise
+
+  _ = (process, thread, object)
+  _ = kernel.$call
+}
+STET
+    release "$name" done
+  done
+}
+
+for method in $(sed -n 's/^pub fn Kernel\.\([a-z_]*\).*/\1/p' ./*.stet | grep -vx new); do
+  if ! grep -q "^check '$method(" "$0"; then
+    echo "$0 doesn't check $method"
+    exit 1
+  fi
+done
+
+check 'kill(process)' 'claim terminates' 'claim never panics'
+check 'next_event()' 'claim terminates' 'claim never panics'
+check 'receive(thread)' 'claim terminates' 'claim never panics'
+check 'spawn("player", pool_limit: 1)' 'claim terminates' 'claim never panics'
+check 'add_thread(process)' 'claim terminates' 'claim never panics'
+check 'publish(process, "screen")' 'claim terminates' 'claim never panics'
+check 'watch(process, object)' 'claim terminates' 'claim never panics'
+check 'set_notice_thread(thread)' 'claim terminates' 'claim never panics'
+check 'main_thread(process)' 'claim terminates' 'claim never panics'
+check 'process_of(thread)' 'claim terminates' 'claim never panics'
+check 'held_up_by(thread)' 'claim terminates' 'claim never panics'
+check 'chain_views()' 'claim terminates' 'claim never panics'
+check 'describe_chains()' 'claim terminates' 'claim never panics'
+check 'deadlock_views(thread, object)' 'claim terminates' 'claim never panics'
+
+# These aren't proved never to panic.
+check 'call(thread, object, 0, "news")' 'claim terminates'
+check 'send(thread, object, 0, "news")' 'claim terminates'
+check 'reply(thread, 0, "news")' 'claim terminates'
+check 'finish(thread)' 'claim terminates'
+check 'pool_view(process)' 'claim terminates'
