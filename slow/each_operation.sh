@@ -7,7 +7,8 @@
 
 chosen=$*
 
-# Takes a call of one of the kernel's methods, and then the promises to make about it.
+# Takes a call of one of the kernel's methods, and then the promises to make about it. Each is a
+# claim of the function that makes the call, or else a `must` line for the whole program.
 check() {
   call=$1
   operation=${call%%(*}
@@ -16,8 +17,15 @@ check() {
 
   for promise; do
     name=$(echo "$operation $promise" | tr ' ' _)
+    case $promise in
+      must*) must=$promise claim= ;;
+      *) must= claim=$promise ;;
+    esac
+
     cat > "$work/$name.stet" <<STET
 import tv/callchain { Kernel, ObjectId, ProcessId, ThreadId }
+
+$must
 
 fn main() {
   var kernel = Kernel.new()
@@ -28,7 +36,7 @@ fn main() {
 }
 
 fn operate(edit kernel: Kernel, process: ProcessId, thread: ThreadId, object: ObjectId) {
-  $promise
+  $claim
 
   _ = (process, thread, object)
   _ = kernel.$call
@@ -46,7 +54,7 @@ for method in $(sed -n 's/^pub fn Kernel\.\([a-z_]*\).*/\1/p' ./*.stet | grep -v
 done
 
 check 'kill(process)' 'claim terminates' 'claim never panics'
-check 'next_event()' 'claim terminates' 'claim never panics'
+check 'next_event()' 'claim terminates' 'claim never panics' 'must terminate'
 check 'receive(thread)' 'claim terminates' 'claim never panics'
 check 'spawn("player", pool_limit: 1)' 'claim terminates' 'claim never panics'
 check 'add_thread(process)' 'claim terminates' 'claim never panics'
