@@ -1,7 +1,7 @@
 #!/bin/sh
 # Releases a program for each operation, and for each promise that an importer can make about it.
 # That release has to show for itself that the operation's code returns, which can fail even though
-# the package's own proofs pass. Run it from the package's folder. It takes about ten minutes, or
+# the package's own proofs pass. Run it from the package's folder. It takes about fifteen minutes, or
 # less if you name some of the operations as its arguments.
 . slow/helpers
 
@@ -55,22 +55,26 @@ done
 
 check 'kill(process)' 'claim terminates' 'claim never panics'
 check 'next_event()' 'claim terminates' 'claim never panics' 'must terminate'
-check 'receive(thread)' 'claim terminates' 'claim never panics'
-check 'spawn("player", pool_limit: 1)' 'claim terminates' 'claim never panics'
-check 'add_thread(process)' 'claim terminates' 'claim never panics'
-check 'publish(process, "screen")' 'claim terminates' 'claim never panics'
-check 'watch(process, object)' 'claim terminates' 'claim never panics'
-check 'set_notice_thread(thread)' 'claim terminates' 'claim never panics'
-check 'main_thread(process)' 'claim terminates' 'claim never panics'
-check 'process_of(thread)' 'claim terminates' 'claim never panics'
+check 'receive(thread)' 'claim terminates' 'claim never panics' 'must terminate'
+check 'spawn("player", pool_limit: 1)' 'claim terminates' 'claim never panics' \
+  'must terminate' 'must not panic'
+check 'add_thread(process)' 'claim terminates' 'claim never panics' \
+  'must terminate' 'must not panic'
+check 'publish(process, "screen")' 'claim terminates' 'claim never panics' \
+  'must terminate' 'must not panic'
+check 'watch(process, object)' 'claim terminates' 'claim never panics' 'must terminate'
+check 'set_notice_thread(thread)' 'claim terminates' 'claim never panics' 'must terminate'
+check 'main_thread(process)' 'claim terminates' 'claim never panics' \
+  'must terminate' 'must not panic'
+check 'process_of(thread)' 'claim terminates' 'claim never panics' 'must terminate' 'must not panic'
 check 'held_up_by(thread)' 'claim terminates' 'claim never panics'
-check 'chain_views()' 'claim terminates' 'claim never panics'
-check 'describe_chains()' 'claim terminates' 'claim never panics'
+check 'chain_views()' 'claim terminates' 'claim never panics' 'must terminate' 'must not panic'
+check 'describe_chains()' 'claim terminates' 'claim never panics' 'must terminate'
 check 'deadlock_views(thread, object)' 'claim terminates' 'claim never panics'
 
 # These aren't proved never to panic.
 check 'call(thread, object, 0, "news")' 'claim terminates'
-check 'send(thread, object, 0, "news")' 'claim terminates'
+check 'send(thread, object, 0, "news")' 'claim terminates' 'must terminate'
 check 'reply(thread, 0, "news")' 'claim terminates'
 check 'finish(thread)' 'claim terminates'
-check 'pool_view(process)' 'claim terminates'
+check 'pool_view(process)' 'claim terminates' 'must terminate'
