@@ -2,10 +2,12 @@
 // move to the back in no time for the others, and is never there twice.
 import ./callchain { ThreadId }
 
+// A thread's id is its position in a list, so it's always below this. The methods require that only
+// so that the prover can see that the link's position fits a Size. It's a constant because a call
+// in those clauses would stop an importer's `must terminate` from accepting `next_event`.
+const max_threads = Size.max_items()
+
 // The links form a ring. The first is its head, and thread n has link n + 1.
-//
-// A thread's id is its position in a list, so it's always below `Size.max_items()`. The methods
-// require that only so that the prover can see that the link's position fits a Size.
 pub type Wakeups {
   pub readonly links: List<Link> = [Link {}],
   pub readonly last_ticket: ProofOnly<Ticket> = proof_only(Ticket { number: 0 }),
@@ -29,7 +31,7 @@ internal fn Wakeups.new() -> Wakeups {
 }
 
 internal fn Wakeups.has(self, thread: ThreadId) -> Bool {
-  proved require 0 <= Int(thread) < Size.max_items()
+  proved require 0 <= Int(thread) < max_threads
   claim result == @has_ticket(thread)
 
   @links.get(Int(thread) + 1)?.is_in_ring == true
@@ -37,7 +39,7 @@ internal fn Wakeups.has(self, thread: ThreadId) -> Bool {
 
 // Puts a thread at the back, even if it's in the queue already.
 internal fn Wakeups.push_back(edit self, thread: ThreadId) {
-  proved require 0 <= Int(thread) < Size.max_items()
+  proved require 0 <= Int(thread) < max_threads
   claim never panics
   claim @is_last(thread)
   claim every other: ThreadId {
