@@ -10,7 +10,7 @@
 7. The view shows every chain, whole. A death never splits one, even if a one-way call began it.
 8. No request ever deadlocks: every waiting thread is held up by some thread that can act, whoever dies. A call is refused as a deadlock only if it could never have been given a thread, short of a death.
 9. If every request goes through one turnstile, one that's given back to it with `retry` succeeds in the end, so long as servers answer.
-10. A program that imports the package can be released. If it has no claim of its own, its release proves none of the package's. If it has any, even an unrelated one, its release may prove many of them first.
+10. A program that imports the package can be released. If it has no claim of its own, its release proves none of the package's. If it has any, even an unrelated one, its release may prove many of them first. It may claim that a call of any operation ends, and that it never panics if the operation claims that too. A program that could be released stays so when the package's proofs change.
 
 ## Other rules
 **Calls and queues**

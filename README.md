@@ -85,6 +85,7 @@ A request holds each pool thread that's in its chain. If a call could never get 
 - An urgent request can still wait behind a long queue at a later server, since the mark isn't passed on.
 - While a turnstile's retry waits or runs, new requests wait too, even urgent ones. A server that never answers then holds them all up, until it's killed.
 - If your program has no claims, its release proves none of the package's. Any claim of your own, even an unrelated one, makes it prove about 50 to 100 of them first, which can take up to three minutes. Each such program that we tried was released, but the prover's search differs from one to the next, so yours might reach its limit.
+- `must terminate` and `must not panic` each refuse some operations, including `call` and `kill`. slow/each_operation.sh lists those that they accept one at a time. `must terminate` also refuses `next_event` in a program that uses `send` or `watch`.
 
 ## What's proved
 These rules hold after any operations, in any order. They don't say that a request ever finishes: a server may never reply, and a queued call may wait behind urgent ones forever.
@@ -106,7 +107,7 @@ These rules hold after any operations, in any order. They don't say that a reque
 - A call that's refused as a deadlock could never have had a thread, short of a death. Through a turnstile, its request succeeds on the next try.
 - `deadlock_views` has the caller's own chain, and has no chain twice.
 - `describe_chains`, `main_thread`, `process_of` and `pool_view`'s counts of threads are right, and so is the `Refusal` that's given. The views always end, and don't panic.
-- A program that imports the package can be released.
+- A program that imports the package can be released, even with its own `claim terminates` around any of the kernel's operations. The same goes for `claim never panics`, except around `call`, `send`, `reply`, `finish` and `pool_view`.
 - The kernel is fast. On one core, a call and its reply take 55 to 100 ns with 32 bytes each way, depending on the machine. A deep chain doesn't slow what happens at its top, a long queue doesn't slow an urgent call or a refusal, and requests that have ended don't slow a view.
 
 ## Where the checks are
@@ -117,4 +118,4 @@ These rules hold after any operations, in any order. They don't say that a reque
 | proofs/ | It keeps the proofs that took a long search. | `stet prove` |
 | tests/ | It has the tests by subject, random traffic, and a plain model to compare the kernel with. The few tests that look inside a module are beside it. | `stet test` |
 | test/ | It has programs that time large loads, and a script that releases the examples from new projects. | `stet test --scripts` |
-| slow/ | It has scripts that release importers with claims of their own. They take minutes, so run them after you change a proof. | `sh slow/NAME.sh` |
+| slow/ | It has scripts that release importers with claims or `must` lines of their own. They take up to fifteen minutes each. Run them after you change a claim or a proof, since an importer's proof can fail where the package's passes. | `sh slow/NAME.sh` |
